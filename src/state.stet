@@ -1,0 +1,63 @@
+// The stored data, and the rules that every change to it follows.
+import server/saved_state { Tx }
+import server/store
+
+pub type Title = Text where 1 <= it.char_count() <= 120
+
+// Who takes part in an exercise. People are given by their member ids.
+pub data Exercise { title: Title, facilitator: Text }
+
+pub data ExerciseIndexes { facilitator: store.Index<Text> }
+
+pub ExerciseIndexes is store.Indexes<Text, Exercise> {
+  fn add_keys(edit self, _id: Text, exercise: Exercise) { @facilitator.add(exercise.facilitator) }
+}
+
+pub type State {
+  pub exercises: store.Table<Text, Exercise, store.InMemory, ExerciseIndexes> = store.Table(),
+}
+
+pub State is store.Tables
+
+pub const database = saved_state.Database<State>.new()
+
+pub fn State.remove_exercise(edit self, id: Str) {
+  State { exercises: _ } = self  // A new table won't compile until it's listed here.
+  @exercises.remove(id)
+}
+
+// Deletes the exercises that a removed member ran. The library calls it as that member.
+pub fn State.remove_member(edit self, edit tx: Tx, _member_id: Str) {
+  for id in @exercises.all_with_key(it => it.facilitator, tx.user_id).keys() {
+    @remove_exercise(id)
+  }
+}
+
+pub State is saved_state.Stored {
+  keeps_members = true
+
+  // This runs after every change, whichever route or job made it. If a rule is broken, nothing is
+  // saved.
+  fn rules(before: State, after: State, edit tx: Tx) {
+    State { exercises } = after  // A new table won't compile until it's listed here.
+
+    by_facilitator = exercises.all_changes(before.exercises, (_, was, now) => {
+      (was is none or was?.facilitator == tx.user_id)
+        and (now is none or now?.facilitator == tx.user_id)
+    })
+
+    tx.guard_rule("only its facilitator changes an exercise", by_facilitator)
+
+    within_quota = exercises.all_new_values(
+      before.exercises,
+      exercise => exercise.facilitator,
+      member => exercises.count_by(it => it.facilitator, member) <= 100,
+    )
+
+    tx.guard_rule(
+      "a member runs at most 100 exercises",
+      within_quota,
+      message: "You have 100 exercises. Delete one first.",
+    )
+  }
+}

@@ -1,0 +1,37 @@
+// These tests break each rule in `State.rules` on purpose. The routes never do, so nothing else
+// would notice if a rule were weakened or removed.
+
+// Returns whether the rules let `user_id` make this edit, starting from a State in which Ann runs
+// the exercise "flood".
+fn is_allowed(user_id: Str, make_edit: fn(edit State)) -> Bool {
+  var before = State {}
+  add_exercise(edit before, "flood", "ann")
+  var after = copy before, tx = saved_state.fake_tx(user_id, Moment.epoch())
+  make_edit(edit after)
+  saved_state.run_rules(before, after, edit tx)
+  tx.broken_rule is none
+}
+
+fn add_exercise(edit state: State, id: Str, facilitator: Str) {
+  state.exercises.put(id, Exercise { title: "Flood", facilitator })
+}
+
+test "only its facilitator changes an exercise" {
+  expect is_allowed("ann", state => state.remove_exercise("flood"))
+  expect not is_allowed("bo", state => state.remove_exercise("flood"))
+  expect not is_allowed("bo", state => add_exercise(edit state, "flood", "bo"))
+  expect not is_allowed("bo", state => add_exercise(edit state, "storm", "ann"))
+}
+
+test "a member runs at most 100 exercises" {
+  expect is_allowed("ann", state => for i in 1..100 { add_exercise(edit state, "{i}", "ann") })
+  expect not is_allowed("ann", state => for i in 1..101 { add_exercise(edit state, "{i}", "ann") })
+}
+
+test "a removed member's exercises are deleted, and nobody else's are" {
+  var state = State {}, tx = saved_state.fake_tx("ann", Moment.epoch())
+  add_exercise(edit state, "flood", "ann")
+  add_exercise(edit state, "storm", "bo")
+  state.remove_member(edit tx, "ann")
+  expect state.exercises.all().keys() == ["storm"]
+}
