@@ -1,0 +1,115 @@
+// One item's lots at one depot, and the order in which they leave.
+import json { Json }
+import server/store
+
+// A month of the exercise. The first is 1.
+pub type Month = Int where it >= 1
+
+// Units of one item that share a date. They may be used in the month `good_through`, and no later.
+pub data Lot is Json { quantity: Int, good_through: Month } where quantity > 0
+
+pub type Shelf { pub readonly lots: List<Lot> = [] }
+  // The lots are in order of expiry, with one for each date.
+  // allow(slow-guard): shelf lives are limited, so a shelf has few dates.
+  claim every later in 0..@lots.size {
+    every earlier in 0..later { @lots[earlier].good_through < @lots[later].good_through }
+  }
+
+pub Shelf is store.Row
+pub Shelf is Equal
+
+pub spec fn units(lots: [Lot]) -> Int { lots.sum(lot => lot.quantity) }
+
+pub spec fn units_dated(lots: [Lot], date: Int) -> Int {
+  lots.sum(lot => if lot.good_through == date { lot.quantity } else { 0 })
+}
+
+pub spec fn usable_units(lots: [Lot], month: Int) -> Int {
+  lots.sum(lot => if lot.good_through >= month { lot.quantity } else { 0 })
+}
+
+pub fn Shelf.usable(self, month: Month) -> Int {
+  claim result == usable_units(@lots, month) and result >= 0
+
+  @lots.sum(lot => if lot.good_through >= month { lot.quantity } else { 0 })
+}
+
+pub fn Shelf.add(edit self, lot: Lot) {
+  claim units(@lots) == units(old @lots) + lot.quantity
+
+  for at, other in @lots {
+    invariant every i in 0..at { @lots[i].good_through < lot.good_through }
+
+    if other.good_through == lot.good_through {
+      @lots[at].quantity += lot.quantity
+      return
+    }
+
+    if other.good_through > lot.good_through { return @lots.insert(at, lot) }
+  }
+
+  @lots.push(lot)
+}
+
+// Removes `quantity` usable units, the earliest to expire first. This is the only way that stock
+// leaves a shelf for a truck or for use.
+pub fn Shelf.pick(edit self, quantity: Int, month: Month) -> List<Lot> {
+  require 0 <= quantity <= @usable(month)
+
+  claim units(result) == quantity and units(@lots) == units(old @lots) - quantity
+
+  // Nothing expired is picked.
+  claim every lot in result { lot.good_through >= month }
+
+  // Nothing is picked while a usable lot with an earlier date stays behind.
+  claim every picked in result {
+    every left in @lots {
+      left.good_through < month or picked.good_through <= left.good_through
+    }
+  }
+
+  // No unit gets another date.
+  claim every date: Int {
+    units_dated(result, date) + units_dated(@lots, date) == units_dated(old @lots, date)
+  }
+
+  var picked = List<Lot>(), kept = List<Lot>(), wanted = quantity
+  for at, lot in @lots {
+    invariant units(picked) + wanted == quantity
+    invariant 0 <= wanted <= usable_units(@lots[at..], month)
+    invariant units(picked) + units(kept) == units(@lots[..at])
+    invariant every date: Int {
+      units_dated(picked, date) + units_dated(kept, date) == units_dated(@lots[..at], date)
+    }
+
+    invariant wanted == 0 or every left in kept { left.good_through < month }
+    invariant every taken in picked {
+      every left in kept {
+        left.good_through < month or taken.good_through <= left.good_through
+      }
+    }
+
+    invariant every taken in picked {
+      every i in at..@lots.size { taken.good_through < @lots[i].good_through }
+    }
+
+    part = if lot.good_through >= month { min(wanted, lot.quantity) } else { 0 }
+    if part > 0 { picked.push(Lot { ..lot, quantity: part }) }
+    if part < lot.quantity { kept.push(Lot { ..lot, quantity: lot.quantity - part }) }
+    wanted -= part
+  }
+
+  @lots = kept
+  picked
+}
+
+// Removes the lots that can't be used after `month`.
+pub fn Shelf.remove_expired(edit self, month: Month) -> List<Lot> {
+  claim units(@lots) + units(result) == units(old @lots)
+  claim every lot in result { lot.good_through <= month }
+  claim every lot in @lots { lot.good_through > month }
+
+  expired = @lots.filter(lot => lot.good_through <= month)
+  @lots.retain(lot => lot.good_through > month)
+  expired
+}
