@@ -18,6 +18,8 @@ pub type Shelf { pub readonly lots: List<Lot> = [] }
 pub Shelf is store.Row
 pub Shelf is Equal
 
+pub fn Shelf.new() -> Shelf { Shelf {} }
+
 pub spec fn units(lots: [Lot]) -> Int { lots.sum(lot => lot.quantity) }
 
 pub spec fn units_dated(lots: [Lot], date: Int) -> Int {
