@@ -1,0 +1,78 @@
+// Assembles kits from the items on one depot's shelves.
+import json { Json }
+import ./ledger { Ledger }
+import ./shelf { Lot, Month }
+
+// Each item's ledger, by the item's name.
+pub type Stock = Map<Text, Ledger>
+
+pub type PartCount = Int where 1 <= it <= 1_000
+
+// How many of each item one kit takes. A need for a single item is met as a kit of one part.
+pub type Parts = Map<Text, PartCount>
+
+pub data ItemLot is Json { item: Text, quantity: Int, good_through: Month }
+
+pub fn ItemLot.new(item: Str, lot: Lot) -> ItemLot {
+  ItemLot { item, quantity: lot.quantity, good_through: lot.good_through }
+}
+
+// The kits that were issued, and the lots that went into them.
+pub data Assembly { kits: Int, lots: List<ItemLot> }
+
+// Returns how many of the `wanted` kits a depot has every part for.
+fn complete_kits(stock: Stock, depot: Str, parts: Parts, wanted: Size, month: Month) -> Int {
+  require every item, _ in parts { stock.has(item) }
+
+  claim 0 <= result <= wanted
+  claim every item, count in parts { result * count <= stock[item].usable_at(depot, month) }
+  claim result == wanted
+    or any item, count in parts { (result + 1) * count > stock[item].usable_at(depot, month) }
+
+  var kits: Int = wanted
+  for item, count in parts {
+    kits = min(kits, stock[item].usable_at(depot, month) / count)
+  }
+
+  kits
+}
+
+// Issues as many of the `wanted` kits as the depot can complete.
+pub fn assemble(
+  edit stock: Stock,
+  depot: Str,
+  parts: Parts,
+  wanted: Size,
+  month: Month,
+) -> Assembly {
+  require every item, _ in parts { stock.has(item) }
+
+  claim 0 <= result.kits <= wanted
+
+  // Each kit that counts has used up all of its parts, and nothing else is used.
+  claim every item, was in old stock {
+    stock.get(item) is some(now) and now.used == was.used + result.kits * (parts.get(item) else 0)
+  }
+
+  // Nobody goes without a kit that the depot could have completed.
+  claim result.kits == wanted or any item, count in parts {
+    (result.kits + 1) * count > (old stock)[item].usable_at(depot, month)
+  }
+
+  claim every lot in result.lots { lot.good_through >= month }
+
+  kits = complete_kits(stock, depot, parts, wanted, month)
+  var lots = List<ItemLot>()
+  for item, count in parts {
+    invariant every name, was in old stock {
+      stock.get(name) is some(now)
+        and now.used == was.used + if _rest.has(name) { 0 } else { kits * (parts.get(name) else 0) }
+    }
+
+    // allow(slow-guard): it adds up one shelf's lots, which `issue` goes through anyway.
+    issued = stock[item].issue(depot, kits * count, month)
+    lots.append(issued.map(lot => ItemLot(item, lot)))
+  }
+
+  Assembly { kits, lots }
+}
