@@ -1,0 +1,37 @@
+// A small scenario that several modules' tests share.
+import json
+import ./scenario { Scenario }
+
+// Two quiet months, and then two of flood. In month 3 the road to delta is closed.
+pub const valley_json = `
+  {
+    "world": {
+      "items": {"water": {"shelf_life": 3}, "tarp": {"shelf_life": 24, "price": 5}},
+      "kits": {"family": {"water": 2, "tarp": 1}},
+      "depots": {"capital": "national", "hill": "regional", "delta": "district"},
+      "roads": {
+        "highway": {"between": ["capital", "hill"], "months": 0},
+        "causeway": {"between": ["hill", "delta"], "months": 1}
+      }
+    },
+    "budgets": {"capital": 100},
+    "stock": [
+      {"depot": "capital", "item": "tarp", "quantity": 4, "good_through": 20},
+      {"depot": "hill", "item": "water", "quantity": 10, "good_through": 6},
+      {"depot": "delta", "item": "water", "quantity": 8, "good_through": 2},
+      {"depot": "delta", "item": "tarp", "quantity": 3, "good_through": 20}
+    ],
+    "script": [
+      {"needs": [{"depot": "delta", "supply": "water", "quantity": 2}]},
+      {},
+      {
+        "emergency": true,
+        "closed_roads": ["causeway"],
+        "needs": [{"depot": "delta", "supply": "family", "quantity": 10}]
+      },
+      {"emergency": true, "needs": [{"depot": "delta", "supply": "family", "quantity": 2}]}
+    ]
+  }
+  `
+
+pub fn valley() -> Scenario { json.decode<Scenario>(valley_json) }

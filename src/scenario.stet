@@ -1,0 +1,55 @@
+// What a facilitator writes: the world, what each depot starts with, and what each month brings.
+import json { Json }
+import ./world { check_input, Name, Quantity, ShelfLife, World }
+
+pub type Budget = Int where 0 <= it <= 1_000_000_000_000
+
+pub data OpeningLot is Json { depot: Name, item: Name, quantity: Quantity, good_through: ShelfLife }
+
+// `supply` is an item or a kit.
+pub data Need is Json { depot: Name, supply: Name, quantity: Quantity }
+
+pub type Needs = List<Need> where it.size <= 120, "must have at most 120 needs"
+pub type Closures = List<Name> where it.size <= 60, "must have at most 60 roads"
+
+// One month of the script. Its needs are met in the order that they're listed.
+pub data Events is Json { needs: Needs = [], closed_roads: Closures = [], emergency: Bool = false }
+
+pub type OpeningStock = List<OpeningLot> where it.size <= 2_000, "must have at most 2,000 lots"
+pub type Script = List<Events> where 1 <= it.size <= 36, "must have 1 to 36 months"
+
+pub data Scenario is Json {
+  world: World,
+  budgets: Map<Name, Budget> = Map(),
+  stock: OpeningStock = [],
+  script: Script,
+}
+
+// Fails unless the scenario can be played. The failure names a field under `path`.
+pub fn Scenario.validate(self, path: Str) {
+  @world.validate("{path}.world")
+  for depot, _ in @budgets {
+    is_national = @world.depots.get(depot) == :national
+    check_input(is_national, "{path}.budgets.{depot}", "only a national depot has a budget")
+  }
+
+  for at, lot in @stock {
+    @world.check_depot(lot.depot, "{path}.stock[{at}].depot")
+    @world.check_item(lot.item, "{path}.stock[{at}].item")
+  }
+
+  for at, events in @script { events.validate(@world, "{path}.script[{at}].") }
+}
+
+// The failure names a field that begins with `prefix`.
+pub fn Events.validate(self, world: World, prefix: Str) {
+  for at, need in @needs {
+    world.check_depot(need.depot, "{prefix}needs[{at}].depot")
+    is_known = world.parts_of(need.supply) is not none
+    check_input(is_known, "{prefix}needs[{at}].supply", "there's no such item or kit")
+  }
+
+  for at, road in @closed_roads {
+    check_input(world.roads.has(road), "{prefix}closed_roads[{at}]", "there's no such road")
+  }
+}

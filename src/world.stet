@@ -1,0 +1,105 @@
+// What everyone in an exercise knows: the catalog and the map. It never changes.
+import error
+import json { Json }
+import ./kits { PartCount, Parts }
+import ./ledger { Route }
+
+const name_characters = ascii_set_where(c => c is 'a'..='z' | '0'..='9' | '-' | '_')
+
+// The name of an item, a kit, a depot or a road.
+pub type Name = Text
+  where 1 <= it.size <= 32 and it.bytes.all(c => name_characters.has(c)),
+    "must be 1 to 32 of a-z, 0-9, - and _"
+
+pub type Quantity = Int where 1 <= it <= 1_000_000_000
+pub type Price = Int where 0 <= it <= 1_000_000
+
+// These are in months.
+pub type Delay = Int where 0 <= it <= 12
+pub type ShelfLife = Int where 1 <= it <= 120
+
+// `lead_time` is how long the supplier's truck takes.
+pub data Item is Json { shelf_life: ShelfLife, price: Price = 1, lead_time: Delay = 1 }
+
+pub type Kit = Map<Name, PartCount> where 1 <= it.size <= 10, "must have 1 to 10 parts"
+
+pub type Tier = national | regional | district
+
+// A road runs both ways. On one of 0 months, a truck arrives in the month that it leaves.
+pub data Road is Json { between: (Name, Name), months: Delay }
+
+pub type Items = Map<Name, Item> where 1 <= it.size <= 30, "must have 1 to 30 items"
+pub type Kits = Map<Name, Kit> where it.size <= 30, "must have at most 30 kits"
+pub type Depots = Map<Name, Tier> where 1 <= it.size <= 30, "must have 1 to 30 depots"
+pub type Roads = Map<Name, Road> where it.size <= 60, "must have at most 60 roads"
+
+// A truck that leaves in an emergency takes `emergency_delay` months longer.
+pub data World is Json {
+  items: Items,
+  kits: Kits = Map(),
+  depots: Depots,
+  roads: Roads = Map(),
+  emergency_delay: Delay = 1,
+}
+
+// Refuses a request unless `is_right`, and names the field at fault.
+pub fn check_input(is_right: Bool, field: Str, take problem: error.Sentence) {
+  claim succeeds == is_right
+
+  if not is_right {
+    fail error.with_field(error.bad_request(problem, code: "invalid"), field)
+  }
+}
+
+pub fn World.check_item(self, name: Str, field: Str) {
+  check_input(@items.has(name), field, "there's no such item")
+}
+
+pub fn World.check_depot(self, name: Str, field: Str) {
+  check_input(@depots.has(name), field, "there's no such depot")
+}
+
+// Fails unless every name refers to just one thing. `path` is where the world is in the request.
+pub fn World.validate(self, path: Str) {
+  for name, kit in @kits {
+    check_input(not @items.has(name), "{path}.kits.{name}", "an item has the same name")
+    for part, _ in kit { @check_item(part, "{path}.kits.{name}.{part}") }
+  }
+
+  for name, road in @roads {
+    (one, other) = road.between
+    field = "{path}.roads.{name}.between"
+    @check_depot(one, field)
+    @check_depot(other, field)
+    check_input(one != other, field, "a road joins two different depots")
+    is_only_road = @roads.count((_, rival) => rival.joins(one, other)) == 1
+    check_input(is_only_road, field, "another road joins the same depots")
+  }
+}
+
+pub fn Road.touches(self, depot: Str) -> Bool { @between.0 == depot or @between.1 == depot }
+
+fn Road.joins(self, one: Str, other: Str) -> Bool {
+  (@between.0 == one and @between.1 == other) or (@between.0 == other and @between.1 == one)
+}
+
+pub fn Road.routes(self) -> List<Route> {
+  [Route { from: @between.0, to: @between.1 }, Route { from: @between.1, to: @between.0 }]
+}
+
+// Returns how many months the road between two depots takes, or none if there's no such road.
+pub fn World.travel_time(self, from: Str, to: Str) -> Delay? {
+  for _, road in @roads {
+    if road.joins(from, to) { return road.months }
+  }
+
+  none
+}
+
+// Returns what one unit of a supply takes. A supply is an item or a kit.
+pub fn World.parts_of(self, supply: Str) -> Parts? {
+  if @items.has(supply) { return Map.of_pairs([(copy supply, 1)]) }
+  var parts: Parts = Map()
+  for item, count in try @kits.get(supply) { parts[item] = count }
+  parts
+}
