@@ -1,10 +1,12 @@
-// The true state of an exercise, which no keeper sees whole.
+// The true state of an exercise, which no keeper sees whole, and how a month is resolved.
 import server/store
-import ./kits { Stock }
-import ./ledger { Ledger }
-import ./scenario { Budget, Events, Scenario, Script }
-import ./shelf { Lot, Month }
-import ./world { World }
+import ./kits { ItemLot, Stock }
+import ./ledger { Ledger, Route }
+import ./orders { Orders }
+import ./report { Delivery, DepotReport, IncomingRequest, Outcome, Report }
+import ./scenario { Budget, Need, Scenario, Script }
+import ./shelf { Lot, Month, Shelf }
+import ./world { Name, World }
 
 // `month` is the one that's being planned. Once the script has run out, it's one past the last.
 pub type Game {
@@ -34,3 +36,102 @@ pub fn Game.new(scenario: Scenario) -> Game {
 pub fn Game.is_over(self) -> Bool { @month > @script.size }
 
 pub fn Game.is_emergency(self) -> Bool { not @is_over() and @script[@month - 1].emergency }
+
+// Plays the current month. `orders` has those that were given, by depot, and each has to have
+// passed `validate` in this month.
+pub fn Game.resolve(edit self, orders: Map<Text, Orders>) -> Report {
+  require not @is_over()
+
+  claim @month == old @month + 1
+
+  // Whatever leaves a shelf is judged by the month that's being played.
+  claim before Shelf.pick(_, _, month) { month == old @month }
+
+  events = copy @script[@month - 1]
+  var report = Report {
+    emergency: events.emergency,
+    depots: Map.of(
+      @world.depots.keys(),
+      depot => (depot, DepotReport { orders: orders.get(depot) else Orders {} }),
+    ),
+  }
+
+  // Every truck is loaded before any arrives, so each depot ships from the shelves that its keeper
+  // saw, whatever order the depots are in.
+  delay = if events.emergency { @world.emergency_delay } else { 0 }
+  for depot in @world.depots.keys() {
+    if orders.get(depot) is some(given) { @carry_out(depot, given, delay, edit report) }
+  }
+
+  @drive_trucks(events.closed_roads, edit report)
+  for need in events.needs { @meet(need, edit report) }
+  @discard_expired(edit report)
+  @month += 1
+  report
+}
+
+fn Game.carry_out(edit self, depot: Str, orders: Orders, delay: Int, edit report: Report) {
+  for purchase in orders.buy {
+    item = @world.items[purchase.item]
+    @budgets[depot] -= purchase.quantity * item.price
+
+    // A shelf life counts from the month in which the lot would arrive with no delay.
+    due = @month + item.lead_time
+    lot = Lot { quantity: purchase.quantity, good_through: due + item.shelf_life - 1 }
+    @stock[purchase.item].buy(depot, lot, arrives: due + delay)
+  }
+
+  for shipment in orders.send {
+    months = @world.travel_time(depot, shipment.to) else panic("checked orders follow a road")
+    arrives = @month + months + delay
+    @stock[shipment.item].send(depot, shipment.to, shipment.quantity, @month, arrives)
+  }
+
+  for appeal in orders.request {
+    request = IncomingRequest { from: depot, item: appeal.item, quantity: appeal.quantity }
+    report.depots[appeal.to].requests.push(request)
+  }
+}
+
+fn Game.drive_trucks(edit self, closed_roads: [Name], edit report: Report) {
+  var closed = Set<Route>()
+  for name, road in @world.roads {
+    if not closed_roads.has(name) { continue }
+    for route in road.routes() {
+      closed.add(route)
+      report.depots[route.to].closed_roads.push(name)
+    }
+  }
+
+  for item in @stock.keys() {
+    for cargo in @stock[item].drive(@month, closed) {
+      Lot { quantity, good_through } = cargo.lot
+      delivery = Delivery { from: cargo.route.from, item, quantity, good_through }
+      report.depots[cargo.route.to].delivered.push(delivery)
+    }
+  }
+}
+
+fn Game.meet(edit self, need: Need, edit report: Report) {
+  parts = @world.parts_of(need.supply) else panic("a checked script needs only known supplies")
+  made = kits.assemble(edit @stock, need.depot, parts, need.quantity, @month)
+  outcome = Outcome {
+    supply: need.supply,
+    needed: need.quantity,
+    issued: made.kits,
+    lots: made.lots,
+  }
+
+  report.depots[need.depot].needs.push(outcome)
+}
+
+fn Game.discard_expired(edit self, edit report: Report) {
+  for item in @stock.keys() {
+    for waste in @stock[item].discard_expired(@month) {
+      // A keeper doesn't see the trucks on their way, and so isn't told what expired on one.
+      if not waste.on_truck {
+        report.depots[waste.depot].discarded.push(ItemLot(item, waste.lot))
+      }
+    }
+  }
+}

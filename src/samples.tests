@@ -1,5 +1,8 @@
 // A small scenario that several modules' tests share.
 import json
+import ./game { Game }
+import ./orders { Orders }
+import ./report { Report }
 import ./scenario { Scenario }
 
 // Two quiet months, and then two of flood. In month 3 the road to delta is closed.
@@ -35,3 +38,10 @@ pub const valley_json = `
   `
 
 pub fn valley() -> Scenario { json.decode<Scenario>(valley_json) }
+
+// Resolves a month. `given` is JSON that has the orders by depot.
+pub fn play(edit game: Game, given: Str = `{}`) -> Report {
+  orders = json.decode_strict<Map<Text, Orders>>(given)
+  for depot, its_orders in orders { its_orders.validate(game, depot) }
+  game.resolve(orders)
+}

@@ -77,8 +77,6 @@ pub fn World.validate(self, path: Str) {
   }
 }
 
-pub fn Road.touches(self, depot: Str) -> Bool { @between.0 == depot or @between.1 == depot }
-
 fn Road.joins(self, one: Str, other: Str) -> Bool {
   (@between.0 == one and @between.1 == other) or (@between.0 == other and @between.1 == one)
 }
