@@ -6,6 +6,7 @@ import ./orders { Orders }
 import ./report { Delivery, DepotReport, IncomingRequest, Outcome, Report }
 import ./scenario { Budget, Need, Scenario, Script }
 import ./shelf { Lot, Month, Shelf }
+import ./shortages { Unblamed, Unmet }
 import ./world { Name, World }
 
 // `month` is the one that's being planned. Once the script has run out, it's one past the last.
@@ -15,6 +16,7 @@ pub type Game {
   pub readonly month: Month,
   pub readonly budgets: Map<Text, Budget>,
   pub readonly stock: Stock,
+  unblamed: Unblamed,
 }
 
 pub Game is store.Row
@@ -30,7 +32,8 @@ pub fn Game.new(scenario: Scenario) -> Game {
 
   var budgets = Map<Text, Budget>()
   for depot, _ in scenario.world.depots { budgets[depot] = scenario.budgets.get(depot) else 0 }
-  Game { world: scenario.world, script: scenario.script, month: 1, budgets, stock }
+  unblamed: Unblamed = Map.of(stock.keys(), item => (item, []))
+  Game { world: scenario.world, script: scenario.script, month: 1, budgets, stock, unblamed }
 }
 
 pub fn Game.is_over(self) -> Bool { @month > @script.size }
@@ -63,8 +66,15 @@ pub fn Game.resolve(edit self, orders: Map<Text, Orders>) -> Report {
     if orders.get(depot) is some(given) { @carry_out(depot, given, delay, edit report) }
   }
 
-  @drive_trucks(events.closed_roads, edit report)
-  for need in events.needs { @meet(need, edit report) }
+  closed = @close_roads(events.closed_roads, edit report)
+  @drive_trucks(closed, edit report)
+
+  var unmet = List<Unmet>()
+  for need in events.needs {
+    if @meet(need, edit report) is some(lacking) { unmet.push(lacking) }
+  }
+
+  report.shortages = shortages.trace_all(unmet, @stock, @month, closed, edit @unblamed)
   @discard_expired(edit report)
   @month += 1
   report
@@ -84,6 +94,8 @@ fn Game.carry_out(edit self, depot: Str, orders: Orders, delay: Int, edit report
   for shipment in orders.send {
     months = @world.travel_time(depot, shipment.to) else panic("checked orders follow a road")
     arrives = @month + months + delay
+
+    // allow(slow-guard): it adds up one shelf's lots, which `send` goes through anyway.
     @stock[shipment.item].send(depot, shipment.to, shipment.quantity, @month, arrives)
   }
 
@@ -93,7 +105,8 @@ fn Game.carry_out(edit self, depot: Str, orders: Orders, delay: Int, edit report
   }
 }
 
-fn Game.drive_trucks(edit self, closed_roads: [Name], edit report: Report) {
+// Tells the depots at both ends of each closed road, and returns the routes that can't be driven.
+fn Game.close_roads(self, closed_roads: [Name], edit report: Report) -> Set<Route> {
   var closed = Set<Route>()
   for name, road in @world.roads {
     if not closed_roads.has(name) { continue }
@@ -103,6 +116,10 @@ fn Game.drive_trucks(edit self, closed_roads: [Name], edit report: Report) {
     }
   }
 
+  closed
+}
+
+fn Game.drive_trucks(edit self, closed: Set<Route>, edit report: Report) {
   for item in @stock.keys() {
     for cargo in @stock[item].drive(@month, closed) {
       Lot { quantity, good_through } = cargo.lot
@@ -112,22 +129,21 @@ fn Game.drive_trucks(edit self, closed_roads: [Name], edit report: Report) {
   }
 }
 
-fn Game.meet(edit self, need: Need, edit report: Report) {
-  parts = @world.parts_of(need.supply) else panic("a checked script needs only known supplies")
-  made = kits.assemble(edit @stock, need.depot, parts, need.quantity, @month)
-  outcome = Outcome {
-    supply: need.supply,
-    needed: need.quantity,
-    issued: made.kits,
-    lots: made.lots,
-  }
-
-  report.depots[need.depot].needs.push(outcome)
+// Issues what it can, and returns the rest of the need, if any.
+fn Game.meet(edit self, need: Need, edit report: Report) -> Unmet? {
+  Need { depot, supply, quantity: needed } = need
+  parts = @world.parts_of(supply) else panic("a checked script needs only known supplies")
+  made = kits.assemble(edit @stock, depot, parts, needed, @month)
+  report.depots[depot].needs.push(Outcome { supply, needed, issued: made.kits, lots: made.lots })
+  if made.kits == needed { return none }
+  Unmet { depot, supply, needed, short: needed - made.kits, parts }
 }
 
 fn Game.discard_expired(edit self, edit report: Report) {
   for item in @stock.keys() {
-    for waste in @stock[item].discard_expired(@month) {
+    wasted = @stock[item].discard_expired(@month)
+    shortages.remember_waste(edit @unblamed, item, wasted)
+    for waste in wasted {
       // A keeper doesn't see the trucks on their way, and so isn't told what expired on one.
       if not waste.on_truck {
         report.depots[waste.depot].discarded.push(ItemLot(item, waste.lot))

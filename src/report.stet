@@ -3,6 +3,7 @@ import json { Json }
 import ./kits { ItemLot }
 import ./orders { Orders }
 import ./shelf { Month }
+import ./shortages { Shortage }
 
 // A delivery from the supplier has no `from`.
 pub data Delivery is Json { from: Text?, item: Text, quantity: Int, good_through: Month }
@@ -23,4 +24,4 @@ pub data DepotReport is Json {
   requests: List<IncomingRequest> = [],
 }
 
-pub data Report { emergency: Bool, depots: Map<Text, DepotReport> }
+pub data Report { emergency: Bool, depots: Map<Text, DepotReport>, shortages: List<Shortage> = [] }

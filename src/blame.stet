@@ -1,0 +1,90 @@
+// Matches units that were missing with stock that could have taken their place.
+import json { Json }
+import server/store
+import ./shelf { Month }
+
+pub data OnShelf is Json { depot: Text }
+
+// `road_closed` is about the month of the shortage.
+pub data OnTruck is Json { from: Text?, to: Text, road_closed: Bool }
+
+// If `on_truck`, it expired on its way to `depot`.
+pub data Discarded is Json { depot: Text, good_through: Month, on_truck: Bool }
+
+pub type Place = shelf(OnShelf) | truck(OnTruck) | discarded(Discarded)
+pub Place is Json { tag = :member("type") }
+
+pub type Cause = late | out_of_date | elsewhere
+
+// How some stock relates to a depot that ran short. The closest link is first, and is blamed first.
+pub table Link      | cause: Cause {
+  on_its_way        | :late
+  expired_here      | :out_of_date
+  on_another_shelf  | :elsewhere
+  on_another_truck  | :elsewhere
+  expired_elsewhere | :out_of_date
+}
+
+// Stock on the depot's own shelf has no link, since it wasn't missing.
+fn Place.link_to(self, depot: Str) -> Link? {
+  match self {
+    :shelf(shelf) => if shelf.depot == depot { none } else { :on_another_shelf }
+    :truck(truck) => if truck.to == depot { :on_its_way } else { :on_another_truck }
+    :discarded(waste) => if waste.depot == depot { :expired_here } else { :expired_elsewhere }
+  }
+}
+
+// Units of one item that no shortage has been blamed on yet.
+pub data Suspect { place: Place, quantity: Size }
+
+pub data Finding is Json { cause: Cause, quantity: Int, place: Place }
+
+// The units of one item that a need lacked.
+pub type Gap {
+  pub readonly item: Text,
+  pub readonly missing: Size,
+  pub readonly causes: List<Finding> = [],
+  pub readonly never_bought: Size,
+}
+  // Every missing unit is accounted for, once.
+  claim @missing == @causes.sum(finding => finding.quantity) + @never_bought
+
+pub Gap is Json
+pub Gap is store.Row
+pub Gap is Equal
+
+pub fn Gap.new(item: Str, missing: Size) -> Gap { Gap { item, missing, never_bought: missing } }
+
+spec fn blamed(causes: [Finding], place: Place) -> Int {
+  causes.sum(finding => if finding.place == place { finding.quantity } else { 0 })
+}
+
+spec fn held(suspects: [Suspect], place: Place) -> Int {
+  suspects.sum(suspect => if suspect.place == place { suspect.quantity } else { 0 })
+}
+
+// Explains as much of a gap at `depot` as it can with the suspects that have this link to it.
+pub fn Gap.blame(edit self, depot: Str, link: Link, edit suspects: List<Suspect>) {
+  claim @missing == old @missing
+
+  // What's blamed is taken from the suspects, so it can't be blamed again.
+  claim every place: Place {
+    blamed(@causes, place) + held(suspects, place)
+      == blamed(old @causes, place) + held(old suspects, place)
+  }
+
+  for at in 0..suspects.size {
+    invariant @missing == @causes.sum(finding => finding.quantity) + @never_bought
+    invariant every place: Place {
+      blamed(@causes, place) + held(suspects, place)
+        == blamed(old @causes, place) + held(old suspects, place)
+    }
+
+    if @never_bought == 0 { break }
+    quantity = min(@never_bought, suspects[at].quantity)
+    if quantity == 0 or suspects[at].place.link_to(depot) != link { continue }
+    @causes.push(Finding { cause: link.cause, quantity, place: suspects[at].place })
+    @never_bought -= quantity
+    suspects[at].quantity -= quantity
+  }
+}

@@ -1,0 +1,64 @@
+import ./blame { Cause, Finding }
+import ./game { Game }
+import ./samples { play, valley }
+import ./scenario { Need }
+
+fn causes(gap: Gap) -> List<(Cause, Int)> { gap.causes.map(it => (it.cause, it.quantity)) }
+
+const water_to_delta = `{"hill": {"send": [{"to": "delta", "item": "water", "quantity": 7}]}}`
+
+test "a shortage is traced to stock that was late, out of date or elsewhere" {
+  var game = Game(valley())
+  expect play(edit game).shortages.is_empty()
+  _ = play(edit game, water_to_delta)
+
+  [shortage] = play(edit game).shortages else panic("delta alone runs short")
+  expect (shortage.depot, shortage.supply, shortage.short) == ("delta", "family", 10)
+  [water, tarps] = shortage.gaps else panic("both parts are lacking")
+  expect (water.item, water.missing, water.never_bought) == ("water", 20, 4)
+  expect water.causes == [
+    Finding {
+      cause: :late,
+      quantity: 7,
+      place: :truck(OnTruck { from: "hill", to: "delta", road_closed: true }),
+    },
+    Finding {
+      cause: :out_of_date,
+      quantity: 6,
+      place: :discarded(Discarded { depot: "delta", good_through: 2, on_truck: false }),
+    },
+    Finding { cause: :elsewhere, quantity: 3, place: :shelf(OnShelf { depot: "hill" }) },
+  ]
+
+  // Delta had 3 of the 10 tarps.
+  expect (tarps.missing, causes(tarps), tarps.never_bought) == (7, [(:elsewhere, 4)], 3)
+}
+
+test "discarded stock is blamed only once, and a part that was there isn't blamed at all" {
+  var game = Game(valley())
+  for _ in 1..=3 { _ = play(edit game) }
+  [water] = play(edit game).shortages[0].gaps else panic("delta has enough tarps")
+  expect causes(water) == [(:elsewhere, 4)]
+}
+
+test "a late truck explains the shortage where it's going, before any other" {
+  var scenario = valley()
+  scenario.script[2].needs.insert(0, Need { depot: "capital", supply: "water", quantity: 9 })
+  var game = Game(scenario)
+  _ = play(edit game)
+  _ = play(edit game, water_to_delta)
+
+  [capital, delta] = play(edit game).shortages else panic("two depots run short")
+  expect causes(capital.gaps[0]) == [(:elsewhere, 3)] and capital.gaps[0].never_bought == 6
+  expect causes(delta.gaps[0]) == [(:late, 7), (:out_of_date, 6)]
+}
+
+test "stock that's going to another depot, or expired at one, is blamed last" {
+  var scenario = valley()
+  scenario.script[2].needs = [Need { depot: "capital", supply: "water", quantity: 15 }]
+  var game = Game(scenario)
+  _ = play(edit game)
+  _ = play(edit game, water_to_delta)
+  expect causes(play(edit game).shortages[0].gaps[0])
+    == [(:elsewhere, 3), (:elsewhere, 7), (:out_of_date, 5)]
+}
