@@ -1,20 +1,30 @@
 // The stored data, and the rules that every change to it follows.
+import server/private_rows { Private }
 import server/saved_state { Tx }
 import server/store
+import ./game { Game }
 
 pub type Title = Text where 1 <= it.char_count() <= 120
 
 // Who takes part in an exercise. People are given by their member ids.
 pub data Exercise { title: Title, facilitator: Text }
 
-pub data ExerciseIndexes { facilitator: store.Index<Text> }
+pub fn Exercise.involves(self, member: Str) -> Bool { member == @facilitator }
+
+pub data ExerciseIndexes { facilitator: store.Index<Text>, people: store.Index<Text> }
 
 pub ExerciseIndexes is store.Indexes<Text, Exercise> {
-  fn add_keys(edit self, _id: Text, exercise: Exercise) { @facilitator.add(exercise.facilitator) }
+  fn add_keys(edit self, _id: Text, exercise: Exercise) {
+    @facilitator.add(exercise.facilitator)
+    @people.add(exercise.facilitator)
+  }
 }
 
+// Every key is or begins with an exercise's id, which is also the owner of each `Private` row. Only
+// access.stet can look inside those.
 pub type State {
   pub exercises: store.Table<Text, Exercise, store.InMemory, ExerciseIndexes> = store.Table(),
+  pub games: store.Table<Text, Private<Game>> = store.Table(),
 }
 
 pub State is store.Tables
@@ -22,8 +32,9 @@ pub State is store.Tables
 pub const database = saved_state.Database<State>.new()
 
 pub fn State.remove_exercise(edit self, id: Str) {
-  State { exercises: _ } = self  // A new table won't compile until it's listed here.
+  State { exercises: _, games: _ } = self  // A new table won't compile until it's listed here.
   @exercises.remove(id)
+  @games.remove(id)
 }
 
 // Deletes the exercises that a removed member ran. The library calls it as that member.
@@ -33,13 +44,15 @@ pub fn State.remove_member(edit self, edit tx: Tx, _member_id: Str) {
   }
 }
 
+fn State.is_run_by(self, id: Str, member: Str) -> Bool { @exercises.get(id)?.facilitator == member }
+
 pub State is saved_state.Stored {
   keeps_members = true
 
   // This runs after every change, whichever route or job made it. If a rule is broken, nothing is
   // saved.
   fn rules(before: State, after: State, edit tx: Tx) {
-    State { exercises } = after  // A new table won't compile until it's listed here.
+    State { exercises, games } = after  // A new table won't compile until it's listed here.
 
     by_facilitator = exercises.all_changes(before.exercises, (_, was, now) => {
       (was is none or was?.facilitator == tx.user_id)
@@ -47,6 +60,12 @@ pub State is saved_state.Stored {
     })
 
     tx.guard_rule("only its facilitator changes an exercise", by_facilitator)
+
+    own_games = games.all_changes(before.games, (id, _, _) => {
+      before.is_run_by(id, tx.user_id) or after.is_run_by(id, tx.user_id)
+    })
+
+    tx.guard_rule("only its facilitator changes a game", own_games)
 
     within_quota = exercises.all_new_values(
       before.exercises,

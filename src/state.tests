@@ -1,5 +1,6 @@
 // These tests break each rule in `State.rules` on purpose. The routes never do, so nothing else
 // would notice if a rule were weakened or removed.
+import ./samples { valley }
 
 // Returns whether the rules let `user_id` make this edit, starting from a State in which Ann runs
 // the exercise "flood".
@@ -14,6 +15,7 @@ fn is_allowed(user_id: Str, make_edit: fn(edit State)) -> Bool {
 
 fn add_exercise(edit state: State, id: Str, facilitator: Str) {
   state.exercises.put(id, Exercise { title: "Flood", facilitator })
+  state.games.put(id, Private(id, Game(valley())))
 }
 
 test "only its facilitator changes an exercise" {
@@ -21,6 +23,11 @@ test "only its facilitator changes an exercise" {
   expect not is_allowed("bo", state => state.remove_exercise("flood"))
   expect not is_allowed("bo", state => add_exercise(edit state, "flood", "bo"))
   expect not is_allowed("bo", state => add_exercise(edit state, "storm", "ann"))
+}
+
+test "only its facilitator changes a game" {
+  expect is_allowed("ann", state => state.games.remove("flood"))
+  expect not is_allowed("bo", state => state.games.remove("flood"))
 }
 
 test "a member runs at most 100 exercises" {
@@ -33,5 +40,5 @@ test "a removed member's exercises are deleted, and nobody else's are" {
   add_exercise(edit state, "flood", "ann")
   add_exercise(edit state, "storm", "bo")
   state.remove_member(edit tx, "ann")
-  expect state.exercises.all().keys() == ["storm"]
+  expect state.exercises.all().keys() == ["storm"] and state.games.all().keys() == ["storm"]
 }

@@ -10,6 +10,13 @@ data Login is Json { name: Text, password: Text }
 data Joined is Json { token: Text }
 data Summary is Json { id: Text }
 
+const smallest = `
+  {"title": "Flood", "scenario": {
+    "world": {"items": {"water": {"shelf_life": 3}}, "depots": {"capital": "national"}},
+    "script": [{}]
+  }}
+  `
+
 // Starts the server, and waits until it says that it's ready.
 fn start() -> exec.Child {
   program = settings.program("PROGRAM") else panic("PROGRAM isn't set")
@@ -25,7 +32,12 @@ fn main() {
   login = Login { name: "ann", password: "a long password" }
   token = api.post_json<Joined>("/join", json.encode(login)).token
   api.auth = web.bearer_from_secret(copy token, url)
-  _ = api.post_json<Summary>("/exercises", `{"title":"Flood"}`)
+  created = api.post_json<Summary>("/exercises", smallest)
+
+  // The exercise is really on the disk.
+  _ = exec.stop(server, :kill, 0s)
+  server = start()
+  if api.get_json<Summary>("/exercises/{created.id}") != created { panic("the exercise is lost") }
 
   // On Windows, :term is a kill.
   stopped = exec.stop(server, :term, 10s)

@@ -1,0 +1,66 @@
+// Who may see and do what. Handlers look inside a game only through these functions, and don't test
+// the caller themselves.
+import error
+import server/http { SignedIn }
+import server/private_rows { Reader }
+import server/saved_state { Tx }
+import ./game { Game }
+import ./shelf { Month }
+import ./state { Exercise, State }
+import ./world { World }
+
+// Someone who takes part in an exercise. The reader's owner is the exercise's id.
+pub check Viewer { reader: Reader, member: Text, pub readonly exercise: Exercise }
+
+// Someone else's exercise gets 404, as if it didn't exist.
+fn admit(state: State, member: Str, id: Str) -> Viewer {
+  claim if succeeds {
+    result.member == member
+      and result.reader.owner == id
+      and result.exercise.involves(member)
+      and state.exercises.row(id) == result.exercise
+  }
+
+  exercise = error.found(state.exercises.get(id))
+  if not exercise.involves(member) { fail error.not_found() }
+  Viewer { reader: private_rows.read_as(id), member, exercise }
+}
+
+pub fn viewer_for(state: State, caller: SignedIn<Text>, id: Str) -> Viewer {
+  admit(state, caller.id, id)
+}
+
+// Use this inside a change.
+pub fn writer_for(state: State, tx: Tx, id: Str) -> Viewer { admit(state, tx.user_id, id) }
+
+pub fn Viewer.id(self) -> Str { @reader.owner }
+
+pub fn Viewer.is_facilitator(self) -> Bool { @member == @exercise.facilitator }
+
+pub fn Viewer.must_facilitate(self) {
+  claim succeeds == (@member == @exercise.facilitator)
+
+  if not @is_facilitator() {
+    fail error.forbidden("only the facilitator may do that", code: "not_facilitator")
+  }
+}
+
+// Lends the whole game, so each caller has to limit what it gives out.
+fn Viewer.peek<R: Owned, E>(self, state: State, look: fn(Game) -> R fails E) -> R {
+  found = state.games.read(@id(), stored => {
+    look(stored.read(@reader) else panic("a game belongs to its exercise"))
+  })
+
+  found else panic("every exercise has a game")
+}
+
+// What everyone who takes part may know. `month` is none once the exercise is over.
+pub data Briefing { world: World, month: Month?, emergency: Bool }
+
+pub fn Viewer.briefing(self, state: State) -> Briefing {
+  @peek(state, game => Briefing {
+    world: game.world,
+    month: if game.is_over() { none } else { game.month },
+    emergency: game.is_emergency(),
+  })
+}
