@@ -62,3 +62,15 @@ test "stock that's going to another depot, or expired at one, is blamed last" {
   expect causes(play(edit game).shortages[0].gaps[0])
     == [(:elsewhere, 3), (:elsewhere, 7), (:out_of_date, 5)]
 }
+
+test "parts that wait for a depot's own incomplete kits aren't also blamed for another's shortage" {
+  var scenario = valley()
+  scenario.script[0].needs = [
+    Need { depot: "capital", supply: "water", quantity: 20 },
+    Need { depot: "hill", supply: "family", quantity: 3 },
+  ]
+
+  // Hill has no tarps, and its three kits would take 6 of its 10 water. Delta has 8.
+  var game = Game(scenario)
+  expect causes(play(edit game).shortages[0].gaps[0]) == [(:elsewhere, 8), (:elsewhere, 4)]
+}
