@@ -45,6 +45,12 @@ pub fn Viewer.must_facilitate(self) {
   }
 }
 
+pub fn Viewer.keeps(self, depot: Str) -> Bool { @exercise.keepers.get(depot) == @member }
+
+pub fn Viewer.must_find_depot(self, state: State, depot: Str) {
+  if not @peek(state, game => game.world.depots.has(depot)) { fail error.not_found() }
+}
+
 // Lends the whole game, so each caller has to limit what it gives out.
 fn Viewer.peek<R: Owned, E>(self, state: State, look: fn(Game) -> R fails E) -> R {
   found = state.games.read(@id(), stored => {

@@ -20,8 +20,16 @@ pub fn add_routes(edit router: http.Router<Text>) {
 
 type Role = facilitator | keeper
 
-// `month` is null once the exercise is over.
-pub data Summary { id: Text, title: Text, role: Role, month: Int?, emergency: Bool }
+// `my_depots` are those that the caller keeps, and `month` is null once the exercise is over.
+pub data Summary {
+  id: Text,
+  title: Text,
+  role: Role,
+  my_depots: List<Text>,
+  month: Int?,
+  emergency: Bool,
+}
+
 pub Summary is Json { writes_null = true }
 
 pub fn summarize(state: State, viewer: Viewer) -> Summary {
@@ -30,6 +38,7 @@ pub fn summarize(state: State, viewer: Viewer) -> Summary {
     id: viewer.id(),
     title: viewer.exercise.title,
     role: if viewer.is_facilitator() { :facilitator } else { :keeper },
+    my_depots: viewer.exercise.keepers.keys().filter(depot => viewer.keeps(depot)),
     month,
     emergency,
   }
@@ -63,12 +72,24 @@ fn list(caller: SignedIn<Text>, request: Request, wanted: Wanted) -> Listing {
   })
 }
 
-data Details is Json { summary: format.Flat<Summary>, world: World }
+// `keepers` has each keeper's name, by depot.
+data Details is Json { summary: format.Flat<Summary>, keepers: Map<Text, Text>, world: World }
 
 fn show(caller: SignedIn<Text>, request: Request, id: Str) -> Details {
+  accounts = database.members()
   database.read(request, state => {
     viewer = access.viewer_for(state, caller, id)
-    Details { summary: format.Flat(summarize(state, viewer)), world: viewer.briefing(state).world }
+
+    // A keeper who has just deleted their account has no name, and their depot is about to be
+    // freed.
+    names = viewer.exercise.keepers.filter_map(
+      (depot, keeper) => (copy depot, (try accounts.get(keeper)).name)
+    )
+    Details {
+      summary: format.Flat(summarize(state, viewer)),
+      keepers: Map.of_pairs(names),
+      world: viewer.briefing(state).world,
+    }
   })
 }
 

@@ -13,6 +13,7 @@ import server/saved_state
 import ./access
 import ./accounts
 import ./exercises
+import ./keepers
 import ./state { database }
 
 // A saved game can only be read for someone who takes part in its exercise.
@@ -21,6 +22,7 @@ claim never uses private_rows.read_as except [access.viewer_for, access.writer_f
 fn add_routes(edit router: http.Router<Text>) {
   accounts.add_routes(edit router)
   exercises.add_routes(edit router)
+  keepers.add_routes(edit router)
   router.health("/healthz", () => true)
 }
 

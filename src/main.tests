@@ -11,11 +11,6 @@ fn sign_up(name: Str) -> TestClient {
   as_user(name).with_login(anonymous().post("/join", "name={name}&password={name}+password", :form))
 }
 
-fn log_in(name: Str) -> TestClient {
-  as_user(name)
-    .with_login(anonymous().post("/login", "name={name}&password={name}+password", :form))
-}
-
 fn new_exercise(title: Str) -> Text {
   "\{\"title\":{json.quote(title)},\"scenario\":{valley_json}}"
 }
@@ -51,6 +46,54 @@ test "a scenario that can't be played is refused, with the field at fault" with 
   })
 }
 
+fn appoint(facilitator: TestClient, exercise: Str, depot: Str, name: Str) -> Int {
+  body = json.object().put("name", name).finish()
+  facilitator.put("{exercise}/depots/{depot}/keeper", body).status()
+}
+
+// An exercise that Ann runs, where Bo keeps hill and Cy keeps delta.
+data Team { exercise: Text, ann: TestClient, bo: TestClient, cy: TestClient }
+
+fn set_up_team() -> Team {
+  (ann, bo, cy) = (sign_up("ann"), sign_up("bo"), sign_up("cy"))
+  exercise = create(ann)
+  expect appoint(ann, exercise, "hill", "bo") == 204
+    and appoint(ann, exercise, "delta", "cy") == 204
+  Team { exercise, ann, bo, cy }
+}
+
+test "only the facilitator appoints keepers, and one who's replaced or leaves is shut out"
+    with scenarios {
+  with_server(() => {
+    Team { exercise, ann, bo, cy } = set_up_team()
+    expect bo.get("/exercises").json_at("exercises.0.my_depots") == `["hill"]`
+    expect bo.get(exercise).json_at("keepers") == `{"hill":"bo","delta":"cy"}`
+    expect appoint(bo, exercise, "capital", "bo") == 403 and bo.delete(exercise).status() == 403
+    expect bo.delete("{exercise}/depots/delta/keeper").status() == 403
+    expect appoint(ann, exercise, "moon", "bo") == 404
+      and appoint(ann, exercise, "hill", "zed") == 400
+
+    expect appoint(ann, exercise, "hill", "ann") == 204
+    expect cy.delete("{exercise}/depots/delta/keeper").status() == 204
+    for gone in [bo, cy] {
+      expect gone.get(exercise).status() == 404
+        and gone.get("/exercises").int_at("exercises.size") == 0
+    }
+  })
+}
+
+test "deleting an account frees its depots, and deletes the exercises that it ran" with scenarios {
+  with_server(() => {
+    Team { exercise, ann, bo, cy } = set_up_team()
+    expect bo.delete("/me").status() == 204
+    wait(1m)
+    expect cy.get(exercise).json_at("keepers") == `{"delta":"cy"}`
+    expect ann.delete("/me").status() == 204
+    wait(1m)
+    expect cy.get(exercise).status() == 404
+  })
+}
+
 test "an old session needs the password to delete the account" with scenarios {
   with_server(() => {
     ann = sign_up("ann")
@@ -63,14 +106,21 @@ test "an old session needs the password to delete the account" with scenarios {
 // The next two tests find each route by themselves. If they can't make a request work, send that
 // route one here.
 fn set_up_customer(name: Str) -> Customer {
-  (owner, spare) = (sign_up(name), log_in(name))
-  _ = create(owner)
-  Customer { people: [owner], leavers: [(spare, spare.new_request("POST", "/logout", ""))] }
+  (facilitator, keeper, spare) = (sign_up(name), sign_up("{name}-keeper"), sign_up("{name}-spare"))
+  exercise = create(facilitator)
+  expect appoint(facilitator, exercise, "hill", keeper.name) == 204
+  expect appoint(facilitator, exercise, "delta", spare.name) == 204
+  dismissal = facilitator.new_request("DELETE", "{exercise}/depots/delta/keeper", "")
+  Customer { people: [facilitator, keeper], leavers: [(spare, dismissal)] }
 }
 
 test "each route keeps exercises apart" with scenarios {
   set_time_limit(5m)
-  access_test.run(with_server, set_up_customer)
+
+  // Members don't belong to an exercise, so any facilitator may appoint any of them by name.
+  access_test.run(with_server, set_up_customer, [
+    :shared_input("PUT /exercises/:id/depots/:depot/keeper", "name"),
+  ])
 }
 
 // This sends thousands of generated requests, and fails if one breaks a rule in state.stet, causes

@@ -6,17 +6,26 @@ import ./game { Game }
 
 pub type Title = Text where 1 <= it.char_count() <= 120
 
-// Who takes part in an exercise. People are given by their member ids.
-pub data Exercise { title: Title, facilitator: Text }
+// Who takes part in an exercise. People are given by their member ids, and `keepers` is by depot.
+pub data Exercise { title: Title, facilitator: Text, keepers: Map<Text, Text> = Map() }
 
-pub fn Exercise.involves(self, member: Str) -> Bool { member == @facilitator }
+pub fn Exercise.involves(self, member: Str) -> Bool {
+  member == @facilitator or @keepers.any((_, keeper) => keeper == member)
+}
+
+// Whether `now` is this exercise with nothing changed, except that `member` may have left depots.
+fn Exercise.is_left_by(self, member: Str, now: Exercise) -> Bool {
+  now == Exercise { ..self, keepers: now.keepers }
+    and now.keepers.all((depot, keeper) => @keepers.get(depot) == keeper)
+    and @keepers.all((depot, keeper) => keeper == member or now.keepers.has(depot))
+}
 
 pub data ExerciseIndexes { facilitator: store.Index<Text>, people: store.Index<Text> }
 
 pub ExerciseIndexes is store.Indexes<Text, Exercise> {
   fn add_keys(edit self, _id: Text, exercise: Exercise) {
     @facilitator.add(exercise.facilitator)
-    @people.add(exercise.facilitator)
+    for person in Set.of(exercise.keepers.values() + [exercise.facilitator]) { @people.add(person) }
   }
 }
 
@@ -37,10 +46,15 @@ pub fn State.remove_exercise(edit self, id: Str) {
   @games.remove(id)
 }
 
-// Deletes the exercises that a removed member ran. The library calls it as that member.
+// Deletes the exercises that a removed member ran, and frees the depots that they kept. The
+// library calls it as that member.
 pub fn State.remove_member(edit self, edit tx: Tx, _member_id: Str) {
   for id in @exercises.all_with_key(it => it.facilitator, tx.user_id).keys() {
     @remove_exercise(id)
+  }
+
+  for id in @exercises.all_with_key(it => it.people, tx.user_id).keys() {
+    _ = @exercises.update(id, it => it.keepers.retain((_, keeper) => keeper != tx.user_id))
   }
 }
 
@@ -55,11 +69,18 @@ pub State is saved_state.Stored {
     State { exercises, games } = after  // A new table won't compile until it's listed here.
 
     by_facilitator = exercises.all_changes(before.exercises, (_, was, now) => {
+      if was is some(earlier) and now is some(later) and earlier.is_left_by(tx.user_id, later) {
+        return true
+      }
+
       (was is none or was?.facilitator == tx.user_id)
         and (now is none or now?.facilitator == tx.user_id)
     })
 
-    tx.guard_rule("only its facilitator changes an exercise", by_facilitator)
+    tx.guard_rule(
+      "only its facilitator changes an exercise, but a keeper may leave",
+      by_facilitator,
+    )
 
     own_games = games.all_changes(before.games, (id, _, _) => {
       before.is_run_by(id, tx.user_id) or after.is_run_by(id, tx.user_id)

@@ -3,7 +3,7 @@
 import ./samples { valley }
 
 // Returns whether the rules let `user_id` make this edit, starting from a State in which Ann runs
-// the exercise "flood".
+// the exercise "flood", where Bo keeps hill and Cy keeps delta.
 fn is_allowed(user_id: Str, make_edit: fn(edit State)) -> Bool {
   var before = State {}
   add_exercise(edit before, "flood", "ann")
@@ -14,7 +14,8 @@ fn is_allowed(user_id: Str, make_edit: fn(edit State)) -> Bool {
 }
 
 fn add_exercise(edit state: State, id: Str, facilitator: Str) {
-  state.exercises.put(id, Exercise { title: "Flood", facilitator })
+  keepers: Map<Text, Text> = Map.of_pairs([("hill", "bo"), ("delta", "cy")])
+  state.exercises.put(id, Exercise { title: "Flood", facilitator, keepers })
   state.games.put(id, Private(id, Game(valley())))
 }
 
@@ -23,6 +24,21 @@ test "only its facilitator changes an exercise" {
   expect not is_allowed("bo", state => state.remove_exercise("flood"))
   expect not is_allowed("bo", state => add_exercise(edit state, "flood", "bo"))
   expect not is_allowed("bo", state => add_exercise(edit state, "storm", "ann"))
+}
+
+fn set_keeper(edit state: State, depot: Str, keeper: Str?) {
+  _ = state.exercises.update("flood", exercise => match keeper {
+    some(member) => exercise.keepers[depot] = member
+    none => exercise.keepers.retain((kept, _) => kept != depot)
+  })
+}
+
+test "a keeper may leave, but not appoint or dismiss anyone" {
+  expect is_allowed("bo", state => set_keeper(edit state, "hill", none))
+  expect not is_allowed("bo", state => set_keeper(edit state, "delta", none))
+  expect not is_allowed("bo", state => set_keeper(edit state, each("capital", "delta"), "bo"))
+  expect not is_allowed("bo", state => set_keeper(edit state, "hill", "cy"))
+  expect is_allowed("ann", state => set_keeper(edit state, "delta", "bo"))
 }
 
 test "only its facilitator changes a game" {
