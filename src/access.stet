@@ -4,7 +4,8 @@ import error
 import server/http { SignedIn }
 import server/private_rows { Reader }
 import server/saved_state { Tx }
-import ./game { Game }
+import ./game { Game, Holdings }
+import ./orders { Orders }
 import ./shelf { Month }
 import ./state { Exercise, State }
 import ./world { World }
@@ -68,5 +69,45 @@ pub fn Viewer.briefing(self, state: State) -> Briefing {
     world: game.world,
     month: if game.is_over() { none } else { game.month },
     emergency: game.is_emergency(),
+  })
+}
+
+// The facilitator sees everything, and so does every keeper once the exercise is over.
+fn Viewer.sees_everything(self, game: Game) -> Bool {
+  claim result == (@member == @exercise.facilitator or game.month > game.script.size)
+
+  @is_facilitator() or game.is_over()
+}
+
+fn Viewer.must_see(self, state: State, depot: Str) {
+  @must_find_depot(state, depot)
+  if not @keeps(depot) and not @peek(state, game => @sees_everything(game)) { fail not_keeper() }
+}
+
+fn not_keeper() -> error.Error {
+  error.forbidden("you don't keep that depot", code: "not_keeper")
+}
+
+pub fn Viewer.holdings(self, state: State, depot: Str) -> Holdings {
+  @must_see(state, depot)
+  @peek(state, game => game.holdings(depot))
+}
+
+// Returns the orders that a depot has given for the current month.
+pub fn Viewer.orders(self, state: State, depot: Str) -> Orders? {
+  @must_see(state, depot)
+  stored = try state.orders.get((@id(), depot))
+  stored.read(@reader) else panic("orders belong to their exercise")
+}
+
+// Fails unless the viewer may give these orders now. Even the facilitator has to keep the depot.
+pub fn Viewer.check_orders(self, state: State, depot: Str, month: Month, given: Orders) {
+  claim if succeeds { @exercise.keepers.get(depot) == @member }
+
+  @must_find_depot(state, depot)
+  if not @keeps(depot) { fail not_keeper() }
+  @peek(state, game => {
+    game.must_be_in(month)
+    given.validate(game, depot)
   })
 }

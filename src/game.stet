@@ -1,4 +1,5 @@
 // The true state of an exercise, which no keeper sees whole, and how a month is resolved.
+import error
 import server/store
 import ./kits { ItemLot, Stock }
 import ./ledger { Ledger, Route }
@@ -39,6 +40,24 @@ pub fn Game.new(scenario: Scenario) -> Game {
 pub fn Game.is_over(self) -> Bool { @month > @script.size }
 
 pub fn Game.is_emergency(self) -> Bool { not @is_over() and @script[@month - 1].emergency }
+
+pub fn Game.must_be_in(self, month: Month) {
+  claim succeeds == (month == @month and month <= @script.size)
+
+  if @is_over() { fail error.conflict("the exercise is over", code: "over") }
+  if month != @month {
+    fail error.conflict("this is month {@month}", code: "wrong_month")
+  }
+}
+
+// What one depot has. `shelves` lists every item, with the earliest lot to expire first.
+pub data Holdings { budget: Int, shelves: Map<Text, List<Lot>> }
+
+pub fn Game.holdings(self, depot: Str) -> Holdings {
+  var shelves = Map<Text, List<Lot>>()
+  for item, ledger in @stock { shelves[item] = ledger.lots_at(depot) }
+  Holdings { budget: @budgets[depot], shelves }
+}
 
 // Plays the current month. `orders` has those that were given, by depot, and each has to have
 // passed `validate` in this month.

@@ -12,6 +12,7 @@ import server/private_rows
 import server/saved_state
 import ./access
 import ./accounts
+import ./depots
 import ./exercises
 import ./keepers
 import ./state { database }
@@ -23,6 +24,7 @@ fn add_routes(edit router: http.Router<Text>) {
   accounts.add_routes(edit router)
   exercises.add_routes(edit router)
   keepers.add_routes(edit router)
+  depots.add_routes(edit router)
   router.health("/healthz", () => true)
 }
 

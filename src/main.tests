@@ -3,6 +3,7 @@ import json
 import server/access_test { Customer }
 import server/request_search
 import server/scenarios { TestClient, anonymous, as_user, day, kill, start, wait }
+import ./orders { Appeal, Orders, Purchase, Shipment }
 import ./samples { valley_json }
 
 fn with_server(scenario: fn()) { scenarios.run(main, scenario) }
@@ -94,6 +95,38 @@ test "deleting an account frees its depots, and deletes the exercises that it ra
   })
 }
 
+fn sending_water(quantity: Int) -> Text {
+  json.encode(Orders { send: [Shipment { to: "delta", item: "water", quantity }] })
+}
+
+test "a keeper sees and commands only their own depot" with scenarios {
+  with_server(() => {
+    Team { exercise, ann, bo, cy } = set_up_team()
+    hill = "{exercise}/depots/hill"
+    expect bo.get(hill).json_at("shelves")
+      == `{"water":[{"quantity":10,"good_through":6}],"tarp":[]}`
+    expect cy.get(hill).status() == 403 and ann.get(hill).body == bo.get(hill).body
+    for other in [ann, cy] {
+      expect other.put("{hill}/orders/1", sending_water(1)).status() == 403
+    }
+
+    expect bo.get(hill).json_at("orders") == "null"
+  })
+}
+
+test "new orders replace the month's earlier ones, unless they're refused" with scenarios {
+  with_server(() => {
+    Team { exercise, bo, .. } = set_up_team()
+    hill = "{exercise}/depots/hill"
+    expect bo.put("{hill}/orders/1", sending_water(10)).status() == 204
+    expect bo.put("{hill}/orders/1", sending_water(7)).status() == 204
+    expect bo.put("{hill}/orders/1", sending_water(11)).text_at("field") == "send[0].quantity"
+    expect bo.put("{hill}/orders/1", sending_water(1).replace("1", "-1")).status() == 400
+    expect bo.put("{hill}/orders/2", sending_water(1)).text_at("error") == "wrong_month"
+    expect bo.get(hill).json_at("orders") == sending_water(7)
+  })
+}
+
 test "an old session needs the password to delete the account" with scenarios {
   with_server(() => {
     ann = sign_up("ann")
@@ -107,9 +140,22 @@ test "an old session needs the password to delete the account" with scenarios {
 // route one here.
 fn set_up_customer(name: Str) -> Customer {
   (facilitator, keeper, spare) = (sign_up(name), sign_up("{name}-keeper"), sign_up("{name}-spare"))
-  exercise = create(facilitator)
+
+  // A leak is recognized by the customer's name, so an item is named after them.
+  item = "{name}-water"
+  id = facilitator.post("/exercises", new_exercise(name).replace("water", item)).text_at("id")
+  exercise = "/exercises/{id}"
+  expect appoint(facilitator, exercise, "capital", facilitator.name) == 204
   expect appoint(facilitator, exercise, "hill", keeper.name) == 204
   expect appoint(facilitator, exercise, "delta", spare.name) == 204
+
+  orders = json.encode(Orders {
+    buy: [Purchase { item, quantity: 2 }, Purchase { item: "tarp", quantity: 1 }],
+    send: List.filled(2, Shipment { to: "hill", item: "tarp", quantity: 1 }),
+    request: List.filled(2, Appeal { to: "hill", item, quantity: 1 }),
+  })
+
+  expect facilitator.put("{exercise}/depots/capital/orders/1", orders).status() == 204
   dismissal = facilitator.new_request("DELETE", "{exercise}/depots/delta/keeper", "")
   Customer { people: [facilitator, keeper], leavers: [(spare, dismissal)] }
 }

@@ -3,6 +3,7 @@ import server/private_rows { Private }
 import server/saved_state { Tx }
 import server/store
 import ./game { Game }
+import ./orders { Orders }
 
 pub type Title = Text where 1 <= it.char_count() <= 120
 
@@ -34,6 +35,9 @@ pub ExerciseIndexes is store.Indexes<Text, Exercise> {
 pub type State {
   pub exercises: store.Table<Text, Exercise, store.InMemory, ExerciseIndexes> = store.Table(),
   pub games: store.Table<Text, Private<Game>> = store.Table(),
+
+  // The current month's, by depot.
+  pub orders: store.Table<(Text, Text), Private<Orders>> = store.Table(),
 }
 
 pub State is store.Tables
@@ -41,9 +45,11 @@ pub State is store.Tables
 pub const database = saved_state.Database<State>.new()
 
 pub fn State.remove_exercise(edit self, id: Str) {
-  State { exercises: _, games: _ } = self  // A new table won't compile until it's listed here.
+  // A new table won't compile until it's listed here.
+  State { exercises: _, games: _, orders: _ } = self
   @exercises.remove(id)
   @games.remove(id)
+  _ = @orders.remove_range(:under(id))
 }
 
 // Deletes the exercises that a removed member ran, and frees the depots that they kept. The
@@ -66,7 +72,7 @@ pub State is saved_state.Stored {
   // This runs after every change, whichever route or job made it. If a rule is broken, nothing is
   // saved.
   fn rules(before: State, after: State, edit tx: Tx) {
-    State { exercises, games } = after  // A new table won't compile until it's listed here.
+    State { exercises, games, orders } = after  // A new table won't compile until it's listed here.
 
     by_facilitator = exercises.all_changes(before.exercises, (_, was, now) => {
       if was is some(earlier) and now is some(later) and earlier.is_left_by(tx.user_id, later) {
@@ -87,6 +93,14 @@ pub State is saved_state.Stored {
     })
 
     tx.guard_rule("only its facilitator changes a game", own_games)
+
+    // The facilitator's changes remove orders, when they resolve a month or delete the exercise.
+    by_keeper = orders.all_changes(before.orders, ((id, depot), _, now) => {
+      if now is none { return before.is_run_by(id, tx.user_id) }
+      before.exercises.get(id) is some(exercise) and exercise.keepers.get(depot) == tx.user_id
+    })
+
+    tx.guard_rule("only its keeper gives a depot's orders", by_keeper)
 
     within_quota = exercises.all_new_values(
       before.exercises,

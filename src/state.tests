@@ -6,7 +6,7 @@ import ./samples { valley }
 // the exercise "flood", where Bo keeps hill and Cy keeps delta.
 fn is_allowed(user_id: Str, make_edit: fn(edit State)) -> Bool {
   var before = State {}
-  add_exercise(edit before, "flood", "ann")
+  add_played(edit before, "flood", "ann")
   var after = copy before, tx = saved_state.fake_tx(user_id, Moment.epoch())
   make_edit(edit after)
   saved_state.run_rules(before, after, edit tx)
@@ -17,6 +17,12 @@ fn add_exercise(edit state: State, id: Str, facilitator: Str) {
   keepers: Map<Text, Text> = Map.of_pairs([("hill", "bo"), ("delta", "cy")])
   state.exercises.put(id, Exercise { title: "Flood", facilitator, keepers })
   state.games.put(id, Private(id, Game(valley())))
+}
+
+// Adds an exercise that's being played, so that every table has a row of it.
+fn add_played(edit state: State, id: Str, facilitator: Str) {
+  add_exercise(edit state, id, facilitator)
+  state.orders.put((id, "delta"), Private(id, Orders {}))
 }
 
 test "only its facilitator changes an exercise" {
@@ -46,6 +52,13 @@ test "only its facilitator changes a game" {
   expect not is_allowed("bo", state => state.games.remove("flood"))
 }
 
+test "only its keeper gives a depot's orders" {
+  orders = Private("flood", Orders {})
+  expect is_allowed("bo", state => state.orders.put(("flood", "hill"), orders))
+  expect not is_allowed(each("ann", "cy"), state => state.orders.put(("flood", "hill"), orders))
+  expect not is_allowed("bo", state => state.orders.remove(("flood", "delta")))
+}
+
 test "a member runs at most 100 exercises" {
   expect is_allowed("ann", state => for i in 1..100 { add_exercise(edit state, "{i}", "ann") })
   expect not is_allowed("ann", state => for i in 1..101 { add_exercise(edit state, "{i}", "ann") })
@@ -53,8 +66,9 @@ test "a member runs at most 100 exercises" {
 
 test "a removed member's exercises are deleted, and nobody else's are" {
   var state = State {}, tx = saved_state.fake_tx("ann", Moment.epoch())
-  add_exercise(edit state, "flood", "ann")
-  add_exercise(edit state, "storm", "bo")
+  add_played(edit state, "flood", "ann")
+  add_played(edit state, "storm", "bo")
   state.remove_member(edit tx, "ann")
   expect state.exercises.all().keys() == ["storm"] and state.games.all().keys() == ["storm"]
+  expect state.orders.all().keys() == [("storm", "delta")]
 }
