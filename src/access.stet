@@ -6,6 +6,7 @@ import server/private_rows { Reader }
 import server/saved_state { Tx }
 import ./game { Game, Holdings }
 import ./orders { Orders }
+import ./report { DepotReport, Report }
 import ./shelf { Month }
 import ./state { Exercise, State }
 import ./world { World }
@@ -79,6 +80,17 @@ fn Viewer.sees_everything(self, game: Game) -> Bool {
   @is_facilitator() or game.is_over()
 }
 
+pub fn Viewer.whole_game<R: Owned, E>(self, state: State, look: fn(Game) -> R fails E) -> R {
+  @must_see_everything(state)
+  @peek(state, look)
+}
+
+fn Viewer.must_see_everything(self, state: State) {
+  if not @peek(state, game => @sees_everything(game)) {
+    fail error.forbidden("that's hidden until the exercise is over", code: "hidden")
+  }
+}
+
 fn Viewer.must_see(self, state: State, depot: Str) {
   @must_find_depot(state, depot)
   if not @keeps(depot) and not @peek(state, game => @sees_everything(game)) { fail not_keeper() }
@@ -98,6 +110,18 @@ pub fn Viewer.orders(self, state: State, depot: Str) -> Orders? {
   @must_see(state, depot)
   stored = try state.orders.get((@id(), depot))
   stored.read(@reader) else panic("orders belong to their exercise")
+}
+
+// Returns none if that month hasn't been resolved.
+pub fn Viewer.depot_report(self, state: State, depot: Str, month: Int) -> DepotReport? {
+  @must_see(state, depot)
+  @peek_at_report(state, month, report => copy report.depots[depot])
+}
+
+fn Viewer.peek_at_report<R: Owned>(self, state: State, month: Int, look: fn(Report) -> R) -> R? {
+  state.reports.read((@id(), month), stored => {
+    look(stored.read(@reader) else panic("a report belongs to its exercise"))
+  })
 }
 
 // Fails unless the viewer may give these orders now. Even the facilitator has to keep the depot.

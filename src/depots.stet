@@ -1,26 +1,30 @@
 // The routes that a keeper plays with.
+import error
 import json { Json }
 import server/http { Request, Response, SignedIn }
 import server/private_rows { Private }
 import server/verbs { Verbs }
 import ./access
 import ./orders { Orders }
+import ./report { DepotReport, IncomingRequest }
 import ./shelf { Lot, Month }
 import ./state { database }
 
 pub fn add_routes(edit router: http.Router<Text>) {
   router.read("GET /exercises/:id/depots/:depot", show)
+  router.read("GET /exercises/:id/depots/:depot/reports/:month", show_report)
 
   // allow(mass-assignment): every field of Orders is the keeper's to set.
   router.write("PUT /exercises/:id/depots/:depot/orders/:month", give_orders)
 }
 
-// `orders` is null until this month's have been given.
+// `requests` were made last month, and `orders` is null until this month's have been given.
 data DepotView {
   month: Int?,
   emergency: Bool,
   budget: Int,
   shelves: Map<Text, List<Lot>>,
+  requests: List<IncomingRequest>,
   orders: Orders?,
 }
 
@@ -31,13 +35,27 @@ fn show(caller: SignedIn<Text>, request: Request, id: Str, depot: Str) -> DepotV
     viewer = access.viewer_for(state, caller, id)
     holdings = viewer.holdings(state, depot)
     briefing = viewer.briefing(state)
+    last_report = viewer.depot_report(state, depot, state.reports.count_under(id))
     DepotView {
       month: briefing.month,
       emergency: briefing.emergency,
       budget: holdings.budget,
       shelves: holdings.shelves,
+      requests: if last_report is some(report) { report.requests } else { [] },
       orders: viewer.orders(state, depot),
     }
+  })
+}
+
+fn show_report(
+  caller: SignedIn<Text>,
+  request: Request,
+  id: Str,
+  depot: Str,
+  month: Month,
+) -> DepotReport {
+  database.read(request, state => {
+    error.found(access.viewer_for(state, caller, id).depot_report(state, depot, month))
   })
 }
 

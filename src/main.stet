@@ -16,6 +16,7 @@ import ./depots
 import ./exercises
 import ./keepers
 import ./state { database }
+import ./turns
 
 // A saved game can only be read for someone who takes part in its exercise.
 claim never uses private_rows.read_as except [access.viewer_for, access.writer_for]
@@ -25,6 +26,7 @@ fn add_routes(edit router: http.Router<Text>) {
   exercises.add_routes(edit router)
   keepers.add_routes(edit router)
   depots.add_routes(edit router)
+  turns.add_routes(edit router)
   router.health("/healthz", () => true)
 }
 

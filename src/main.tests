@@ -1,8 +1,9 @@
 // These tests run the real server on a simulated network, disk and clock.
 import json
+import tasks
 import server/access_test { Customer }
 import server/request_search
-import server/scenarios { TestClient, anonymous, as_user, day, kill, start, wait }
+import server/scenarios { Reply, TestClient, anonymous, as_user, day, kill, start, wait }
 import ./orders { Appeal, Orders, Purchase, Shipment }
 import ./samples { valley_json }
 
@@ -127,6 +128,119 @@ test "new orders replace the month's earlier ones, unless they're refused" with 
   })
 }
 
+fn resolve(facilitator: TestClient, exercise: Str, month: Int) -> Reply {
+  facilitator.post("{exercise}/months/{month}/resolve", "")
+}
+
+test "a request is seen the next month, and the shipment that answers it arrives by road"
+    with scenarios {
+  with_server(() => {
+    Team { exercise, ann, bo, cy } = set_up_team()
+    (hill, delta) = ("{exercise}/depots/hill", "{exercise}/depots/delta")
+    appeal = `{"request":[{"to":"hill","item":"water","quantity":6}]}`
+    expect cy.put("{delta}/orders/1", appeal).status() == 204
+    expect bo.get(hill).json_at("requests") == "[]" and resolve(bo, exercise, 1).status() == 403
+
+    expect resolve(ann, exercise, 1).int_at("month") == 2
+    expect bo.get(hill).json_at("requests") == `[{"from":"delta","item":"water","quantity":6}]`
+    expect cy.get(delta).json_at("orders") == "null"
+    expect bo.put("{hill}/orders/2", sending_water(6)).status() == 204
+    for month in 2..=4 { expect resolve(ann, exercise, month).status() == 200 }
+
+    expect cy.get("{delta}/reports/3").json_at("closed_roads") == `["causeway"]`
+    expect cy.get("{delta}/reports/4").int_at("delivered.0.quantity") == 6
+    expect cy.get("{delta}/reports/4").int_at("needs.0.issued") == 2
+    expect cy.get("{delta}/reports/5").status() == 404
+  })
+}
+
+test "when the script runs out, play stops and every depot is open to view" with scenarios {
+  with_server(() => {
+    Team { exercise, ann, bo, cy } = set_up_team()
+    hill = "{exercise}/depots/hill"
+    for month in 1..=3 { expect resolve(ann, exercise, month).status() == 200 }
+    expect cy.get("{hill}/reports/1").status() == 403
+    expect resolve(ann, exercise, 4).json_at("month") == "null"
+    expect cy.get("{hill}/reports/1").status() == 200 and cy.get(hill).status() == 200
+    expect resolve(ann, exercise, 5).text_at("error") == "over"
+    expect bo.put("{hill}/orders/{each(4, 5)}", `{}`).text_at("error") == "over"
+  })
+}
+
+// With `only: []` there are no faults, and just the order of the server's tasks changes.
+test "a month is resolved once, and orders that race it are carried out or refused" with scenarios {
+  with_server(() => {
+    Team { exercise, ann, bo, .. } = set_up_team()
+    hill = "{exercise}/depots/hill"
+    statuses = simulate(only: [], () => tasks.map_index(3, i => {
+      reply = if i == 0 {
+        bo.put("{hill}/orders/1", sending_water(4))
+      } else {
+        resolve(ann, exercise, 1)
+      }
+
+      reply.status()
+    }))
+
+    expect statuses[0] is 204 | 409 and statuses[1..].sorted() == [200, 409]
+    view = bo.get(hill)
+    expect view.int_at("month") == 2 and view.json_at("orders") == "null"
+    expect view.int_at("shelves.water.0.quantity") == if statuses[0] == 204 { 6 } else { 10 }
+  })
+}
+
+// This runs many times, each with a different crash, power loss or disk fault inside `simulate`.
+test "whatever fails, a month is resolved whole or not at all" with scenarios {
+  with_server(() => {
+    Team { exercise, ann, bo, .. } = set_up_team()
+    hill = "{exercise}/depots/hill"
+    expect bo.put("{hill}/orders/1", sending_water(4)).status() == 204
+    reply = simulate(() => resolve(ann, exercise, 1))
+
+    was_saved = bo.get(hill).int_at("month") == 2
+    if reply.end is :status(200) { expect was_saved }
+    expect resolve(ann, exercise, 1).status() == if was_saved { 409 } else { 200 }
+    expect bo.get(hill).int_at("shelves.water.0.quantity") == 6
+    expect bo.get("{hill}/reports/1").json_at("orders") == sending_water(4)
+  })
+}
+
+// Plays the first month of an exercise, and returns all that delta's keeper is sent about it.
+fn seen_from_delta(team: Team, body: Str, hill_orders: Str) -> List<Text> {
+  Team { ann, bo, cy, .. } = team
+  id = ann.post("/exercises", body).text_at("id")
+  exercise = "/exercises/{id}"
+  expect appoint(ann, exercise, "hill", "bo") == 204
+    and appoint(ann, exercise, "delta", "cy") == 204
+  expect bo.put("{exercise}/depots/hill/orders/1", hill_orders).status() == 204
+
+  var paths: List<Text> = [""]
+  for depot in ["hill", "delta"] {
+    paths.append(["/depots/{depot}", "/depots/{depot}/reports/1"])
+  }
+
+  var replies = paths.map(path => cy.get("{exercise}{path}"))
+  expect resolve(ann, exercise, 1).status() == 200
+  replies.append(paths.map(path => cy.get("{exercise}{path}")))
+  replies.push(cy.put("{exercise}/depots/hill/orders/2", sending_water(10)))
+  replies.map(reply => "{reply.status()} {reply.body.replace(id, "")}")
+}
+
+// two_worlds tries every word of a scene in every part of a path, which is too many for a scenario.
+// So this compares two exercises itself.
+test "a keeper can't tell what others hold or send, or what the script has to come" with scenarios {
+  with_server(() => {
+    team = set_up_team()
+    usual = new_exercise("Flood")
+    different = usual
+      .replace(`"water", "quantity": 10`, `"water", "quantity": 11`)
+      .replace(`"capital": 100`, `"capital": 7`)
+      .replace(`{},`, `{"closed_roads": ["causeway"]}, {},`)
+    expect different.contains(`["causeway"]}, {},`) and different.contains("11")
+    expect seen_from_delta(team, usual, `{}`) == seen_from_delta(team, different, sending_water(4))
+  })
+}
+
 test "an old session needs the password to delete the account" with scenarios {
   with_server(() => {
     ann = sign_up("ann")
@@ -156,6 +270,9 @@ fn set_up_customer(name: Str) -> Customer {
   })
 
   expect facilitator.put("{exercise}/depots/capital/orders/1", orders).status() == 204
+  expect resolve(facilitator, exercise, 1).status() == 200
+  expect facilitator.put("{exercise}/depots/capital/orders/2", orders).status() == 204
+  expect facilitator.get("{exercise}/depots/capital/reports/1").status() == 200
   dismissal = facilitator.new_request("DELETE", "{exercise}/depots/delta/keeper", "")
   Customer { people: [facilitator, keeper], leavers: [(spare, dismissal)] }
 }

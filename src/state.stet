@@ -4,6 +4,7 @@ import server/saved_state { Tx }
 import server/store
 import ./game { Game }
 import ./orders { Orders }
+import ./report { Report }
 
 pub type Title = Text where 1 <= it.char_count() <= 120
 
@@ -38,6 +39,9 @@ pub type State {
 
   // The current month's, by depot.
   pub orders: store.Table<(Text, Text), Private<Orders>> = store.Table(),
+
+  // One for each month that has been resolved.
+  pub reports: store.Table<(Text, Int), Private<Report>> = store.Table(),
 }
 
 pub State is store.Tables
@@ -46,10 +50,11 @@ pub const database = saved_state.Database<State>.new()
 
 pub fn State.remove_exercise(edit self, id: Str) {
   // A new table won't compile until it's listed here.
-  State { exercises: _, games: _, orders: _ } = self
+  State { exercises: _, games: _, orders: _, reports: _ } = self
   @exercises.remove(id)
   @games.remove(id)
   _ = @orders.remove_range(:under(id))
+  _ = @reports.remove_range(:under(id))
 }
 
 // Deletes the exercises that a removed member ran, and frees the depots that they kept. The
@@ -72,7 +77,8 @@ pub State is saved_state.Stored {
   // This runs after every change, whichever route or job made it. If a rule is broken, nothing is
   // saved.
   fn rules(before: State, after: State, edit tx: Tx) {
-    State { exercises, games, orders } = after  // A new table won't compile until it's listed here.
+    // A new table won't compile until it's listed here.
+    State { exercises, games, orders, reports } = after
 
     by_facilitator = exercises.all_changes(before.exercises, (_, was, now) => {
       if was is some(earlier) and now is some(later) and earlier.is_left_by(tx.user_id, later) {
@@ -101,6 +107,13 @@ pub State is saved_state.Stored {
     })
 
     tx.guard_rule("only its keeper gives a depot's orders", by_keeper)
+
+    history_is_kept = reports.all_changes(before.reports, ((id, month), was, now) => {
+      if was is not none { return now is none and not exercises.has(id) }
+      month == before.reports.count_under(id) + 1 and before.is_run_by(id, tx.user_id)
+    })
+
+    tx.guard_rule("months are resolved in order, and a report never changes", history_is_kept)
 
     within_quota = exercises.all_new_values(
       before.exercises,

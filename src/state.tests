@@ -23,6 +23,11 @@ fn add_exercise(edit state: State, id: Str, facilitator: Str) {
 fn add_played(edit state: State, id: Str, facilitator: Str) {
   add_exercise(edit state, id, facilitator)
   state.orders.put((id, "delta"), Private(id, Orders {}))
+  add_report(edit state, id, 1)
+}
+
+fn add_report(edit state: State, id: Str, month: Int, emergency: Bool = false) {
+  state.reports.put((id, month), Private(id, Report { emergency, depots: Map() }))
 }
 
 test "only its facilitator changes an exercise" {
@@ -59,6 +64,14 @@ test "only its keeper gives a depot's orders" {
   expect not is_allowed("bo", state => state.orders.remove(("flood", "delta")))
 }
 
+test "months are resolved in order, and a report never changes" {
+  expect is_allowed("ann", state => add_report(edit state, "flood", 2))
+  expect not is_allowed("bo", state => add_report(edit state, "flood", 2))
+  expect not is_allowed("ann", state => add_report(edit state, "flood", 3))
+  expect not is_allowed("ann", state => add_report(edit state, "flood", 1, emergency: true))
+  expect not is_allowed("ann", state => state.reports.remove(("flood", 1)))
+}
+
 test "a member runs at most 100 exercises" {
   expect is_allowed("ann", state => for i in 1..100 { add_exercise(edit state, "{i}", "ann") })
   expect not is_allowed("ann", state => for i in 1..101 { add_exercise(edit state, "{i}", "ann") })
@@ -71,4 +84,5 @@ test "a removed member's exercises are deleted, and nobody else's are" {
   state.remove_member(edit tx, "ann")
   expect state.exercises.all().keys() == ["storm"] and state.games.all().keys() == ["storm"]
   expect state.orders.all().keys() == [("storm", "delta")]
+  expect state.reports.all().keys() == [("storm", 1)]
 }
