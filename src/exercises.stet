@@ -28,6 +28,7 @@ pub data Summary {
   my_depots: List<Text>,
   month: Int?,
   emergency: Bool,
+  deadline: Moment?,
 }
 
 pub Summary is Json { writes_null = true }
@@ -41,6 +42,7 @@ pub fn summarize(state: State, viewer: Viewer) -> Summary {
     my_depots: viewer.exercise.keepers.keys().filter(depot => viewer.keeps(depot)),
     month,
     emergency,
+    deadline: viewer.exercise.deadline,
   }
 }
 

@@ -1,6 +1,7 @@
 // These tests run the real server on a simulated network, disk and clock.
 import json
 import tasks
+import time
 import server/access_test { Customer }
 import server/request_search
 import server/scenarios { Reply, TestClient, anonymous, as_user, day, kill, start, wait }
@@ -202,6 +203,60 @@ test "whatever fails, a month is resolved whole or not at all" with scenarios {
     expect resolve(ann, exercise, 1).status() == if was_saved { 409 } else { 200 }
     expect bo.get(hill).int_at("shelves.water.0.quantity") == 6
     expect bo.get("{hill}/reports/1").json_at("orders") == sending_water(4)
+  })
+}
+
+test "while the clock runs, each day resolves a month, until the script runs out" with scenarios {
+  with_server(() => {
+    Team { exercise, ann, bo, .. } = set_up_team()
+    wait(2 * day)
+    expect bo.get(exercise).int_at("month") == 1 and bo.put("{exercise}/clock", "").status() == 403
+
+    deadline = ann.put("{exercise}/clock", "").text_at("deadline")
+    expect bo.put("{exercise}/depots/hill/orders/1", sending_water(4)).status() == 204
+    wait(day - 1m)
+    expect ann.put("{exercise}/clock", "").text_at("deadline") == deadline
+    expect bo.get(exercise).int_at("month") == 1
+    wait(2m)
+    expect bo.get(exercise).int_at("month") == 2
+    expect bo.get("{exercise}/depots/hill").int_at("shelves.water.0.quantity") == 6
+    expect time.parse(bo.get(exercise).text_at("deadline"))
+      == time.parse(deadline).map(it => it + day)
+
+    wait(4 * day)
+    expect bo.get(exercise).json_at("month") == "null"
+      and bo.get(exercise).json_at("deadline") == "null"
+    expect ann.put("{exercise}/clock", "").text_at("error") == "over"
+  })
+}
+
+test "a stopped clock resolves nothing, and a month that's resolved early starts a full day"
+    with scenarios {
+  with_server(() => {
+    Team { exercise, ann, bo, .. } = set_up_team()
+    expect ann.put("{exercise}/clock", "").status() == 200
+    wait(20h)
+    expect resolve(ann, exercise, 1).status() == 200
+    wait(23h)
+    expect bo.delete("{exercise}/clock").status() == 403
+    expect ann.delete("{exercise}/clock").json_at("deadline") == "null"
+    wait(3 * day)
+    expect bo.get(exercise).int_at("month") == 2
+  })
+}
+
+test "after days of downtime one month is resolved, and keepers get a day for the next"
+    with scenarios {
+  with_server(() => {
+    Team { exercise, ann, .. } = set_up_team()
+    expect ann.put("{exercise}/clock", "").status() == 200
+    kill()
+    wait(3 * day)
+    start([])
+    wait(23h)
+    expect ann.get(exercise).int_at("month") == 2
+    wait(2h)
+    expect ann.get(exercise).int_at("month") == 3
   })
 }
 

@@ -9,7 +9,13 @@ import ./report { Report }
 pub type Title = Text where 1 <= it.char_count() <= 120
 
 // Who takes part in an exercise. People are given by their member ids, and `keepers` is by depot.
-pub data Exercise { title: Title, facilitator: Text, keepers: Map<Text, Text> = Map() }
+// While the clock runs, `deadline` is when the current month will be resolved.
+pub data Exercise {
+  title: Title,
+  facilitator: Text,
+  keepers: Map<Text, Text> = Map(),
+  deadline: Moment? = none,
+}
 
 pub fn Exercise.involves(self, member: Str) -> Bool {
   member == @facilitator or @keepers.any((_, keeper) => keeper == member)
@@ -22,10 +28,15 @@ fn Exercise.is_left_by(self, member: Str, now: Exercise) -> Bool {
     and @keepers.all((depot, keeper) => keeper == member or now.keepers.has(depot))
 }
 
-pub data ExerciseIndexes { facilitator: store.Index<Text>, people: store.Index<Text> }
+pub data ExerciseIndexes {
+  facilitator: store.Index<Text>,
+  people: store.Index<Text>,
+  deadline: store.Due,
+}
 
 pub ExerciseIndexes is store.Indexes<Text, Exercise> {
   fn add_keys(edit self, _id: Text, exercise: Exercise) {
+    @deadline.add(exercise.deadline)
     @facilitator.add(exercise.facilitator)
     for person in Set.of(exercise.keepers.values() + [exercise.facilitator]) { @people.add(person) }
   }

@@ -1,6 +1,8 @@
-// Moves an exercise on from one month to the next.
+// Moves an exercise on from one month to the next, once a day or when its facilitator says so.
 import server/http { Request, Response, SignedIn }
+import server/jobs
 import server/private_rows { Private }
+import server/saved_state { Tx }
 import server/verbs { Verbs }
 import ./access { Viewer }
 import ./exercises
@@ -8,17 +10,81 @@ import ./orders { Orders }
 import ./shelf { Month }
 import ./state { database, State }
 
+const day = 24h
+
 pub fn add_routes(edit router: http.Router<Text>) {
   router.write("POST /exercises/:id/months/:month/resolve", resolve)
+  router.write("PUT /exercises/:id/clock", start_clock)
+  router.write("DELETE /exercises/:id/clock", stop_clock)
+
+  database.background(edit router, operator => {
+    jobs.when_due(
+      database,
+      state => state.exercises.times(it => it.deadline),
+      (state, tx, id) => {
+        exercise = state.exercises.get(id) else panic("an exercise that's due is there")
+        tx.act_for(operator, exercise.facilitator)
+        end_day(edit state, tx, id)
+      },
+    )
+  })
 }
 
-// The path names the month, so that a request that's sent twice doesn't resolve two.
+// The path names the month, so that a request that's sent twice, or races the clock, doesn't
+// resolve two.
 fn resolve(caller: SignedIn<Text>, request: Request, id: Str, month: Month) -> Response {
   database.write(request, caller, (state, tx) => {
     viewer = access.writer_for(state, tx, id)
     viewer.must_facilitate()
     resolve_month(edit state, viewer, month)
-    http.json_of(200, exercises.summarize(state, viewer))
+    if viewer.exercise.deadline is not none { set_deadline(edit state, viewer, tx.now + day) }
+    summary_response(state, tx, id)
+  })
+}
+
+// A clock that's already running keeps its deadline.
+fn start_clock(caller: SignedIn<Text>, request: Request, id: Str) -> Response {
+  database.write(request, caller, (state, tx) => {
+    viewer = access.writer_for(state, tx, id)
+    viewer.must_facilitate()
+    viewer.whole_game(state, game => game.must_be_in(game.month))
+    set_deadline(edit state, viewer, viewer.exercise.deadline else (tx.now + day))
+    summary_response(state, tx, id)
+  })
+}
+
+fn stop_clock(caller: SignedIn<Text>, request: Request, id: Str) -> Response {
+  database.write(request, caller, (state, tx) => {
+    viewer = access.writer_for(state, tx, id)
+    viewer.must_facilitate()
+    set_deadline(edit state, viewer, none)
+    summary_response(state, tx, id)
+  })
+}
+
+fn summary_response(state: State, tx: Tx, id: Str) -> Response {
+  http.json_of(200, exercises.summarize(state, access.writer_for(state, tx, id)))
+}
+
+fn end_day(edit state: State, tx: Tx, id: Str) {
+  viewer = access.writer_for(state, tx, id)
+  deadline = viewer.exercise.deadline else panic("an exercise that's due has a deadline")
+  month = viewer.briefing(state).month else panic("the clock stops when the exercise is over")
+  resolve_month(edit state, viewer, month)
+  set_deadline(edit state, viewer, next_deadline(deadline, tx.now))
+}
+
+// Months end at the same time each day. But the days that the server was down aren't made up, since
+// nobody could have given orders for them.
+fn next_deadline(last: Moment, now: Moment) -> Moment {
+  if now - last <= 1h { last + day } else { now + day }
+}
+
+// The clock stops for good when the exercise is over.
+fn set_deadline(edit state: State, viewer: Viewer, deadline: Moment?) {
+  is_over = viewer.briefing(state).month is none
+  _ = state.exercises.update(viewer.id(), it => {
+    it.deadline = if is_over { none } else { deadline }
   })
 }
 
