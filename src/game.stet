@@ -1,11 +1,12 @@
 // The true state of an exercise, which no keeper sees whole, and how a month is resolved.
 import error
+import json { Json }
 import server/store
 import ./kits { ItemLot, Stock }
-import ./ledger { Ledger, Route }
+import ./ledger { Account, Ledger, Route }
 import ./orders { Orders }
 import ./report { Delivery, DepotReport, IncomingRequest, Outcome, Report }
-import ./scenario { Budget, Need, Scenario, Script }
+import ./scenario { Budget, Events, Need, Scenario, Script }
 import ./shelf { Lot, Month, Shelf }
 import ./shortages { Unblamed, Unmet }
 import ./world { Name, World }
@@ -51,12 +52,30 @@ pub fn Game.must_be_in(self, month: Month) {
 }
 
 // What one depot has. `shelves` lists every item, with the earliest lot to expire first.
-pub data Holdings { budget: Int, shelves: Map<Text, List<Lot>> }
+pub data Holdings is Json { budget: Int, shelves: Map<Text, List<Lot>> }
 
 pub fn Game.holdings(self, depot: Str) -> Holdings {
   var shelves = Map<Text, List<Lot>>()
   for item, ledger in @stock { shelves[item] = ledger.lots_at(depot) }
   Holdings { budget: @budgets[depot], shelves }
+}
+
+pub fn Game.accounts(self) -> Map<Text, Account> {
+  Map.of(@stock.keys(), item => (item, @stock[item].account()))
+}
+
+// Replaces a month of the script that hasn't been resolved yet.
+pub fn Game.rewrite(edit self, month: Month, events: Events) {
+  claim @month == old @month and @script.size == (old @script).size
+  claim every at in 0..min(@month - 1, @script.size) { @script[at] == (old @script)[at] }
+
+  if month > @script.size { fail error.not_found() }
+  if month < @month {
+    fail error.conflict("that month has been resolved", code: "wrong_month")
+  }
+
+  events.validate(@world, "")
+  @script[month - 1] = events
 }
 
 // Plays the current month. `orders` has those that were given, by depot, and each has to have

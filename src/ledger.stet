@@ -37,6 +37,20 @@ spec fn shelved(shelves: Map<Text, Shelf>) -> Int {
 
 spec fn loaded(trucks: [Cargo]) -> Int { trucks.sum(cargo => cargo.lot.quantity) }
 
+pub data Account is Json { bought: Int, on_shelves: Int, on_trucks: Int, used: Int, discarded: Int }
+
+pub fn Ledger.account(self) -> Account {
+  claim result.bought == result.on_shelves + result.on_trucks + result.used + result.discarded
+
+  Account {
+    bought: @bought,
+    on_shelves: @shelves.values().sum(shelf => shelf.lots.sum(lot => lot.quantity)),
+    on_trucks: @trucks.sum(cargo => cargo.lot.quantity),
+    used: @used,
+    discarded: @discarded,
+  }
+}
+
 // Returns a depot's lots, the earliest to expire first.
 pub fn Ledger.lots_at(self, depot: Str) -> [Lot] {
   if @shelves.get(depot) is some(shelf) { shelf.lots } else { [] }

@@ -14,6 +14,7 @@ import ./access
 import ./accounts
 import ./depots
 import ./exercises
+import ./facilitation
 import ./keepers
 import ./state { database }
 import ./turns
@@ -27,6 +28,7 @@ fn add_routes(edit router: http.Router<Text>) {
   keepers.add_routes(edit router)
   depots.add_routes(edit router)
   turns.add_routes(edit router)
+  facilitation.add_routes(edit router)
   router.health("/healthz", () => true)
 }
 

@@ -7,6 +7,7 @@ import server/request_search
 import server/scenarios { Reply, TestClient, anonymous, as_user, day, kill, start, wait }
 import ./orders { Appeal, Orders, Purchase, Shipment }
 import ./samples { valley_json }
+import ./scenario { Events, Need }
 
 fn with_server(scenario: fn()) { scenarios.run(main, scenario) }
 
@@ -260,6 +261,42 @@ test "after days of downtime one month is resolved, and keepers get a day for th
   })
 }
 
+test "the facilitator sees where every unit is, and who has yet to give orders" with scenarios {
+  with_server(() => {
+    Team { exercise, ann, bo, .. } = set_up_team()
+    expect resolve(ann, exercise, 1).status() == 200
+    expect bo.put("{exercise}/depots/hill/orders/2", sending_water(7)).status() == 204
+    expect ann.get("{exercise}/overview").json_at("without_orders") == `["capital","delta"]`
+    expect resolve(ann, exercise, 2).status() == 200
+
+    overview = ann.get("{exercise}/overview")
+    expect overview.json_at("accounts.water")
+      == `{"bought":18,"on_shelves":3,"on_trucks":7,"used":2,"discarded":6}`
+    expect overview.int_at("trucks.water.0.arrives") == 3
+    expect bo.get("{exercise}/overview").status() == 403
+  })
+}
+
+test "the facilitator can rewrite the months to come, and not the past" with scenarios {
+  with_server(() => {
+    Team { exercise, ann, bo, .. } = set_up_team()
+    storm = `{"emergency":true,"needs":[{"depot":"hill","supply":"water","quantity":3}]}`
+    expect resolve(ann, exercise, 1).status() == 200
+    expect ann.put("{exercise}/script/1", storm).status() == 409
+    expect ann.put("{exercise}/script/5", storm).status() == 404
+    expect ann.put("{exercise}/script/2", storm.replace("hill", "moon")).text_at("field")
+      == "needs[0].depot"
+    expect bo.put("{exercise}/script/2", storm).status() == 403
+    expect bo.get("{exercise}/script").status() == 403
+
+    expect ann.put("{exercise}/script/2", storm).status() == 204
+    expect ann.get("{exercise}/script").int_at("script.1.needs.0.quantity") == 3
+    expect bo.get(exercise).json_at("emergency") == "true"
+    expect resolve(ann, exercise, 2).status() == 200
+    expect bo.get("{exercise}/depots/hill/reports/2").int_at("needs.0.issued") == 3
+  })
+}
+
 // Plays the first month of an exercise, and returns all that delta's keeper is sent about it.
 fn seen_from_delta(team: Team, body: Str, hill_orders: Str) -> List<Text> {
   Team { ann, bo, cy, .. } = team
@@ -269,7 +306,7 @@ fn seen_from_delta(team: Team, body: Str, hill_orders: Str) -> List<Text> {
     and appoint(ann, exercise, "delta", "cy") == 204
   expect bo.put("{exercise}/depots/hill/orders/1", hill_orders).status() == 204
 
-  var paths: List<Text> = [""]
+  var paths: List<Text> = ["", "/overview", "/script"]
   for depot in ["hill", "delta"] {
     paths.append(["/depots/{depot}", "/depots/{depot}/reports/1"])
   }
@@ -328,6 +365,12 @@ fn set_up_customer(name: Str) -> Customer {
   expect resolve(facilitator, exercise, 1).status() == 200
   expect facilitator.put("{exercise}/depots/capital/orders/2", orders).status() == 204
   expect facilitator.get("{exercise}/depots/capital/reports/1").status() == 200
+  events = json.encode(Events {
+    needs: List.filled(2, Need { depot: "hill", supply: item, quantity: 5 }),
+    closed_roads: ["highway", "causeway"],
+  })
+
+  expect facilitator.put("{exercise}/script/4", events).status() == 204
   dismissal = facilitator.new_request("DELETE", "{exercise}/depots/delta/keeper", "")
   Customer { people: [facilitator, keeper], leavers: [(spare, dismissal)] }
 }
