@@ -118,6 +118,15 @@ pub fn Viewer.depot_report(self, state: State, depot: Str, month: Int) -> DepotR
   @peek_at_report(state, month, report => copy report.depots[depot])
 }
 
+// Lends each resolved month's whole report, in order.
+pub fn Viewer.each_report(self, state: State, look: fn(Int, Report)) {
+  @must_see_everything(state)
+  for month in 1..=state.reports.count_under(@id()) {
+    @peek_at_report(state, month, report => look(month, report))
+      else panic("months are resolved in order")
+  }
+}
+
 fn Viewer.peek_at_report<R: Owned>(self, state: State, month: Int, look: fn(Report) -> R) -> R? {
   state.reports.read((@id(), month), stored => {
     look(stored.read(@reader) else panic("a report belongs to its exercise"))

@@ -12,6 +12,7 @@ import server/private_rows
 import server/saved_state
 import ./access
 import ./accounts
+import ./debrief
 import ./depots
 import ./exercises
 import ./facilitation
@@ -29,6 +30,7 @@ fn add_routes(edit router: http.Router<Text>) {
   depots.add_routes(edit router)
   turns.add_routes(edit router)
   facilitation.add_routes(edit router)
+  debrief.add_routes(edit router)
   router.health("/healthz", () => true)
 }
 

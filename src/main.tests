@@ -297,6 +297,44 @@ test "the facilitator can rewrite the months to come, and not the past" with sce
   })
 }
 
+test "the debrief traces each shortage, and keepers get it once the exercise is over"
+    with scenarios {
+  with_server(() => {
+    Team { exercise, ann, bo, cy } = set_up_team()
+    expect resolve(ann, exercise, 1).status() == 200
+    expect bo.put("{exercise}/depots/hill/orders/2", sending_water(7)).status() == 204
+    for month in 2..=3 { expect resolve(ann, exercise, month).status() == 200 }
+    expect cy.get("{exercise}/debrief").text_at("error") == "hidden"
+    expect ann.get("{exercise}/debrief").int_at("months.size") == 1
+    expect resolve(ann, exercise, 4).status() == 200
+
+    debrief = cy.get("{exercise}/debrief")
+    expect debrief.json_at("service")
+      == `{"water":{"needed":2,"issued":2},"family":{"needed":12,"issued":2}}`
+    expect debrief.json_at("missing.water")
+      == `{"late":7,"out_of_date":6,"elsewhere":3,"never_bought":4}`
+    expect debrief.int_at("months.size") == 1 and debrief.int_at("months.0.month") == 3
+    expect debrief.json_at("months.0.shortages.0.gaps.0.causes.0")
+      == `{"cause":"late","quantity":7,"place":{"type":"truck","from":"hill","to":"delta","road_closed":true}}`
+  })
+}
+
+test "a long debrief comes in pages, each with the totals of the whole" with scenarios {
+  with_server(() => {
+    Team { exercise, ann, .. } = set_up_team()
+    dry = Events { needs: List.filled(50, Need { depot: "capital", supply: "water", quantity: 1 }) }
+    for month in 1..=4 {
+      expect ann.put("{exercise}/script/{month}", json.encode(dry)).status() == 204
+      expect resolve(ann, exercise, month).status() == 200
+    }
+
+    (first, second) = (ann.get("{exercise}/debrief"), ann.get("{exercise}/debrief?from=3"))
+    expect first.int_at("months.size") == 2 and first.int_at("next") == 3
+    expect second.int_at("months.0.month") == 3 and second.int_at("months.size") == 2
+    expect second.json_at("next") == "null" and second.int_at("service.water.needed") == 200
+  })
+}
+
 // Plays the first month of an exercise, and returns all that delta's keeper is sent about it.
 fn seen_from_delta(team: Team, body: Str, hill_orders: Str) -> List<Text> {
   Team { ann, bo, cy, .. } = team
@@ -306,7 +344,7 @@ fn seen_from_delta(team: Team, body: Str, hill_orders: Str) -> List<Text> {
     and appoint(ann, exercise, "delta", "cy") == 204
   expect bo.put("{exercise}/depots/hill/orders/1", hill_orders).status() == 204
 
-  var paths: List<Text> = ["", "/overview", "/script"]
+  var paths: List<Text> = ["", "/overview", "/script", "/debrief"]
   for depot in ["hill", "delta"] {
     paths.append(["/depots/{depot}", "/depots/{depot}/reports/1"])
   }
