@@ -1,0 +1,144 @@
+// Plays the largest exercise that the limits allow on the built server, with the longest names and
+// as many orders as there may be. Every road is closed until the last month, so trucks pile up, and
+// nearly every need falls short. A request that takes too much time or memory fails the script.
+import exec
+import json { Json }
+import settings
+import web
+import /src/orders { Appeal, Orders, Purchase, Shipment }
+import /src/scenario { Events, Need, OpeningLot, Scenario }
+import /src/world { Item, Kit, Name, Road, World }
+
+data Joined is Json { token: Text }
+data NewExercise is Json { title: Text, scenario: Scenario }
+data Summary is Json { id: Text }
+data Account is Json { bought: Int, on_shelves: Int, on_trucks: Int, used: Int, discarded: Int }
+data Debrief is Json { accounts: Map<Text, Account>, next: Int? }
+
+const count = 30  // of items, of kits and of depots
+const months = 36
+const lines = 60
+
+fn name(kind: Str, number: Int) -> Name { "{kind}{number}".pad_start(32, 'x') }
+fn item(number: Int) -> Name { name("item", number % count) }
+fn depot(number: Int) -> Name { name("depot", number % count) }
+
+// The depots are in a ring, with a road to each of the two before and the two after.
+fn neighbor(number: Int, which: Int) -> Name {
+  depot(number + [1, 2, count - 1, count - 2][which % 4])
+}
+
+fn kit(number: Int) -> Kit { Map.of(range(10), part => (item(number + 3 * part), 1_000)) }
+
+fn range(size: Size) -> List<Int> { List.filled_by(size, i => i) }
+
+fn largest_scenario() -> Scenario {
+  world = World {
+    items: Map.of(
+      range(count),
+      i => (item(i), Item { shelf_life: 4 + 4 * i, price: 0, lead_time: i % 13 }),
+    ),
+    kits: Map.of(range(count), i => (name("kit", i), kit(i))),
+    depots: Map.of(range(count), i => (depot(i), :national)),
+    roads: Map.of(
+      range(60),
+      i => (name("road", i), Road { between: (depot(i / 2), neighbor(i / 2, i % 2)), months: 0 }),
+    ),
+  }
+
+  // Each shelf has one lot that outlasts the exercise, and the other lots expire during it.
+  stock = List.filled_by(2_000, i => OpeningLot {
+    depot: depot(i),
+    item: item(i / count),
+    quantity: 300,
+    good_through: if i < count * count { 120 } else { 1 + i % months },
+  })
+
+  // No shelf has the 1,000 units that a kit takes, so the stock stays to be shipped.
+  script = List.filled_by(months, month => Events {
+    needs: List.filled_by(120, i => Need {
+      depot: depot(i),
+      supply: name("kit", (i / 4 + month) % count),
+      quantity: 1_000_000_000,
+    }),
+    closed_roads: if month < months - 1 { world.roads.keys() } else { [] },
+  })
+
+  Scenario { world, stock, script }
+}
+
+fn largest_orders(from: Int, month: Int) -> Orders {
+  Orders {
+    buy: List.filled_by(lines, i => Purchase { item: item(i), quantity: 1 }),
+    send: List.filled_by(lines, i => Shipment {
+      to: neighbor(from, i / count + 2 * month),
+      item: item(i),
+      quantity: 1,
+    }),
+    request: List.filled_by(lines, i => Appeal {
+      to: neighbor(from, i),
+      item: item(i),
+      quantity: 1_000_000_000,
+    }),
+  }
+}
+
+// Starts the server, and waits until it says that it's ready.
+fn start() -> exec.Child {
+  program = settings.program("PROGRAM") else panic("PROGRAM isn't set")
+  options = exec.Start { output: :pipe, error: :inherit, overrides: exec.any_environment() }
+  :started(server) = exec.start(program, options) else panic("the server didn't start")
+  if Exec.stream(server, :output)?.next() is none { panic("the server didn't start") }
+  server
+}
+
+fn main() {
+  url = settings.url("URL") else panic("URL isn't set")
+  var api = web.Client { site: web.site(url) }, server = start()
+  token = api.post_json<Joined>("/join", `{"name":"ann","password":"a long password"}`).token
+  api.auth = web.bearer_from_secret(copy token, url)
+
+  id = api.post_json<Summary>("/exercises", json.encode(NewExercise {
+    title: "Largest",
+    scenario: largest_scenario(),
+  })).id
+
+  for i in 0..count {
+    _ = api.request("/exercises/{id}/depots/{depot(i)}/keeper", web.Request {
+      method: "PUT",
+      body: :json(`{"name":"ann"}`),
+    })
+  }
+
+  for month in 1..=months {
+    for i in 0..count {
+      orders = json.encode(largest_orders(i, month))
+      _ = api.request("/exercises/{id}/depots/{depot(i)}/orders/{month}", web.Request {
+        method: "PUT",
+        body: :json(orders),
+      })
+    }
+
+    if month == months { _ = api.get("/exercises/{id}/overview") }
+    began = Clock.monotonic()
+    _ = api.post_json<Summary>("/exercises/{id}/months/{month}/resolve", "\{}")
+    Console.print("month {month} took {Clock.monotonic() - began}")
+  }
+
+  _ = exec.stop(server, :kill, 0s)
+  server = start()
+  _ = api.get("/exercises/{id}/script")
+  _ = api.get("/exercises/{id}/depots/{depot(0)}")
+  _ = api.get("/exercises/{id}/depots/{depot(0)}/reports/{months}")
+
+  var next: Int? = 1
+  while next is some(from) {
+    debrief = api.get_json<Debrief>("/exercises/{id}/debrief?from={from}")
+    bought = debrief.accounts.values().sum(account => account.bought)
+    if bought != 2_000 * 300 + months * count * lines { panic("{bought} units were bought") }
+    next = debrief.next
+  }
+
+  _ = api.request("/exercises/{id}", web.Request { method: "DELETE" })
+  _ = exec.stop(server, :term, 10s)
+}
