@@ -8,14 +8,9 @@ import web
 
 data Login is Json { name: Text, password: Text }
 data Joined is Json { token: Text }
-data Summary is Json { id: Text }
+data Summary is Json { id: Text, month: Int? }
 
-const smallest = `
-  {"title": "Flood", "scenario": {
-    "world": {"items": {"water": {"shelf_life": 3}}, "depots": {"capital": "national"}},
-    "script": [{}]
-  }}
-  `
+const flood: [u8] = embed "../examples/flood.json"
 
 // Starts the server, and waits until it says that it's ready.
 fn start() -> exec.Child {
@@ -32,12 +27,14 @@ fn main() {
   login = Login { name: "ann", password: "a long password" }
   token = api.post_json<Joined>("/join", json.encode(login)).token
   api.auth = web.bearer_from_secret(copy token, url)
-  created = api.post_json<Summary>("/exercises", smallest)
+  id = api.post_json<Summary>("/exercises", flood.utf8() else panic("the example is text")).id
+  resolved = api.post_json<Summary>("/exercises/{id}/months/1/resolve", `{}`)
+  if resolved.month != 2 { panic("the month wasn't resolved") }
 
-  // The exercise is really on the disk.
+  // The month is really on the disk.
   _ = exec.stop(server, :kill, 0s)
   server = start()
-  if api.get_json<Summary>("/exercises/{created.id}") != created { panic("the exercise is lost") }
+  if api.get_json<Summary>("/exercises/{id}") != resolved { panic("the month is lost") }
 
   // On Windows, :term is a kill.
   stopped = exec.stop(server, :term, 10s)
