@@ -399,10 +399,11 @@ fn set_up_customer(name: Str) -> Customer {
     request: List.filled(2, Appeal { to: "hill", item, quantity: 1 }),
   })
 
-  expect facilitator.put("{exercise}/depots/capital/orders/1", orders).status() == 204
   expect resolve(facilitator, exercise, 1).status() == 200
   expect facilitator.put("{exercise}/depots/capital/orders/2", orders).status() == 204
-  expect facilitator.get("{exercise}/depots/capital/reports/1").status() == 200
+  appeal = `{"request":[{"to":"hill","item":"tarp","quantity":1}]}`
+  expect facilitator.put("{exercise}/depots/capital/orders/2", appeal).status() == 204
+  expect facilitator.get("{exercise}/depots/delta/reports/1").status() == 200
   events = json.encode(Events {
     needs: List.filled(2, Need { depot: "hill", supply: item, quantity: 5 }),
     closed_roads: ["highway", "causeway"],
