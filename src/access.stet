@@ -19,7 +19,8 @@ fn admit(state: State, member: Str, id: Str) -> Viewer {
   claim if succeeds {
     result.member == member
       and result.reader.owner == id
-      and result.exercise.involves(member)
+      and (result.exercise.facilitator == member
+        or any _, keeper in result.exercise.keepers { keeper == member })
       and state.exercises.row(id) == result.exercise
   }
 
@@ -74,13 +75,22 @@ pub fn Viewer.briefing(self, state: State) -> Briefing {
 }
 
 // The facilitator sees everything, and so does every keeper once the exercise is over.
-fn Viewer.sees_everything(self, game: Game) -> Bool {
-  claim result == (@member == @exercise.facilitator or game.month > game.script.size)
+fn Viewer.sees_everything(self, game: Game) -> Bool { @is_facilitator() or game.is_over() }
 
-  @is_facilitator() or game.is_over()
+spec fn Viewer.may_see_all(self, state: State) -> Bool {
+  @member == @exercise.facilitator
+    or (state.games.row(@reader.owner) is some(stored)
+      and stored.read(@reader) is some(game)
+      and game.month > game.script.size)
+}
+
+spec fn Viewer.may_see(self, state: State, depot: Str) -> Bool {
+  @exercise.keepers.get(depot) == @member or @may_see_all(state)
 }
 
 pub fn Viewer.whole_game<R: Owned, E>(self, state: State, look: fn(Game) -> R fails E) -> R {
+  claim if succeeds { @may_see_all(state) }
+
   @must_see_everything(state)
   @peek(state, look)
 }
@@ -101,12 +111,16 @@ fn not_keeper() -> error.Error {
 }
 
 pub fn Viewer.holdings(self, state: State, depot: Str) -> Holdings {
+  claim if succeeds { @may_see(state, depot) }
+
   @must_see(state, depot)
   @peek(state, game => game.holdings(depot))
 }
 
 // Returns the orders that a depot has given for the current month.
 pub fn Viewer.orders(self, state: State, depot: Str) -> Orders? {
+  claim if succeeds { @may_see(state, depot) }
+
   @must_see(state, depot)
   stored = try state.orders.get((@id(), depot))
   stored.read(@reader) else panic("orders belong to their exercise")
@@ -114,12 +128,16 @@ pub fn Viewer.orders(self, state: State, depot: Str) -> Orders? {
 
 // Returns none if that month hasn't been resolved.
 pub fn Viewer.depot_report(self, state: State, depot: Str, month: Int) -> DepotReport? {
+  claim if succeeds { @may_see(state, depot) }
+
   @must_see(state, depot)
   @peek_at_report(state, month, report => copy report.depots[depot])
 }
 
 // Lends each resolved month's whole report, in order.
 pub fn Viewer.each_report(self, state: State, look: fn(Int, Report)) {
+  claim if succeeds { @may_see_all(state) }
+
   @must_see_everything(state)
   for month in 1..=state.reports.count_under(@id()) {
     @peek_at_report(state, month, report => look(month, report))

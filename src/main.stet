@@ -16,12 +16,17 @@ import ./debrief
 import ./depots
 import ./exercises
 import ./facilitation
+import ./game
 import ./keepers
+import ./shelf
 import ./state { database }
 import ./turns
 
 // A saved game can only be read for someone who takes part in its exercise.
 claim never uses private_rows.read_as except [access.viewer_for, access.writer_for]
+
+// Stock leaves a shelf only while a month is being resolved.
+claim never uses shelf.Shelf.pick except [game.Game.resolve]
 
 fn add_routes(edit router: http.Router<Text>) {
   accounts.add_routes(edit router)
