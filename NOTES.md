@@ -15,3 +15,17 @@ SPEC.md is a short brief, so these were decided here. The owner may want another
 5. Until the exercise is over, I see only my own depot, and nobody else gives its orders.
 6. The debrief accounts for every missing unit, and blames only stock that really existed.
 7. A month is resolved once, and what happened in it never changes.
+
+## Other rules
+- A depot with no keeper, or no orders, does nothing that month. Orders don't repeat, and they stand if the keeper is replaced.
+- Orders are refused whole if they send more than is on the shelf now, or cost more than the budget has left. So stock can't be passed on in the month that it arrives.
+- Shipments are loaded before the depot's own needs are met, and in the order listed. They take the oldest lots even if those will expire on the way.
+- A shipment onto a closed road isn't refused: the truck waits. The depots at both ends learn of a closure in that month's report.
+- The supplier's trucks take the item's `lead_time`, plus `emergency_delay` in an emergency, and no closure stops them. A bought lot's `shelf_life` counts from the month in which it would arrive with no delay.
+- Left out of a scenario, `price`, `lead_time` and `emergency_delay` are 1, and a budget is 0. A budget is for the whole exercise. Opening stock counts as bought, and costs nothing.
+- A tier decides only who may buy. Any two depots may have one road between them, and any depot may have needs and any amount of stock.
+- Within a month, no unit is blamed for two shortages, and parts that wait for a depot's own incomplete kits aren't blamed at all. A discarded unit is blamed once in the whole exercise, but one that stays late or elsewhere can be blamed again each month.
+- An exercise starts with its clock stopped. Starting the clock, or resolving a month early while it runs, gives a full 24 hours. Orders are taken until the month is actually resolved.
+- If the server was down at a deadline, it resolves one month when it's back. If that's over an hour late, the next deadline is 24 hours from then.
+- A facilitator may appoint any member, without asking them, and a keeper may leave. One member may keep several depots. The facilitator gives orders only for a depot that they've appointed themselves to.
+- Deleting an account deletes the exercises that it ran, and frees the depots that it kept.
