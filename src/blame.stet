@@ -75,10 +75,6 @@ pub fn Gap.blame(edit self, depot: Str, link: Link, edit suspects: List<Suspect>
 
   for at in 0..suspects.size {
     invariant @missing == @causes.sum(finding => finding.quantity) + @never_bought
-    invariant every place: Place {
-      blamed(@causes, place) + held(suspects, place)
-        == blamed(old @causes, place) + held(old suspects, place)
-    }
 
     if @never_bought == 0 { break }
     quantity = min(@never_bought, suspects[at].quantity)

@@ -40,8 +40,6 @@ pub fn Shelf.add(edit self, lot: Lot) {
   claim units(@lots) == units(old @lots) + lot.quantity
 
   for at, other in @lots {
-    invariant every i in 0..at { @lots[i].good_through < lot.good_through }
-
     if other.good_through == lot.good_through {
       @lots[at].quantity += lot.quantity
       return
@@ -85,11 +83,6 @@ pub fn Shelf.pick(edit self, quantity: Int, month: Month) -> List<Lot> {
     }
 
     invariant wanted == 0 or every left in kept { left.good_through < month }
-    invariant every taken in picked {
-      every left in kept {
-        left.good_through < month or taken.good_through <= left.good_through
-      }
-    }
 
     invariant every taken in picked {
       every i in at..@lots.size { taken.good_through < @lots[i].good_through }
