@@ -79,7 +79,7 @@ Proved:
 - Assembling kits uses up every part of each kit that counts and nothing else, and stops short only when a part runs out. Looking up a kit's parts and reporting the count are only tested.
 - For each item, the units bought equal those on shelves, on trucks, used and discarded. That a keeper's orders buy and move the right amounts is only tested.
 - For each item that a shortage lacked, its causes and `never_bought` add up to what was missing. Working out what was missing, and which stock to blame, is only tested.
-- Until the exercise is over, a depot's shelves, orders and reports are handed only to its keeper and the facilitator, and the whole game only to the facilitator. This trusts sign-in and the store. That a keeper's own view gives away nothing more is only tested.
+- Until the exercise is over, reading a depot's shelves, orders or reports is refused to all but its keeper and the facilitator, and reading the whole game to all but the facilitator. This trusts sign-in and the store. That what a keeper is then sent gives away nothing of other depots, or of the script, is only tested.
 
 Checked on every change, before it's saved: only a depot's keeper gives its orders, only the facilitator or their clock changes a game, and months are reported in order and never rewritten.
 
