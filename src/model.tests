@@ -1,60 +1,65 @@
-// Plays generated exercises in the game and in a slow model, which follows every unit by itself.
-// The model is written from the rules in README.md, and calls none of the game's code.
+// Plays drawn exercises in the game and in a slow model, which follows every unit by itself.
+// The model is written from the rules in README.md and NOTES.md, and calls none of the game's code.
 import error
+import random { Rng }
+import ./drawn { any_orders, any_scenario, any_world }
 import ./game { Game }
 import ./orders { Orders, Purchase, Shipment }
 import ./report { Report }
 import ./samples { valley }
-import ./scenario { Events, Need, OpeningLot }
+import ./scenario { Events, Need, Scenario }
+import ./world { World }
 
-type Depot = capital | hill | delta
-type Item = water | tarp
-type Supply = water | tarp | family
-type Few = Int where 1 <= it <= 6
-
-type Move =
-  | buy(Item, Few)
-  | send(Depot, Depot, Item, Few)
-  | need(Depot, Supply, Few)
-  | close_highway
-  | close_causeway
-  | emergency
-
-type Moves = List<Move> where it.size <= 10
-type Months = List<Moves> where 1 <= it.size <= 9
-type Opening = List<(Depot, Item, Few, Few)> where it.size <= 20
-
-// The sample's world.
-table recipe(supply: Supply, item: Item) -> Int {
-  :water  | :water => 1
-  :tarp   | :tarp  => 1
-  :family | :water => 2
-  :family | :tarp  => 1
-  _       | _      => 0
-}
-
-table distance(from: Depot, to: Depot) -> Int? {
-  :capital | :hill    => 0
-  :hill    | :capital => 0
-  :hill    | :delta   => 1
-  :delta   | :hill    => 1
-  _        | _        => none
-}
-
-data Trip { from: Depot?, to: Depot, months_left: Int }
-type Whereabouts = on_shelf(Depot) | on_truck(Trip) | used | discarded
-data Unit { item: Item, good_through: Int, is_at: Whereabouts }
+data Trip { from: Text?, to: Text, months_left: Int }
+type Whereabouts = on_shelf(Text) | on_truck(Trip) | used | discarded
+data Unit { item: Text, good_through: Int, is_at: Whereabouts }
 
 // `blamed_waste` counts the discarded units of each item that have explained a shortage.
-type Model { units: List<Unit> = [], budget: Int = 100, blamed_waste: [Int; 2] = [0, 0] }
+type Model {
+  world: World,
+  budgets: Map<Text, Int>,
+  month: Int = 1,
+  units: List<Unit> = [],
+  blamed_waste: Map<Text, Int> = Map(),
+}
 
-fn Model.add(edit self, count: Int, unit: Unit) { @units.grow_by(count, unit) }
+fn Model.new(scenario: Scenario) -> Model {
+  budgets = Map.of(
+    scenario.world.depots.keys(),
+    depot => (Text(depot), Int(scenario.budgets.get(depot) else 0)),
+  )
 
-fn Model.shelved(self, depot: Depot, item: Item) -> Int {
+  var model = Model { world: scenario.world, budgets }
+  for lot in scenario.stock {
+    unit = Unit { item: lot.item, good_through: lot.good_through, is_at: :on_shelf(lot.depot) }
+    model.units.grow_by(lot.quantity, unit)
+  }
+
+  model
+}
+
+fn Model.recipe(self, supply: Str, item: Str) -> Int {
+  if supply == item { 1 } else { @world.kits.get(supply)?.get(item) else 0 }
+}
+
+fn Model.road_between(self, one: Text, other: Text) -> Text? {
+  @world.roads.keys().first_where(name => {
+    (start, end) = @world.roads[name].between
+    (start == one and end == other) or (start == other and end == one)
+  })
+}
+
+fn Model.is_held_up(self, trip: Trip, events: Events) -> Bool {
+  trip.from is some(from)
+    and @road_between(from, trip.to) is some(road)
+    and events.closed_roads.has(road)
+}
+
+fn Model.shelved(self, depot: Str, item: Str) -> Int {
   @units.count(unit => unit.item == item and unit.is_at == :on_shelf(depot))
 }
 
-fn Model.move_oldest(edit self, depot: Depot, item: Item, count: Int, to: Whereabouts) {
+fn Model.move_oldest(edit self, depot: Str, item: Str, count: Int, to: Whereabouts) {
   @units.sort_by(unit => unit.good_through)
   for _ in 0..count {
     at = @units.find_where(unit => unit.item == item and unit.is_at == :on_shelf(depot))
@@ -62,65 +67,67 @@ fn Model.move_oldest(edit self, depot: Depot, item: Item, count: Int, to: Wherea
   }
 }
 
-// Carries out the moves that are allowed, and returns them as orders. It expects the game to refuse
-// the rest.
-fn Model.give_orders(edit self, moves: Moves, month: Int, game: Game) -> Map<Text, Orders> {
-  var given = Map.of(Depot.all, depot => (copy depot.name, Orders {}))
-  delay = if moves.has(:emergency) { 1 } else { 0 }
-  for move in moves {
-    depot = match move {
-      :buy(_, _) => Depot.capital
-      :send(from, _, _, _) => from
-      else => continue
-    }
+// Returns false if the purchase isn't allowed.
+fn Model.buy(edit self, depot: Str, purchase: Purchase, delay: Int) -> Bool {
+  item = @world.items.get(purchase.item) else return false
+  cost = item.price * purchase.quantity
+  if @world.depots[depot] is not :national or cost > @budgets[depot] { return false }
 
-    var tried = copy given[depot.name], is_allowed = false
-    if move is :buy(item, quantity) {
-      tried.buy.push(Purchase { item: item.name, quantity })
-      (price, life) = if item is :water { (1, 3) } else { (5, 24) }
-      is_allowed = price * quantity <= @budget
-      if is_allowed {
-        @budget -= price * quantity
-        trip = Trip { from: none, to: depot, months_left: 1 + delay }
-        @add(quantity, Unit { item, good_through: month + life, is_at: :on_truck(trip) })
-      }
-    } else if move is :send(from, to, item, quantity) {
-      tried.send.push(Shipment { to: to.name, item: item.name, quantity })
-      if distance(from, to) is some(months) and quantity <= @shelved(from, item) {
-        is_allowed = true
-        @move_oldest(from, item, quantity, :on_truck(Trip {
-          from,
-          to,
-          months_left: months + delay,
-        }))
-      }
-    }
+  @budgets[depot] -= cost
+  @units.grow_by(purchase.quantity, Unit {
+    item: purchase.item,
+    good_through: @month + item.lead_time + item.shelf_life - 1,
+    is_at: :on_truck(Trip { from: none, to: depot, months_left: item.lead_time + delay }),
+  })
 
-    if is_allowed {
-      tried.validate(game, depot.name)
-      given[depot.name] = tried
-    } else {
-      expect tried.validate(game, depot.name) fails error.Error { status: 400, .. }
-    }
+  true
+}
+
+// Returns false if the shipment isn't allowed.
+fn Model.send(edit self, depot: Str, shipment: Shipment, delay: Int) -> Bool {
+  Shipment { to, item, quantity } = shipment
+  road = @road_between(depot, to) else return false
+  if quantity > @shelved(depot, item) { return false }
+
+  trip = Trip { from: depot, to, months_left: @world.roads[road].months + delay }
+  @move_oldest(depot, item, quantity, :on_truck(trip))
+  true
+}
+
+// Carries out the lines of `wished` that are allowed, and returns them. It expects the game to
+// accept those, and to refuse each of the rest.
+fn Model.give_orders(edit self, depot: Str, wished: Orders, events: Events, game: Game) -> Orders {
+  delay = if events.emergency { @world.emergency_delay } else { 0 }
+  var given = Orders {}
+  for purchase in wished.buy {
+    tried = Orders { ..given, buy: given.buy + [purchase] }
+    if @buy(depot, purchase, delay) { given = tried } else { expect_refused(tried, game, depot) }
   }
 
+  for shipment in wished.send {
+    tried = Orders { ..given, send: given.send + [shipment] }
+    if @send(depot, shipment, delay) { given = tried } else { expect_refused(tried, game, depot) }
+  }
+
+  for appeal in wished.request {
+    tried = Orders { ..given, request: given.request + [appeal] }
+    is_allowed = @road_between(depot, appeal.to) is not none and @world.items.has(appeal.item)
+    if is_allowed { given = tried } else { expect_refused(tried, game, depot) }
+  }
+
+  given.validate(game, depot)
   given
 }
 
-fn Model.drive(edit self, moves: Moves) {
-  for edit unit in @units {
-    :on_truck(trip) = copy unit.is_at else continue
-    if trip.from is some(from) {
-      closure: Move = if from is :delta or trip.to is :delta {
-        :close_causeway
-      } else {
-        :close_highway
-      }
+fn expect_refused(orders: Orders, game: Game, depot: Str) {
+  expect orders.validate(game, depot) fails error.Error { status: 400, .. }
+}
 
-      if moves.has(closure) { continue }
-    }
-
-    unit.is_at = if trip.months_left == 0 {
+fn Model.drive(edit self, events: Events) {
+  for at in 0..@units.size {
+    :on_truck(trip) = copy @units[at].is_at else continue
+    if @is_held_up(trip, events) { continue }
+    @units[at].is_at = if trip.months_left == 0 {
       :on_shelf(trip.to)
     } else {
       :on_truck(Trip { ..trip, months_left: trip.months_left - 1 })
@@ -128,33 +135,36 @@ fn Model.drive(edit self, moves: Moves) {
   }
 }
 
-// Issues one kit at a time, and returns the needs that it fell short of, with how far.
-fn Model.meet_needs(edit self, moves: Moves) -> List<(Depot, Supply, Int)> {
-  var unmet = List<(Depot, Supply, Int)>()
-  for move in moves {
-    :need(depot, supply, quantity) = move else continue
-    var short: Int = quantity
-    while short > 0 and Item.all.all(item => @shelved(depot, item) >= recipe(supply, item)) {
-      for item in Item.all { @move_oldest(depot, item, recipe(supply, item), :used) }
-      short -= 1
-    }
-
-    if short > 0 { unmet.push((depot, supply, short)) }
+// Issues one kit at a time, and returns how many it fell short by.
+fn Model.meet(edit self, need: Need) -> Int {
+  Need { depot, supply, quantity } = need
+  items = @world.items.keys()
+  var short: Int = quantity
+  while short > 0 and items.all(item => @shelved(depot, item) >= @recipe(supply, item)) {
+    for item in items { @move_oldest(depot, item, @recipe(supply, item), :used) }
+    short -= 1
   }
 
-  unmet
+  short
 }
 
-fn Model.expect_causes(edit self, item: Item, unmet: [(Depot, Supply, Int)], report: Report) {
+fn Model.discard_expired(edit self) {
+  for edit unit in @units {
+    if unit.good_through == @month and unit.is_at is not :used { unit.is_at = :discarded }
+  }
+}
+
+fn Model.expect_causes(edit self, item: Str, unmet: [(Need, Int)], report: Report) {
   var lacking = 0, never_bought = 0
-  waste =
-    @units.count(unit => unit.item == item and unit.is_at is :discarded) - @blamed_waste[Int(item)]
-  for depot in Depot.all {
+  discarded = @units.count(unit => unit.item == item and unit.is_at is :discarded)
+  waste = discarded - @blamed_waste.get_or_insert(item, 0)
+  for depot in @world.depots.keys() {
     gaps = report.shortages
-      .filter(shortage => shortage.depot == depot.name)
-      .flat_map(shortage => shortage.gaps.filter(gap => gap.item == item.name))
+      .filter(shortage => shortage.depot == depot)
+      .flat_map(shortage => shortage.gaps.filter(gap => gap.item == item))
     causes = gaps.flat_map(gap => gap.causes)
-    lacking_here = unmet.filter(it => it.0 == depot).sum(it => it.2 * recipe(it.1, item))
+    lacking_here =
+      unmet.filter(it => it.0.depot == depot).sum(it => it.1 * @recipe(it.0.supply, item))
     missing = max(lacking_here - @shelved(depot, item), 0)
     inbound =
       @units.count(unit => unit.item == item and unit.is_at is :on_truck(trip) and trip.to == depot)
@@ -163,69 +173,77 @@ fn Model.expect_causes(edit self, item: Item, unmet: [(Depot, Supply, Int)], rep
 
     lacking += lacking_here
     never_bought += gaps.sum(gap => gap.never_bought)
-    @blamed_waste[Int(item)] += causes.filter(it => it.cause is :out_of_date).sum(it => it.quantity)
+    @blamed_waste[item] += causes.filter(it => it.cause is :out_of_date).sum(it => it.quantity)
   }
 
   // Too little was bought only if every unit that wasn't used couldn't have closed the gaps.
   idle = @units.count(unit => unit.item == item and unit.is_at is :on_shelf(_) | :on_truck(_))
   expect never_bought == max(lacking - idle - waste, 0)
-  expect @blamed_waste[Int(item)]
-    <= @units.count(unit => unit.item == item and unit.is_at is :discarded)
+  expect @blamed_waste[item] <= discarded
 }
 
-fn Model.expect_stock(self, item: Item, game: Game) {
-  ledger = game.stock[item.name]
+// Expects the game to have each unit of an item where the model does, with the same date, and on a
+// truck that's due in the same month.
+fn Model.expect_stock(self, item: Str, game: Game) {
+  ledger = game.stock[item]
   units = @units.filter(unit => unit.item == item)
   expect ledger.bought == units.size
   expect ledger.used == units.count(unit => unit.is_at is :used)
   expect ledger.discarded == units.count(unit => unit.is_at is :discarded)
-  for depot in Depot.all {
+  for depot, _ in @world.depots {
     dates = units.filter(unit => unit.is_at == :on_shelf(depot)).map(unit => unit.good_through)
-    lots = ledger.lots_at(depot.name)
+    lots = ledger.lots_at(depot)
     expect lots.flat_map(lot => List.filled(lot.quantity, Int(lot.good_through))) == dates.sorted()
   }
+
+  loads = units.filter_map(unit => {
+    :on_truck(trip) = unit.is_at else return none
+    load(trip.from, trip.to, unit.good_through, @month + trip.months_left)
+  })
+
+  cargoes = ledger.trucks.flat_map(it => {
+    List.filled(it.lot.quantity, load(it.route.from, it.route.to, it.lot.good_through, it.arrives))
+  })
+
+  expect cargoes.sorted() == loads.sorted()
 }
 
-fn events_of(moves: Moves) -> Events {
-  var events = Events {}
-  for move in moves {
-    match move {
-      :need(depot, supply, quantity) =>
-        events.needs.push(Need { depot: depot.name, supply: supply.name, quantity })
-      :close_highway => events.closed_roads.push("highway")
-      :close_causeway => events.closed_roads.push("causeway")
-      :emergency => events.emergency = true
-      :buy(_, _) | :send(_, _, _, _) => {}
+fn load(from: Text?, to: Str, good_through: Int, arrives: Int) -> Text {
+  "{from else "the supplier"} to {to}, due in {arrives} and good through {good_through}"
+}
+
+fn expect_agreement(edit rng: Rng, world: World) {
+  scenario = any_scenario(edit rng, world)
+  scenario.validate("scenario")
+  var game = Game(scenario), model = Model(scenario)
+  for events in scenario.script {
+    var given = Map<Text, Orders>()
+    for depot, _ in world.depots {
+      if rng.chance(0.2) { continue }
+      given[depot] = model.give_orders(depot, any_orders(edit rng, world), events, game)
     }
-  }
 
-  events
-}
-
-test "the game agrees with a model that follows every unit" (opening: Opening, months: Months) {
-  var scenario = valley(), model = Model {}
-  scenario.script = months.map(events_of)
-  scenario.stock = []
-  for (depot, item, quantity, good_through) in opening {
-    scenario.stock.push(OpeningLot { depot: depot.name, item: item.name, quantity, good_through })
-    model.add(quantity, Unit { item, good_through, is_at: :on_shelf(depot) })
-  }
-
-  var game = Game(scenario)
-  for at, moves in months {
-    month = at + 1
-    report = game.resolve(model.give_orders(moves, month, game))
-    model.drive(moves)
-    unmet = model.meet_needs(moves)
+    report = game.resolve(given)
+    model.drive(events)
+    unmet = events.needs.map(need => (need, model.meet(need))).filter(((_, short)) => short > 0)
     expect report.shortages.map(it => "{it.depot} {it.supply} {it.short}")
-      == unmet.map(((depot, supply, short)) => "{depot.name} {supply.name} {short}")
-    for item in Item.all { model.expect_causes(item, unmet, report) }
+      == unmet.map(((need, short)) => "{need.depot} {need.supply} {short}")
+    for item, _ in world.items { model.expect_causes(item, unmet, report) }
 
-    for edit unit in model.units {
-      if unit.good_through == month and unit.is_at is not :used { unit.is_at = :discarded }
-    }
-
-    for item in Item.all { model.expect_stock(item, game) }
-    expect game.budgets["capital"] == model.budget
+    model.discard_expired()
+    model.month += 1
+    for item, _ in world.items { model.expect_stock(item, game) }
+    for depot, budget in model.budgets { expect game.budgets[depot] == budget }
   }
+}
+
+test "the game agrees with a model that follows every unit" (seed: u64) {
+  var rng = random.new(seed)
+  expect_agreement(edit rng, valley().world)
+}
+
+test "the game agrees with the model on any map, and with any catalog" (seed: u64) {
+  var rng = random.new(seed)
+  world = any_world(edit rng)
+  expect_agreement(edit rng, world)
 }
