@@ -5,7 +5,7 @@ import random { Rng }
 import ./drawn { any_orders, any_scenario, any_world }
 import ./game { Game }
 import ./orders { Orders, Purchase, Shipment }
-import ./report { Report }
+import ./report { DepotReport, Report }
 import ./samples { valley }
 import ./scenario { Events, Need, Scenario }
 import ./world { World }
@@ -14,12 +14,17 @@ data Trip { from: Text?, to: Text, months_left: Int }
 type Whereabouts = on_shelf(Text) | on_truck(Trip) | used | discarded
 data Unit { item: Text, good_through: Int, is_at: Whereabouts }
 
-// `blamed_waste` counts the discarded units of each item that have explained a shortage.
+// A month's report, with a line for each unit. Nothing says in which order lots are listed.
+type News = List<Text>
+
+// `news` is what each depot has seen this month. `blamed_waste` counts the discarded units of each
+// item that have explained a shortage.
 type Model {
   world: World,
   budgets: Map<Text, Int>,
   month: Int = 1,
   units: List<Unit> = [],
+  news: Map<Text, News> = Map(),
   blamed_waste: Map<Text, Int> = Map(),
 }
 
@@ -59,13 +64,16 @@ fn Model.shelved(self, depot: Str, item: Str) -> Int {
   @units.count(unit => unit.item == item and unit.is_at == :on_shelf(depot))
 }
 
-fn Model.move_oldest(edit self, depot: Str, item: Str, count: Int, to: Whereabouts) {
+// Returns the date of the unit that it moved.
+fn Model.move_oldest(edit self, depot: Str, item: Str, to: Whereabouts) -> Int {
   @units.sort_by(unit => unit.good_through)
-  for _ in 0..count {
-    at = @units.find_where(unit => unit.item == item and unit.is_at == :on_shelf(depot))
-    @units[at else panic("the model counts before it moves")].is_at = to
-  }
+  edit oldest = @units.first_where(unit => unit.item == item and unit.is_at == :on_shelf(depot))
+    else panic("the model counts before it moves")
+  oldest.is_at = to
+  oldest.good_through
 }
+
+fn Model.tell(edit self, depot: Str, line: Str) { @news.get_or_insert(depot, []).push(line) }
 
 // Returns false if the purchase isn't allowed.
 fn Model.buy(edit self, depot: Str, purchase: Purchase, delay: Int) -> Bool {
@@ -90,7 +98,7 @@ fn Model.send(edit self, depot: Str, shipment: Shipment, delay: Int) -> Bool {
   if quantity > @shelved(depot, item) { return false }
 
   trip = Trip { from: depot, to, months_left: @world.roads[road].months + delay }
-  @move_oldest(depot, item, quantity, :on_truck(trip))
+  for _ in 0..quantity { _ = @move_oldest(depot, item, :on_truck(trip)) }
   true
 }
 
@@ -116,6 +124,10 @@ fn Model.give_orders(edit self, depot: Str, wished: Orders, events: Events, game
   }
 
   given.validate(game, depot)
+  for appeal in given.request {
+    @tell(appeal.to, "{depot} asks for {appeal.quantity} {appeal.item}")
+  }
+
   given
 }
 
@@ -124,34 +136,81 @@ fn expect_refused(orders: Orders, game: Game, depot: Str) {
 }
 
 fn Model.drive(edit self, events: Events) {
-  for at in 0..@units.size {
-    :on_truck(trip) = copy @units[at].is_at else continue
+  for road in events.closed_roads {
+    (one, other) = copy @world.roads[road].between
+    for depot in [one, other] { @tell(depot, "{road} is closed") }
+  }
+
+  for at, unit in copy @units {
+    :on_truck(trip) = unit.is_at else continue
     if @is_held_up(trip, events) { continue }
-    @units[at].is_at = if trip.months_left == 0 {
-      :on_shelf(trip.to)
+    if trip.months_left > 0 {
+      @units[at].is_at = :on_truck(Trip { ..trip, months_left: trip.months_left - 1 })
     } else {
-      :on_truck(Trip { ..trip, months_left: trip.months_left - 1 })
+      @units[at].is_at = :on_shelf(trip.to)
+      @tell(trip.to, "{unit.item} {unit.good_through} came from {trip.from else "the supplier"}")
     }
   }
 }
 
-// Issues one kit at a time, and returns how many it fell short by.
-fn Model.meet(edit self, need: Need) -> Int {
+// Issues one kit at a time, and returns how many it fell short by. The need is the depot's `nth`.
+fn Model.meet(edit self, need: Need, nth: Int) -> Int {
   Need { depot, supply, quantity } = need
   items = @world.items.keys()
   var short: Int = quantity
   while short > 0 and items.all(item => @shelved(depot, item) >= @recipe(supply, item)) {
-    for item in items { @move_oldest(depot, item, @recipe(supply, item), :used) }
+    for item in items {
+      for _ in 0..@recipe(supply, item) {
+        date = @move_oldest(depot, item, :used)
+        @tell(depot, "need {nth} used {item} {date}")
+      }
+    }
+
     short -= 1
   }
 
+  @tell(depot, "need {nth} got {quantity - short} of {quantity} {supply}")
   short
 }
 
-fn Model.discard_expired(edit self) {
-  for edit unit in @units {
-    if unit.good_through == @month and unit.is_at is not :used { unit.is_at = :discarded }
+// Returns the needs that it fell short of, with how far.
+fn Model.meet_all(edit self, needs: [Need]) -> List<(Need, Int)> {
+  var unmet = List<(Need, Int)>()
+  for at, need in needs {
+    short = @meet(need, nth: needs[..at].count(earlier => earlier.depot == need.depot))
+    if short > 0 { unmet.push((need, short)) }
   }
+
+  unmet
+}
+
+fn Model.discard_expired(edit self) {
+  for at, unit in copy @units {
+    if unit.good_through != @month or unit.is_at is :used { continue }
+    @units[at].is_at = :discarded
+    if unit.is_at is :on_shelf(depot) { @tell(depot, "{unit.item} {unit.good_through} expired") }
+  }
+}
+
+fn news_in(report: DepotReport) -> News {
+  var news = report.closed_roads.map(road => "{road} is closed")
+  for it in report.requests { news.push("{it.from} asks for {it.quantity} {it.item}") }
+  for it in report.delivered {
+    news.grow_by(it.quantity, "{it.item} {it.good_through} came from {it.from else "the supplier"}")
+  }
+
+  for nth, outcome in report.needs {
+    news.push("need {nth} got {outcome.issued} of {outcome.needed} {outcome.supply}")
+    for it in outcome.lots {
+      news.grow_by(it.quantity, "need {nth} used {it.item} {it.good_through}")
+    }
+  }
+
+  for it in report.discarded {
+    news.grow_by(it.quantity, "{it.item} {it.good_through} expired")
+  }
+
+  news
 }
 
 fn Model.expect_causes(edit self, item: Str, unmet: [(Need, Int)], report: Report) {
@@ -225,12 +284,19 @@ fn expect_agreement(edit rng: Rng, world: World) {
 
     report = game.resolve(given)
     model.drive(events)
-    unmet = events.needs.map(need => (need, model.meet(need))).filter(((_, short)) => short > 0)
-    expect report.shortages.map(it => "{it.depot} {it.supply} {it.short}")
-      == unmet.map(((need, short)) => "{need.depot} {need.supply} {short}")
+    unmet = model.meet_all(events.needs)
+    expect report.shortages.map(it => "{it.depot} {it.supply} {it.short} of {it.needed}")
+      == unmet.map(((need, short)) => "{need.depot} {need.supply} {short} of {need.quantity}")
     for item, _ in world.items { model.expect_causes(item, unmet, report) }
 
     model.discard_expired()
+    expect report.emergency == events.emergency
+    for depot, _ in world.depots {
+      expect report.depots[depot].orders == (given.get(depot) else Orders {})
+      expect news_in(report.depots[depot]).sorted() == (model.news.get(depot) else []).sorted()
+    }
+
+    model.news.clear()
     model.month += 1
     for item, _ in world.items { model.expect_stock(item, game) }
     for depot, budget in model.budgets { expect game.budgets[depot] == budget }
