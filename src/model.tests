@@ -2,6 +2,7 @@
 // The model is written from the rules in README.md and NOTES.md, and calls none of the game's code.
 import error
 import random { Rng }
+import ./blame { Cause, Discarded, Finding, OnShelf, OnTruck, Place }
 import ./drawn { any_orders, any_scenario, any_world }
 import ./game { Game }
 import ./orders { Orders, Purchase, Shipment }
@@ -11,8 +12,14 @@ import ./scenario { Events, Need, Scenario }
 import ./world { World }
 
 data Trip { from: Text?, to: Text, months_left: Int }
-type Whereabouts = on_shelf(Text) | on_truck(Trip) | used | discarded
-data Unit { item: Text, good_through: Int, is_at: Whereabouts }
+
+// A unit expires at `depot`, or on a truck that's going there.
+data Dump { depot: Text, on_truck: Bool }
+
+type Whereabouts = on_shelf(Text) | on_truck(Trip) | used | discarded(Dump)
+
+// A unit that `is_spoken_for` has explained a shortage, or waits for an incomplete kit.
+data Unit { item: Text, good_through: Int, is_at: Whereabouts, is_spoken_for: Bool = false }
 
 // A month's report, with a line for each unit. Nothing says in which order lots are listed.
 type News = List<Text>
@@ -186,9 +193,15 @@ fn Model.meet_all(edit self, needs: [Need]) -> List<(Need, Int)> {
 
 fn Model.discard_expired(edit self) {
   for at, unit in copy @units {
-    if unit.good_through != @month or unit.is_at is :used { continue }
-    @units[at].is_at = :discarded
-    if unit.is_at is :on_shelf(depot) { @tell(depot, "{unit.item} {unit.good_through} expired") }
+    if unit.good_through != @month { continue }
+    match unit.is_at {
+      :on_shelf(depot) => {
+        @units[at].is_at = :discarded(Dump { depot, on_truck: false })
+        @tell(depot, "{unit.item} {unit.good_through} expired")
+      }
+      :on_truck(trip) => @units[at].is_at = :discarded(Dump { depot: trip.to, on_truck: true })
+      :used | :discarded(_) => {}
+    }
   }
 }
 
@@ -213,9 +226,105 @@ fn news_in(report: DepotReport) -> News {
   news
 }
 
+// The rows of README.md's table of causes.
+table Reason      | cause: Cause {
+  coming          | :late
+  expired_here    | :out_of_date
+  somewhere_else  | :elsewhere
+  expired_far_off | :out_of_date
+}
+
+fn Unit.reason(self, short_depot: Str) -> Reason? {
+  match @is_at {
+    :on_truck(trip) => if trip.to == short_depot { :coming } else { :somewhere_else }
+    :discarded(dump) => if dump.depot == short_depot { :expired_here } else { :expired_far_off }
+    :on_shelf(depot) => if depot == short_depot { none } else { :somewhere_else }
+    :used => none
+  }
+}
+
+fn Model.place_of(self, unit: Unit, events: Events) -> Place? {
+  match unit.is_at {
+    :on_shelf(depot) => :shelf(OnShelf { depot })
+    :on_truck(trip) =>
+      :truck(OnTruck { from: trip.from, to: trip.to, road_closed: @is_held_up(trip, events) })
+    :discarded(Dump { depot, on_truck }) =>
+      :discarded(Discarded { depot, good_through: unit.good_through, on_truck })
+    :used => none
+  }
+}
+
+// Units of one item that a need lacked, and those of the game's findings that are yet to be
+// checked.
+data Lack { depot: Text, item: Text, unexplained: Int, findings: List<Finding>, never_bought: Int }
+
+// Sets aside the parts that wait for incomplete kits, and expects the rest to be reported missing.
+fn Model.expect_gaps(edit self, unmet: [(Need, Int)], report: Report) -> List<Lack> {
+  var lacks = List<Lack>()
+  for at, (need, short) in unmet {
+    for item in @world.items.keys() {
+      var missing = short * @recipe(need.supply, item)
+      for edit unit in @units {
+        if missing == 0 or unit.is_spoken_for { continue }
+        if unit.item == item and unit.is_at == :on_shelf(need.depot) {
+          unit.is_spoken_for = true
+          missing -= 1
+        }
+      }
+
+      gaps = report.shortages[at].gaps.filter(gap => gap.item == item)
+      expect gaps.map(gap => Int(gap.missing)) == if missing > 0 { [missing] } else { [] }
+      for gap in gaps {
+        (findings, never_bought) = (gap.causes, gap.never_bought)
+        lacks.push(Lack { depot: need.depot, item, unexplained: missing, findings, never_bought })
+      }
+    }
+  }
+
+  lacks
+}
+
+// Expects a lack's next findings to blame as many units for this reason as they could, each in a
+// place that really has them. The rules don't say which of several such places is blamed.
+fn Model.expect_blame(edit self, edit lack: Lack, reason: Reason, events: Events) {
+  loop {
+    suspects = List.filled_by(@units.size, at => at).filter(at => {
+      unit = @units[at]
+      unit.item == lack.item and not unit.is_spoken_for and unit.reason(lack.depot) == reason
+    })
+
+    if lack.unexplained == 0 or suspects.is_empty() { return }
+    expect not lack.findings.is_empty()
+    finding = lack.findings.remove(0)
+    there = suspects.filter(at => @place_of(@units[at], events) == finding.place)
+    expect finding.cause == reason.cause
+    expect 1 <= finding.quantity <= min(there.size, lack.unexplained)
+
+    for at in there[..finding.quantity] { @units[at].is_spoken_for = true }
+    lack.unexplained -= finding.quantity
+  }
+}
+
+fn Model.expect_findings(edit self, unmet: [(Need, Int)], events: Events, report: Report) {
+  var lacks = @expect_gaps(unmet, report)
+  for reason in Reason.all {
+    for edit lack in lacks { @expect_blame(edit lack, reason, events) }
+  }
+
+  for lack in lacks {
+    expect lack.findings.is_empty() and lack.never_bought == lack.unexplained
+  }
+
+  // Only a discarded unit stays blamed.
+  for edit unit in @units {
+    if unit.is_at is not :discarded(_) { unit.is_spoken_for = false }
+  }
+}
+
+// Checks the totals by themselves, without the order in which stock is blamed.
 fn Model.expect_causes(edit self, item: Str, unmet: [(Need, Int)], report: Report) {
   var lacking = 0, never_bought = 0
-  discarded = @units.count(unit => unit.item == item and unit.is_at is :discarded)
+  discarded = @units.count(unit => unit.item == item and unit.is_at is :discarded(_))
   waste = discarded - @blamed_waste.get_or_insert(item, 0)
   for depot in @world.depots.keys() {
     gaps = report.shortages
@@ -248,7 +357,7 @@ fn Model.expect_stock(self, item: Str, game: Game) {
   units = @units.filter(unit => unit.item == item)
   expect ledger.bought == units.size
   expect ledger.used == units.count(unit => unit.is_at is :used)
-  expect ledger.discarded == units.count(unit => unit.is_at is :discarded)
+  expect ledger.discarded == units.count(unit => unit.is_at is :discarded(_))
   for depot, _ in @world.depots {
     dates = units.filter(unit => unit.is_at == :on_shelf(depot)).map(unit => unit.good_through)
     lots = ledger.lots_at(depot)
@@ -287,6 +396,7 @@ fn expect_agreement(edit rng: Rng, world: World) {
     unmet = model.meet_all(events.needs)
     expect report.shortages.map(it => "{it.depot} {it.supply} {it.short} of {it.needed}")
       == unmet.map(((need, short)) => "{need.depot} {need.supply} {short} of {need.quantity}")
+    model.expect_findings(unmet, events, report)
     for item, _ in world.items { model.expect_causes(item, unmet, report) }
 
     model.discard_expired()
