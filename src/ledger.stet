@@ -25,6 +25,10 @@ pub type Ledger {
       + @trucks.sum(cargo => cargo.lot.quantity)
       + @used
       + @discarded
+  // Only buying adds to what can be used in any month, so nothing gives a unit a later date.
+  claim every method except [add_opening_stock, buy] {
+    every date: Int { @lasting(date) <= (old self).lasting(date) }
+  }
 
 pub Ledger is store.Row
 pub Ledger is Equal
@@ -36,6 +40,23 @@ spec fn shelved(shelves: Map<Text, Shelf>) -> Int {
 }
 
 spec fn loaded(trucks: [Cargo]) -> Int { trucks.sum(cargo => cargo.lot.quantity) }
+
+spec fn lasting_on_shelves(shelves: Map<Text, Shelf>, date: Int) -> Int {
+  shelves.values().sum(shelf => usable_units(shelf.lots, date))
+}
+
+spec fn lasting_on_trucks(trucks: [Cargo], date: Int) -> Int {
+  trucks.sum(cargo => cargo.lot.usable_units(date))
+}
+
+spec fn lasting_in_waste(wasted: [Waste], date: Int) -> Int {
+  wasted.sum(waste => waste.lot.usable_units(date))
+}
+
+// The units on shelves and trucks that are good through `date`, or longer.
+pub spec fn Ledger.lasting(self, date: Int) -> Int {
+  lasting_on_shelves(@shelves, date) + lasting_on_trucks(@trucks, date)
+}
 
 pub data Account is Json { bought: Int, on_shelves: Int, on_trucks: Int, used: Int, discarded: Int }
 
@@ -66,6 +87,9 @@ pub fn Ledger.usable_at(self, depot: Str, month: Month) -> Int {
 pub fn Ledger.add_opening_stock(edit self, depot: Str, lot: Lot) {
   claim @bought == old @bought + lot.quantity
   claim @used == old @used and @discarded == old @discarded
+  claim every date: Int {
+    @lasting(date) == (old self).lasting(date) + lot.usable_units(date)
+  }
 
   @shelves.get_or_insert(depot, Shelf()).add(lot)
   @bought += lot.quantity
@@ -74,6 +98,9 @@ pub fn Ledger.add_opening_stock(edit self, depot: Str, lot: Lot) {
 pub fn Ledger.buy(edit self, depot: Str, lot: Lot, arrives: Month) {
   claim @bought == old @bought + lot.quantity
   claim @used == old @used and @discarded == old @discarded
+  claim every date: Int {
+    @lasting(date) == (old self).lasting(date) + lot.usable_units(date)
+  }
 
   @trucks.push(Cargo { route: Route { from: none, to: depot }, lot, arrives })
   @bought += lot.quantity
@@ -84,6 +111,7 @@ pub fn Ledger.send(edit self, from: Str, to: Str, quantity: Int, month: Month, a
 
   claim @bought == old @bought and @used == old @used and @discarded == old @discarded
   claim units(@lots_at(from)) == units((old self).lots_at(from)) - quantity
+  claim every date: Int { @lasting(date) == (old self).lasting(date) }
 
   lots = @shelves.get_or_insert(from, Shelf()).pick(quantity, month)
   @trucks.append(lots.map(lot => Cargo { route: Route { from, to }, lot, arrives }))
@@ -97,6 +125,9 @@ pub fn Ledger.issue(edit self, depot: Str, quantity: Int, month: Month) -> List<
   claim units(result) == quantity
   claim units(@lots_at(depot)) == units((old self).lots_at(depot)) - quantity
   claim every lot in result { lot.good_through >= month }
+  claim every date: Int {
+    @lasting(date) + usable_units(result, date) == (old self).lasting(date)
+  }
 
   lots = @shelves.get_or_insert(depot, Shelf()).pick(quantity, month)
   @used += quantity
@@ -108,10 +139,15 @@ pub fn Ledger.issue(edit self, depot: Str, quantity: Int, month: Month) -> List<
 pub fn Ledger.drive(edit self, month: Month, closed: Set<Route>) -> List<Cargo> {
   claim @bought == old @bought and @used == old @used and @discarded == old @discarded
   claim every cargo in result { cargo.arrives <= month and not closed.has(cargo.route) }
+  claim every date: Int { @lasting(date) == (old self).lasting(date) }
 
   var arrived = List<Cargo>(), driving = List<Cargo>()
   for at, cargo in @trucks {
     invariant shelved(@shelves) + loaded(driving) == shelved(old @shelves) + loaded(@trucks[..at])
+    invariant every date: Int {
+      lasting_on_shelves(@shelves, date) + lasting_on_trucks(driving, date)
+        == lasting_on_shelves(old @shelves, date) + lasting_on_trucks(@trucks[..at], date)
+    }
 
     if closed.has(cargo.route) {
       driving.push(Cargo { ..cargo, arrives: cargo.arrives + 1 })
@@ -132,20 +168,59 @@ pub fn Ledger.discard_expired(edit self, month: Month) -> List<Waste> {
   claim @bought == old @bought and @used == old @used
   claim @discarded == old @discarded + result.sum(waste => waste.lot.quantity)
   claim every waste in result { waste.lot.good_through <= month }
-
-  var wasted = @trucks
-    .filter(cargo => cargo.lot.good_through <= month)
-    .map(cargo => Waste { depot: cargo.route.to, lot: cargo.lot, on_truck: true })
-  @trucks.retain(cargo => cargo.lot.good_through > month)
-
-  for depot in @shelves.keys() {
-    invariant shelved(@shelves) + loaded(@trucks) + wasted.sum(waste => waste.lot.quantity)
-      == shelved(old @shelves) + loaded(old @trucks)
-
-    expired = @shelves[depot].remove_expired(month)
-    wasted.append(expired.map(lot => Waste { depot, lot, on_truck: false }))
+  claim every date: Int {
+    @lasting(date) + lasting_in_waste(result, date) == (old self).lasting(date)
   }
 
+  wasted = clear_trucks(edit @trucks, month) + clear_shelves(edit @shelves, month)
   @discarded += wasted.sum(waste => waste.lot.quantity)
   wasted
+}
+
+fn clear_trucks(edit trucks: List<Cargo>, month: Month) -> List<Waste> {
+  claim loaded(trucks) + result.sum(waste => waste.lot.quantity) == loaded(old trucks)
+  claim every waste in result { waste.lot.good_through <= month }
+  claim every date: Int {
+    lasting_on_trucks(trucks, date) + lasting_in_waste(result, date)
+      == lasting_on_trucks(old trucks, date)
+  }
+
+  wasted = trucks
+    .filter(cargo => cargo.lot.good_through <= month)
+    .map(cargo => Waste { depot: cargo.route.to, lot: cargo.lot, on_truck: true })
+  trucks.retain(cargo => cargo.lot.good_through > month)
+  wasted
+}
+
+fn clear_shelves(edit shelves: Map<Text, Shelf>, month: Month) -> List<Waste> {
+  claim shelved(shelves) + result.sum(waste => waste.lot.quantity) == shelved(old shelves)
+  claim every waste in result { waste.lot.good_through <= month }
+  claim every date: Int {
+    lasting_on_shelves(shelves, date) + lasting_in_waste(result, date)
+      == lasting_on_shelves(old shelves, date)
+  }
+
+  var wasted = List<Waste>()
+  for depot in shelves.keys() {
+    invariant shelved(shelves) + wasted.sum(waste => waste.lot.quantity) == shelved(old shelves)
+    invariant every date: Int {
+      lasting_on_shelves(shelves, date) + lasting_in_waste(wasted, date)
+        == lasting_on_shelves(old shelves, date)
+    }
+
+    wasted.append(clear_shelf(edit shelves[depot], depot, month))
+  }
+
+  wasted
+}
+
+fn clear_shelf(edit shelf: Shelf, depot: Str, month: Month) -> List<Waste> {
+  claim units(shelf.lots) + result.sum(waste => waste.lot.quantity) == units(old shelf.lots)
+  claim every waste in result { waste.lot.good_through <= month }
+  claim every date: Int {
+    usable_units(shelf.lots, date) + lasting_in_waste(result, date)
+      == usable_units(old shelf.lots, date)
+  }
+
+  shelf.remove_expired(month).map(lot => Waste { depot, lot, on_truck: false })
 }

@@ -18,6 +18,7 @@ import ./exercises
 import ./facilitation
 import ./game
 import ./keepers
+import ./ledger
 import ./shelf
 import ./state { database }
 import ./turns
@@ -27,6 +28,10 @@ claim never uses private_rows.read_as except [access.viewer_for, access.writer_f
 
 // Stock leaves a shelf only while a month is being resolved.
 claim never uses shelf.Shelf.pick except [game.Game.resolve]
+
+// Stock is added only when an exercise is set up, or by a month's orders.
+claim never uses ledger.Ledger.add_opening_stock except [game.Game.new]
+claim never uses ledger.Ledger.buy except [game.Game.resolve]
 
 fn add_routes(edit router: http.Router<Text>) {
   accounts.add_routes(edit router)

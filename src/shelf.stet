@@ -26,8 +26,14 @@ pub spec fn units_dated(lots: [Lot], date: Int) -> Int {
   lots.sum(lot => if lot.good_through == date { lot.quantity } else { 0 })
 }
 
+pub spec fn Lot.usable_units(self, month: Int) -> Int {
+  if @good_through >= month { @quantity } else { 0 }
+}
+
+// Two sets of lots that agree on this for every month have as many units of each date. So that's
+// how the claims say that units keep their dates.
 pub spec fn usable_units(lots: [Lot], month: Int) -> Int {
-  lots.sum(lot => if lot.good_through >= month { lot.quantity } else { 0 })
+  lots.sum(lot => lot.usable_units(month))
 }
 
 pub fn Shelf.usable(self, month: Month) -> Int {
@@ -38,6 +44,9 @@ pub fn Shelf.usable(self, month: Month) -> Int {
 
 pub fn Shelf.add(edit self, lot: Lot) {
   claim units(@lots) == units(old @lots) + lot.quantity
+  claim every date: Int {
+    usable_units(@lots, date) == usable_units(old @lots, date) + lot.usable_units(date)
+  }
 
   for at, other in @lots {
     if other.good_through == lot.good_through {
@@ -73,6 +82,10 @@ pub fn Shelf.pick(edit self, quantity: Int, month: Month) -> List<Lot> {
     units_dated(result, date) + units_dated(@lots, date) == units_dated(old @lots, date)
   }
 
+  claim every date: Int {
+    usable_units(result, date) + usable_units(@lots, date) == usable_units(old @lots, date)
+  }
+
   var picked = List<Lot>(), kept = List<Lot>(), wanted = quantity
   for at, lot in @lots {
     invariant units(picked) + wanted == quantity
@@ -80,6 +93,10 @@ pub fn Shelf.pick(edit self, quantity: Int, month: Month) -> List<Lot> {
     invariant units(picked) + units(kept) == units(@lots[..at])
     invariant every date: Int {
       units_dated(picked, date) + units_dated(kept, date) == units_dated(@lots[..at], date)
+    }
+
+    invariant every date: Int {
+      usable_units(picked, date) + usable_units(kept, date) == usable_units(@lots[..at], date)
     }
 
     invariant wanted == 0 or every left in kept { left.good_through < month }
@@ -103,6 +120,9 @@ pub fn Shelf.remove_expired(edit self, month: Month) -> List<Lot> {
   claim units(@lots) + units(result) == units(old @lots)
   claim every lot in result { lot.good_through <= month }
   claim every lot in @lots { lot.good_through > month }
+  claim every date: Int {
+    usable_units(result, date) + usable_units(@lots, date) == usable_units(old @lots, date)
+  }
 
   expired = @lots.filter(lot => lot.good_through <= month)
   @lots.retain(lot => lot.good_through > month)
