@@ -1,7 +1,7 @@
 // Assembles kits from the items on one depot's shelves.
 import json { Json }
 import ./ledger { Ledger }
-import ./shelf { Lot, Month }
+import ./shelf { Lot, Month, units, usable_units }
 
 // Each item's ledger, by the item's name.
 pub type Stock = Map<Text, Ledger>
@@ -15,6 +15,32 @@ pub data ItemLot is Json { item: Text, quantity: Int, good_through: Month }
 
 pub fn ItemLot.new(item: Str, lot: Lot) -> ItemLot {
   ItemLot { item, quantity: lot.quantity, good_through: lot.good_through }
+}
+
+pub spec fn units_of(lots: [ItemLot], item: Str) -> Int {
+  lots.sum(lot => if lot.item == item { lot.quantity } else { 0 })
+}
+
+// The units of `item` among `lots` that are good through `date`, or longer.
+pub spec fn lasting_among(lots: [ItemLot], item: Str, date: Int) -> Int {
+  lots.sum(lot => if lot.item == item and lot.good_through >= date { lot.quantity } else { 0 })
+}
+
+// The same, for what's on a depot's shelves.
+pub spec fn lasting_at(stock: Stock, depot: Str, item: Str, date: Int) -> Int {
+  if stock.get(item) is some(ledger) { ledger.lasting_at(depot, date) } else { 0 }
+}
+
+fn labeled(item: Str, lots: [Lot]) -> List<ItemLot> {
+  claim every name: Text {
+    units_of(result, name) == if name == item { units(lots) } else { 0 }
+  }
+
+  claim every name: Text, date: Int {
+    lasting_among(result, name, date) == if name == item { usable_units(lots, date) } else { 0 }
+  }
+
+  lots.map(lot => ItemLot(item, lot))
 }
 
 // The kits that were issued, and the lots that went into them.
@@ -61,6 +87,18 @@ pub fn assemble(
 
   claim every lot in result.lots { lot.good_through >= month }
 
+  // The lots that it lists are the parts of just those kits, and are what left this depot's
+  // shelves.
+  claim every item: Text {
+    units_of(result.lots, item) == result.kits * (parts.get(item) else 0)
+  }
+
+  claim every place: Text, item: Text, date: Int {
+    lasting_at(stock, place, item, date)
+        + (if place == depot { lasting_among(result.lots, item, date) } else { 0 })
+      == lasting_at(old stock, place, item, date)
+  }
+
   kits = complete_kits(stock, depot, parts, wanted, month)
   var lots = List<ItemLot>()
   for item, count in parts {
@@ -69,9 +107,19 @@ pub fn assemble(
         and now.used == was.used + if _rest.has(name) { 0 } else { kits * (parts.get(name) else 0) }
     }
 
+    invariant every name: Text {
+      units_of(lots, name) == if _rest.has(name) { 0 } else { kits * (parts.get(name) else 0) }
+    }
+
+    invariant every place: Text, name: Text, date: Int {
+      lasting_at(stock, place, name, date)
+          + (if place == depot { lasting_among(lots, name, date) } else { 0 })
+        == lasting_at(old stock, place, name, date)
+    }
+
     // allow(slow-guard): it adds up one shelf's lots, which `issue` goes through anyway.
     issued = stock[item].issue(depot, kits * count, month)
-    lots.append(issued.map(lot => ItemLot(item, lot)))
+    lots.append(labeled(item, issued))
   }
 
   Assembly { kits, lots }

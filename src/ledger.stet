@@ -77,8 +77,18 @@ pub fn Ledger.lots_at(self, depot: Str) -> [Lot] {
   if @shelves.get(depot) is some(shelf) { shelf.lots } else { [] }
 }
 
+// The units on one depot's shelf that are good through `date`, or longer.
+pub spec fn Ledger.lasting_at(self, depot: Str, date: Int) -> Int {
+  lasting_on_shelf(@shelves, depot, date)
+}
+
+spec fn lasting_on_shelf(shelves: Map<Text, Shelf>, depot: Str, date: Int) -> Int {
+  if shelves.get(depot) is some(shelf) { usable_units(shelf.lots, date) } else { 0 }
+}
+
 pub fn Ledger.usable_at(self, depot: Str, month: Month) -> Int {
   claim result == usable_units(@lots_at(depot), month) and result >= 0
+  claim result == @lasting_at(depot, month)
 
   if @shelves.get(depot) is some(shelf) { shelf.usable(month) } else { 0 }
 }
@@ -127,6 +137,12 @@ pub fn Ledger.issue(edit self, depot: Str, quantity: Int, month: Month) -> List<
   claim every lot in result { lot.good_through >= month }
   claim every date: Int {
     @lasting(date) + usable_units(result, date) == (old self).lasting(date)
+  }
+
+  // The lots come from this depot's shelf, and no other is touched.
+  claim every place: Text, date: Int {
+    @lasting_at(place, date) + (if place == depot { usable_units(result, date) } else { 0 })
+      == (old self).lasting_at(place, date)
   }
 
   lots = @shelves.get_or_insert(depot, Shelf()).pick(quantity, month)

@@ -86,6 +86,14 @@ pub fn Shelf.pick(edit self, quantity: Int, month: Month) -> List<Lot> {
     usable_units(result, date) + usable_units(@lots, date) == usable_units(old @lots, date)
   }
 
+  // What stays is the longest lasting of what was there.
+  claim every date: Int {
+    if date >= month {
+      usable_units(@lots, date)
+        == min(usable_units(old @lots, date), usable_units(old @lots, month) - quantity)
+    }
+  }
+
   var picked = List<Lot>(), kept = List<Lot>(), wanted = quantity
   for at, lot in @lots {
     invariant units(picked) + wanted == quantity
@@ -111,8 +119,34 @@ pub fn Shelf.pick(edit self, quantity: Int, month: Month) -> List<Lot> {
     wanted -= part
   }
 
+  proof oldest_leave(picked, kept, month)
   @lots = kept
   picked
+}
+
+proof fn oldest_leave(picked: [Lot], kept: [Lot], month: Int) {
+  require every lot in picked { lot.good_through >= month }
+  require every taken in picked {
+    every left in kept {
+      left.good_through < month or taken.good_through <= left.good_through
+    }
+  }
+
+  claim usable_units(picked, month) == units(picked)
+  claim every date: Int {
+    if date >= month {
+      0 <= usable_units(picked, date)
+        and usable_units(kept, date) <= usable_units(kept, month)
+        and (usable_units(picked, date) == 0
+          or usable_units(kept, date) == usable_units(kept, month))
+    }
+  } by {
+    if picked.first_where(lot => lot.good_through >= date) is some(taken) {
+      prove every left in kept { left.usable_units(date) == left.usable_units(month) }
+    } else {
+      prove usable_units(picked, date) == 0
+    }
+  }
 }
 
 // Removes the lots that can't be used after `month`.
