@@ -2,14 +2,16 @@
 import error
 import json { Json }
 import server/store
-import ./kits { ItemLot, Stock }
-import ./ledger { Account, Ledger, Route }
+import ./dispatch { Departure, kept }
+import ./kits { lasting_at, Stock }
+import ./ledger { Account, Ledger }
 import ./orders { Orders }
-import ./report { Delivery, DepotReport, IncomingRequest, Outcome, Report }
-import ./scenario { Budget, Events, Need, Scenario, Script }
+import ./phases { asked, scripted }
+import ./report { Report }
+import ./scenario { Budget, Events, Scenario, Script }
 import ./shelf { Lot, Month, Shelf }
-import ./shortages { Unblamed, Unmet }
-import ./world { Name, World }
+import ./shortages { Unblamed }
+import ./world { World }
 
 // `month` is the one that's being planned. Once the script has run out, it's one past the last.
 pub type Game {
@@ -88,104 +90,46 @@ pub fn Game.resolve(edit self, orders: Map<Text, Orders>) -> Report {
   // Whatever leaves a shelf is judged by the month that's being played.
   claim before Shelf.pick(_, _, month) { month == old @month }
 
-  events = copy @script[@month - 1]
-  var report = Report {
-    emergency: events.emergency,
-    depots: Map.of(
-      @world.depots.keys(),
-      depot => (depot, DepotReport { orders: orders.get(depot) else Orders {} }),
-    ),
+  // Each depot's report has its own needs from the script, in order.
+  claim every depot: Text {
+    asked(result.outcomes_at(depot)) == scripted((old @script)[old @month - 1].needs, depot)
   }
+
+  // A kit is reported as issued only with all of its parts, and none of them expired.
+  claim every depot: Text {
+    every outcome in result.outcomes_at(depot) { outcome.is_whole(old @world, old @month) }
+  }
+
+  // A report explains its depot's shelves, date by date. The oldest units left as its orders said,
+  // and the rest, with what was delivered, were issued, were discarded or are still there.
+  claim every depot: Text, item: Text, date: Int {
+    if date >= old @month {
+      lasting_at(@stock, depot, item, date)
+          + result.issued(depot, item, date)
+          + result.discarded(depot, item, date)
+        == result.delivered(depot, item, date)
+          + kept(old @stock, result.shipments_from(depot), old @month, depot, item, date)
+    }
+  }
+
+  events = copy @script[@month - 1]
+  var report = phases.blank_report(@world, events.emergency, orders)
 
   // Every truck is loaded before any arrives, so each depot ships from the shelves that its keeper
   // saw, whatever order the depots are in.
   delay = if events.emergency { @world.emergency_delay } else { 0 }
-  for depot in @world.depots.keys() {
-    if orders.get(depot) is some(given) { @carry_out(depot, given, delay, edit report) }
-  }
+  dispatch.load_trucks(edit @stock, edit @budgets, @world, orders, Departure {
+    month: @month,
+    delay,
+  })
 
-  closed = @close_roads(events.closed_roads, edit report)
-  @drive_trucks(closed, edit report)
+  phases.pass_on_requests(@world, orders, edit report)
 
-  var unmet = List<Unmet>()
-  for need in events.needs {
-    if @meet(need, edit report) is some(lacking) { unmet.push(lacking) }
-  }
-
+  closed = phases.close_roads(@world, events.closed_roads, edit report)
+  phases.drive_trucks(edit @stock, @month, closed, edit report)
+  unmet = phases.meet_needs(edit @stock, @world, events.needs, @month, edit report)
   report.shortages = shortages.trace_all(unmet, @stock, @month, closed, edit @unblamed)
-  @discard_expired(edit report)
+  phases.discard_expired(edit @stock, @month, edit @unblamed, edit report)
   @month += 1
   report
-}
-
-fn Game.carry_out(edit self, depot: Str, orders: Orders, delay: Int, edit report: Report) {
-  for purchase in orders.buy {
-    item = @world.items[purchase.item]
-    @budgets[depot] -= purchase.quantity * item.price
-
-    // A shelf life counts from the month in which the lot would arrive with no delay.
-    due = @month + item.lead_time
-    lot = Lot { quantity: purchase.quantity, good_through: due + item.shelf_life - 1 }
-    @stock[purchase.item].buy(depot, lot, arrives: due + delay)
-  }
-
-  for shipment in orders.send {
-    months = @world.travel_time(depot, shipment.to) else panic("checked orders follow a road")
-    arrives = @month + months + delay
-
-    // allow(slow-guard): it adds up one shelf's lots, which `send` goes through anyway.
-    @stock[shipment.item].send(depot, shipment.to, shipment.quantity, @month, arrives)
-  }
-
-  for appeal in orders.request {
-    request = IncomingRequest { from: depot, item: appeal.item, quantity: appeal.quantity }
-    report.depots[appeal.to].requests.push(request)
-  }
-}
-
-// Tells the depots at both ends of each closed road, and returns the routes that can't be driven.
-fn Game.close_roads(self, closed_roads: [Name], edit report: Report) -> Set<Route> {
-  var closed = Set<Route>()
-  for name, road in @world.roads {
-    if not closed_roads.has(name) { continue }
-    for route in road.routes() {
-      closed.add(route)
-      report.depots[route.to].closed_roads.push(name)
-    }
-  }
-
-  closed
-}
-
-fn Game.drive_trucks(edit self, closed: Set<Route>, edit report: Report) {
-  for item in @stock.keys() {
-    for cargo in @stock[item].drive(@month, closed) {
-      Lot { quantity, good_through } = cargo.lot
-      delivery = Delivery { from: cargo.route.from, item, quantity, good_through }
-      report.depots[cargo.route.to].delivered.push(delivery)
-    }
-  }
-}
-
-// Issues what it can, and returns the rest of the need, if any.
-fn Game.meet(edit self, need: Need, edit report: Report) -> Unmet? {
-  Need { depot, supply, quantity: needed } = need
-  parts = @world.parts_of(supply) else panic("a checked script needs only known supplies")
-  made = kits.assemble(edit @stock, depot, parts, needed, @month)
-  report.depots[depot].needs.push(Outcome { supply, needed, issued: made.kits, lots: made.lots })
-  if made.kits == needed { return none }
-  Unmet { depot, supply, needed, short: needed - made.kits, parts }
-}
-
-fn Game.discard_expired(edit self, edit report: Report) {
-  for item in @stock.keys() {
-    wasted = @stock[item].discard_expired(@month)
-    shortages.remember_waste(edit @unblamed, item, wasted)
-    for waste in wasted {
-      // A keeper doesn't see the trucks on their way, and so isn't told what expired on one.
-      if not waste.on_truck {
-        report.depots[waste.depot].discarded.push(ItemLot(item, waste.lot))
-      }
-    }
-  }
 }

@@ -1,4 +1,7 @@
+import ./kits { ItemLot }
+import ./report { Delivery, IncomingRequest }
 import ./samples { play, valley }
+import ./scenario { Need }
 
 const water_to_delta = `{"hill": {"send": [{"to": "delta", "item": "water", "quantity": 10}]}}`
 

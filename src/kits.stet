@@ -1,7 +1,7 @@
 // Assembles kits from the items on one depot's shelves.
 import json { Json }
 import ./ledger { Ledger }
-import ./shelf { Lot, Month, units, usable_units }
+import ./shelf { Lot, Month, Shelf, units, usable_units }
 
 // Each item's ledger, by the item's name.
 pub type Stock = Map<Text, Ledger>
@@ -29,6 +29,16 @@ pub spec fn lasting_among(lots: [ItemLot], item: Str, date: Int) -> Int {
 // The same, for what's on a depot's shelves.
 pub spec fn lasting_at(stock: Stock, depot: Str, item: Str, date: Int) -> Int {
   if stock.get(item) is some(ledger) { ledger.lasting_at(depot, date) } else { 0 }
+}
+
+pub proof fn fewer_last_longer(stock: Stock) {
+  claim every depot: Text, item: Text, date: Int, later: Int {
+    if date <= later {
+      lasting_at(stock, depot, item, later) <= lasting_at(stock, depot, item, date)
+    }
+  } by {
+    if stock.get(item) is some(ledger) { ledger.fewer_last_longer() }
+  }
 }
 
 fn labeled(item: Str, lots: [Lot]) -> List<ItemLot> {
@@ -87,6 +97,8 @@ pub fn assemble(
 
   claim every lot in result.lots { lot.good_through >= month }
 
+  claim before Shelf.pick(_, _, judged_in) { judged_in == month }
+
   // The lots that it lists are the parts of just those kits, and are what left this depot's
   // shelves.
   claim every item: Text {
@@ -109,12 +121,6 @@ pub fn assemble(
 
     invariant every name: Text {
       units_of(lots, name) == if _rest.has(name) { 0 } else { kits * (parts.get(name) else 0) }
-    }
-
-    invariant every place: Text, name: Text, date: Int {
-      lasting_at(stock, place, name, date)
-          + (if place == depot { lasting_among(lots, name, date) } else { 0 })
-        == lasting_at(old stock, place, name, date)
     }
 
     // allow(slow-guard): it adds up one shelf's lots, which `issue` goes through anyway.

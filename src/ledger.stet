@@ -79,11 +79,19 @@ pub fn Ledger.lots_at(self, depot: Str) -> [Lot] {
 
 // The units on one depot's shelf that are good through `date`, or longer.
 pub spec fn Ledger.lasting_at(self, depot: Str, date: Int) -> Int {
+  claim result >= 0
+
   lasting_on_shelf(@shelves, depot, date)
 }
 
 spec fn lasting_on_shelf(shelves: Map<Text, Shelf>, depot: Str, date: Int) -> Int {
   if shelves.get(depot) is some(shelf) { usable_units(shelf.lots, date) } else { 0 }
+}
+
+pub proof fn Ledger.fewer_last_longer(self) {
+  claim every place: Text, date: Int, later: Int {
+    if date <= later { @lasting_at(place, later) <= @lasting_at(place, date) }
+  }
 }
 
 pub fn Ledger.usable_at(self, depot: Str, month: Month) -> Int {
@@ -112,6 +120,8 @@ pub fn Ledger.buy(edit self, depot: Str, lot: Lot, arrives: Month) {
     @lasting(date) == (old self).lasting(date) + lot.usable_units(date)
   }
 
+  claim identical(@shelves, old @shelves)
+
   @trucks.push(Cargo { route: Route { from: none, to: depot }, lot, arrives })
   @bought += lot.quantity
 }
@@ -123,6 +133,17 @@ pub fn Ledger.send(edit self, from: Str, to: Str, quantity: Int, month: Month, a
   claim units(@lots_at(from)) == units((old self).lots_at(from)) - quantity
   claim every date: Int { @lasting(date) == (old self).lasting(date) }
 
+  // The oldest usable units leave this depot's shelf, and no other is touched.
+  claim every place: Text, date: Int {
+    if date >= month {
+      @lasting_at(place, date) == min(
+        (old self).lasting_at(place, date),
+        (old self).lasting_at(place, month) - if place == from { quantity } else { 0 },
+      )
+    }
+  }
+
+  proof @fewer_last_longer()
   lots = @shelves.get_or_insert(from, Shelf()).pick(quantity, month)
   @trucks.append(lots.map(lot => Cargo { route: Route { from, to }, lot, arrives }))
 }
@@ -150,6 +171,10 @@ pub fn Ledger.issue(edit self, depot: Str, quantity: Int, month: Month) -> List<
   lots
 }
 
+pub spec fn unloaded(arrived: [Cargo], depot: Str, date: Int) -> Int {
+  arrived.sum(cargo => if cargo.route.to == depot { cargo.lot.usable_units(date) } else { 0 })
+}
+
 // Lets the trucks drive for a month, and returns what they unloaded. A truck on a closed route
 // stands still, and so arrives a month later.
 pub fn Ledger.drive(edit self, month: Month, closed: Set<Route>) -> List<Cargo> {
@@ -157,12 +182,22 @@ pub fn Ledger.drive(edit self, month: Month, closed: Set<Route>) -> List<Cargo> 
   claim every cargo in result { cargo.arrives <= month and not closed.has(cargo.route) }
   claim every date: Int { @lasting(date) == (old self).lasting(date) }
 
+  // What it returns is just what each shelf has gained.
+  claim every place: Text, date: Int {
+    @lasting_at(place, date) == (old self).lasting_at(place, date) + unloaded(result, place, date)
+  }
+
   var arrived = List<Cargo>(), driving = List<Cargo>()
   for at, cargo in @trucks {
     invariant shelved(@shelves) + loaded(driving) == shelved(old @shelves) + loaded(@trucks[..at])
     invariant every date: Int {
       lasting_on_shelves(@shelves, date) + lasting_on_trucks(driving, date)
         == lasting_on_shelves(old @shelves, date) + lasting_on_trucks(@trucks[..at], date)
+    }
+
+    invariant every place: Text, date: Int {
+      lasting_on_shelf(@shelves, place, date)
+        == lasting_on_shelf(old @shelves, place, date) + unloaded(arrived, place, date)
     }
 
     if closed.has(cargo.route) {
@@ -179,6 +214,12 @@ pub fn Ledger.drive(edit self, month: Month, closed: Set<Route>) -> List<Cargo> 
   arrived
 }
 
+pub spec fn cleared(wasted: [Waste], depot: Str, date: Int) -> Int {
+  wasted.sum(waste => {
+    if waste.depot == depot and not waste.on_truck { waste.lot.usable_units(date) } else { 0 }
+  })
+}
+
 // Discards all that can't be used after `month`, from shelves and trucks alike.
 pub fn Ledger.discard_expired(edit self, month: Month) -> List<Waste> {
   claim @bought == old @bought and @used == old @used
@@ -186,6 +227,11 @@ pub fn Ledger.discard_expired(edit self, month: Month) -> List<Waste> {
   claim every waste in result { waste.lot.good_through <= month }
   claim every date: Int {
     @lasting(date) + lasting_in_waste(result, date) == (old self).lasting(date)
+  }
+
+  // What it says expired on a shelf is just what that shelf has lost.
+  claim every place: Text, date: Int {
+    @lasting_at(place, date) + cleared(result, place, date) == (old self).lasting_at(place, date)
   }
 
   wasted = clear_trucks(edit @trucks, month) + clear_shelves(edit @shelves, month)
@@ -200,6 +246,8 @@ fn clear_trucks(edit trucks: List<Cargo>, month: Month) -> List<Waste> {
     lasting_on_trucks(trucks, date) + lasting_in_waste(result, date)
       == lasting_on_trucks(old trucks, date)
   }
+
+  claim every place: Text, date: Int { cleared(result, place, date) == 0 }
 
   wasted = trucks
     .filter(cargo => cargo.lot.good_through <= month)
@@ -216,12 +264,22 @@ fn clear_shelves(edit shelves: Map<Text, Shelf>, month: Month) -> List<Waste> {
       == lasting_on_shelves(old shelves, date)
   }
 
+  claim every place: Text, date: Int {
+    lasting_on_shelf(shelves, place, date) + cleared(result, place, date)
+      == lasting_on_shelf(old shelves, place, date)
+  }
+
   var wasted = List<Waste>()
   for depot in shelves.keys() {
     invariant shelved(shelves) + wasted.sum(waste => waste.lot.quantity) == shelved(old shelves)
     invariant every date: Int {
       lasting_on_shelves(shelves, date) + lasting_in_waste(wasted, date)
         == lasting_on_shelves(old shelves, date)
+    }
+
+    invariant every place: Text, date: Int {
+      lasting_on_shelf(shelves, place, date) + cleared(wasted, place, date)
+        == lasting_on_shelf(old shelves, place, date)
     }
 
     wasted.append(clear_shelf(edit shelves[depot], depot, month))
@@ -236,6 +294,10 @@ fn clear_shelf(edit shelf: Shelf, depot: Str, month: Month) -> List<Waste> {
   claim every date: Int {
     usable_units(shelf.lots, date) + lasting_in_waste(result, date)
       == usable_units(old shelf.lots, date)
+  }
+
+  claim every place: Text, date: Int {
+    cleared(result, place, date) == if place == depot { lasting_in_waste(result, date) } else { 0 }
   }
 
   shelf.remove_expired(month).map(lot => Waste { depot, lot, on_truck: false })

@@ -16,6 +16,10 @@ pub type Appeals = List<Appeal> where it.size <= 60, "must have at most 60 lines
 // Shipments are loaded in the order that they're listed, so the first gets the oldest lots.
 pub data Orders is Json { buy: Purchases = [], send: Shipments = [], request: Appeals = [] }
 
+pub spec fn shipped(shipments: [Shipment], item: Str) -> Int {
+  shipments.sum(shipment => if shipment.item == item { Int(shipment.quantity) } else { 0 })
+}
+
 // Fails unless `depot` can carry out all of these orders. Nothing touches a depot's shelves or
 // budget between now and then, so orders that pass can't fall short later. The answer depends on
 // nothing that's hidden from the depot's keeper, such as whether a road will be closed.

@@ -94,8 +94,22 @@ pub fn World.travel_time(self, from: Str, to: Str) -> Delay? {
   none
 }
 
+// How many of `item` one unit of a supply takes.
+pub spec fn World.recipe(self, supply: Str, item: Str) -> Int {
+  if @items.has(supply) {
+    return if item == supply { 1 } else { 0 }
+  }
+
+  if @kits.get(supply) is some(kit) and kit.get(item) is some(count) { Int(count) } else { 0 }
+}
+
 // Returns what one unit of a supply takes. A supply is an item or a kit.
 pub fn World.parts_of(self, supply: Str) -> Parts? {
+  claim (result is not none) == (@items.has(supply) or @kits.has(supply))
+  claim if result is some(found) {
+    every item: Text { (found.get(item) else 0) == @recipe(supply, item) }
+  }
+
   if @items.has(supply) { return Map.of_pairs([(copy supply, 1)]) }
   var parts: Parts = Map()
   for item, count in try @kits.get(supply) { parts[item] = count }

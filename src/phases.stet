@@ -1,0 +1,176 @@
+// The parts of a month that are written up in its report. `Game.resolve` puts them in order.
+import ./dispatch { shipments_in }
+import ./kits { ItemLot, lasting_at, Stock }
+import ./ledger { Cargo, cleared, Route, unloaded, Waste }
+import ./orders { Orders }
+import ./report { Delivery, DepotReport, IncomingRequest, Outcome, Report }
+import ./scenario { Need }
+import ./shelf { Lot, Month, Shelf }
+import ./shortages { Unblamed, Unmet }
+import ./world { Name, World }
+
+pub fn blank_report(world: World, emergency: Bool, orders: Map<Text, Orders>) -> Report {
+  claim every depot: Text {
+    result.shipments_from(depot) == shipments_in(orders, world, depot)
+  }
+
+  claim every depot: Text { result.outcomes_at(depot).is_empty() }
+  claim every depot: Text, item: Text, date: Int {
+    result.delivered(depot, item, date) == 0 and result.discarded(depot, item, date) == 0
+  }
+
+  Report {
+    emergency,
+    depots: Map.of(
+      world.depots.keys(),
+      depot => (depot, DepotReport { orders: orders.get(depot) else Orders {} }),
+    ),
+  }
+}
+
+pub fn pass_on_requests(world: World, orders: Map<Text, Orders>, edit report: Report) {
+  claim report.adds_only(:notices, to: old report)
+
+  for depot, _ in world.depots {
+    for appeal in (orders.get(depot) else continue).request {
+      request = IncomingRequest { from: depot, item: appeal.item, quantity: appeal.quantity }
+      report.depots[appeal.to].requests.push(request)
+    }
+  }
+}
+
+// Tells the depots at both ends of each closed road, and returns the routes that can't be driven.
+pub fn close_roads(world: World, closed_roads: [Name], edit report: Report) -> Set<Route> {
+  claim report.adds_only(:notices, to: old report)
+
+  var closed = Set<Route>()
+  for name, road in world.roads {
+    if not closed_roads.has(name) { continue }
+    for route in road.routes() {
+      closed.add(route)
+      report.depots[route.to].closed_roads.push(name)
+    }
+  }
+
+  closed
+}
+
+pub fn drive_trucks(edit stock: Stock, month: Month, closed: Set<Route>, edit report: Report) {
+  claim report.adds_only(:deliveries, to: old report)
+  claim every depot: Text, item: Text, date: Int {
+    lasting_at(stock, depot, item, date) - report.delivered(depot, item, date)
+      == lasting_at(old stock, depot, item, date) - (old report).delivered(depot, item, date)
+  }
+
+  for item in stock.keys() {
+    report_deliveries(item, stock[item].drive(month, closed), edit report)
+  }
+}
+
+fn report_deliveries(item: Str, arrived: [Cargo], edit report: Report) {
+  claim report.adds_only(:deliveries, to: old report)
+  claim every depot: Text, name: Text, date: Int {
+    report.delivered(depot, name, date)
+      == (old report).delivered(depot, name, date)
+        + if name == item { unloaded(arrived, depot, date) } else { 0 }
+  }
+
+  for cargo in arrived {
+    Lot { quantity, good_through } = cargo.lot
+    delivery = Delivery { from: cargo.route.from, item, quantity, good_through }
+    report.depots[cargo.route.to].delivered.push(delivery)
+  }
+}
+
+pub spec fn asked(outcomes: [Outcome]) -> [(Text, Int)] {
+  outcomes.map(it => (it.supply, it.needed))
+}
+
+pub spec fn scripted(needs: [Need], depot: Str) -> [(Text, Int)] {
+  needs.filter(need => need.depot == depot).map(need => (Text(need.supply), Int(need.quantity)))
+}
+
+// Returns the needs that weren't met in full.
+pub fn meet_needs(
+  edit stock: Stock,
+  world: World,
+  needs: [Need],
+  month: Month,
+  edit report: Report,
+) -> List<Unmet> {
+  proved require every depot: Text { report.outcomes_at(depot).is_empty() }
+
+  claim before Shelf.pick(_, _, judged_in) { judged_in == month }
+  claim report.adds_only(:outcomes, to: old report)
+  claim every depot: Text { asked(report.outcomes_at(depot)) == scripted(needs, depot) }
+  claim every depot: Text {
+    every outcome in report.outcomes_at(depot) { outcome.is_whole(world, month) }
+  }
+
+  claim every depot: Text, item: Text, date: Int {
+    lasting_at(stock, depot, item, date) + report.issued(depot, item, date)
+      == lasting_at(old stock, depot, item, date)
+  }
+
+  var unmet = List<Unmet>()
+  for need in needs {
+    Need { depot, supply, quantity: needed } = need
+    parts = world.parts_of(supply) else panic("a checked script needs only known supplies")
+    made = kits.assemble(edit stock, depot, parts, needed, month)
+    report_outcome(
+      depot,
+      Outcome { supply, needed, issued: made.kits, lots: made.lots },
+      edit report,
+    )
+    if made.kits < needed {
+      unmet.push(Unmet { depot, supply, needed, short: needed - made.kits, parts })
+    }
+  }
+
+  unmet
+}
+
+fn report_outcome(depot: Str, outcome: Outcome, edit report: Report) {
+  claim report.adds_only(:outcomes, to: old report)
+  claim every place: Text {
+    report.outcomes_at(place)
+      == (old report).outcomes_at(place) + if place == depot { [outcome] } else { [] }
+  }
+
+  report.depots[depot].needs.push(outcome)
+}
+
+pub fn discard_expired(
+  edit stock: Stock,
+  month: Month,
+  edit unblamed: Unblamed,
+  edit report: Report,
+) {
+  claim report.adds_only(:discards, to: old report)
+  claim every depot: Text, item: Text, date: Int {
+    lasting_at(stock, depot, item, date) + report.discarded(depot, item, date)
+      == lasting_at(old stock, depot, item, date) + (old report).discarded(depot, item, date)
+  }
+
+  for item in stock.keys() {
+    wasted = stock[item].discard_expired(month)
+    shortages.remember_waste(edit unblamed, item, wasted)
+    report_waste(item, wasted, edit report)
+  }
+}
+
+fn report_waste(item: Str, wasted: [Waste], edit report: Report) {
+  claim report.adds_only(:discards, to: old report)
+  claim every depot: Text, name: Text, date: Int {
+    report.discarded(depot, name, date)
+      == (old report).discarded(depot, name, date)
+        + if name == item { cleared(wasted, depot, date) } else { 0 }
+  }
+
+  for waste in wasted {
+    // A keeper doesn't see the trucks on their way, and so isn't told what expired on one.
+    if not waste.on_truck {
+      report.depots[waste.depot].discarded.push(ItemLot(item, waste.lot))
+    }
+  }
+}
