@@ -65,7 +65,7 @@ spec fn held(suspects: [Suspect], place: Place) -> Int {
 
 // Explains as much of a gap at `depot` as it can with the suspects that have this link to it.
 pub fn Gap.blame(edit self, depot: Str, link: Link, edit suspects: List<Suspect>) {
-  claim @missing == old @missing
+  claim @missing == old @missing and @item == old @item
 
   // What's blamed is taken from the suspects, so it can't be blamed again.
   claim every place: Place {

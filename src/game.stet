@@ -6,11 +6,11 @@ import ./dispatch { Departure, kept }
 import ./kits { lasting_at, Stock }
 import ./ledger { Account, Ledger }
 import ./orders { Orders }
-import ./phases { asked, scripted }
+import ./phases { asked, fell_short, scripted, shortages_at, wanting }
 import ./report { Report }
 import ./scenario { Budget, Events, Scenario, Script }
 import ./shelf { Lot, Month, Shelf }
-import ./shortages { Unblamed }
+import ./shortages { missing, Unblamed }
 import ./world { World }
 
 // `month` is the one that's being planned. Once the script has run out, it's one past the last.
@@ -112,6 +112,21 @@ pub fn Game.resolve(edit self, orders: Map<Text, Orders>) -> Report {
     }
   }
 
+  // There's a shortage for each need that wasn't met in full, and for no other.
+  claim every depot: Text {
+    shortages_at(result.shortages, depot) == fell_short(result.outcomes_at(depot))
+  }
+
+  // What's missing is what those would have taken, less what the depot had left that it could use.
+  claim every depot: Text, item: Text {
+    missing(result.shortages, depot, item) == max(
+      wanting(result.shortages, old @world, depot, item)
+        - lasting_at(@stock, depot, item, old @month)
+        - result.discarded(depot, item, old @month),
+      0,
+    )
+  }
+
   events = copy @script[@month - 1]
   var report = phases.blank_report(@world, events.emergency, orders)
 
@@ -129,6 +144,7 @@ pub fn Game.resolve(edit self, orders: Map<Text, Orders>) -> Report {
   phases.drive_trucks(edit @stock, @month, closed, edit report)
   unmet = phases.meet_needs(edit @stock, @world, events.needs, @month, edit report)
   report.shortages = shortages.trace_all(unmet, @stock, @month, closed, edit @unblamed)
+  proof phases.shortages_follow_needs(report.shortages, unmet, @world)
   phases.discard_expired(edit @stock, @month, edit @unblamed, edit report)
   @month += 1
   report

@@ -101,6 +101,14 @@ pub fn Ledger.usable_at(self, depot: Str, month: Month) -> Int {
   if @shelves.get(depot) is some(shelf) { shelf.usable(month) } else { 0 }
 }
 
+pub fn Ledger.usable_by_depot(self, month: Month) -> Map<Text, Size> {
+  claim every depot: Text { (result.get(depot) else 0) == @lasting_at(depot, month) }
+
+  var usable = Map<Text, Size>()
+  for depot, shelf in @shelves { usable[depot] = shelf.usable(month) }
+  usable
+}
+
 // Adds stock that was bought before the exercise began.
 pub fn Ledger.add_opening_stock(edit self, depot: Str, lot: Lot) {
   claim @bought == old @bought + lot.quantity

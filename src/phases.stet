@@ -6,7 +6,7 @@ import ./orders { Orders }
 import ./report { Delivery, DepotReport, IncomingRequest, Outcome, Report }
 import ./scenario { Need }
 import ./shelf { Lot, Month, Shelf }
-import ./shortages { Unblamed, Unmet }
+import ./shortages { are_about, lacking, Shortage, Unblamed, Unmet }
 import ./world { Name, World }
 
 pub fn blank_report(world: World, emergency: Bool, orders: Map<Text, Orders>) -> Report {
@@ -90,6 +90,50 @@ pub spec fn scripted(needs: [Need], depot: Str) -> [(Text, Int)] {
   needs.filter(need => need.depot == depot).map(need => (Text(need.supply), Int(need.quantity)))
 }
 
+// A supply, how many were needed and how many of those weren't issued.
+pub spec data Shortfall { supply: Text, needed: Int, short: Int }
+
+pub spec fn fell_short(outcomes: [Outcome]) -> [Shortfall] {
+  outcomes
+    .filter(it => it.issued < it.needed)
+    .map(it => Shortfall { supply: it.supply, needed: it.needed, short: it.needed - it.issued })
+}
+
+pub spec fn unmet_at(unmet: [Unmet], depot: Str) -> [Shortfall] {
+  unmet
+    .filter(it => it.depot == depot)
+    .map(it => Shortfall { supply: it.supply, needed: it.needed, short: it.short })
+}
+
+pub spec fn shortages_at(shortages: [Shortage], depot: Str) -> [Shortfall] {
+  shortages
+    .filter(it => it.depot == depot)
+    .map(it => Shortfall { supply: it.supply, needed: it.needed, short: it.short })
+}
+
+// The units of an item that it would have taken to make up a depot's shortages.
+pub spec fn wanting(shortages: [Shortage], world: World, depot: Str, item: Str) -> Int {
+  shortages.sum(it => if it.depot == depot { it.short * world.recipe(it.supply, item) } else { 0 })
+}
+
+pub proof fn shortages_follow_needs(shortages: [Shortage], unmet: [Unmet], world: World) {
+  require are_about(shortages, unmet)
+  require every need in unmet {
+    every item: Text {
+      need.units_of(item) == need.short * world.recipe(need.supply, item)
+    }
+  }
+
+  claim every depot: Text { shortages_at(shortages, depot) == unmet_at(unmet, depot) }
+  claim every depot: Text, item: Text {
+    wanting(shortages, world, depot, item) == lacking(unmet, depot, item)
+  }
+
+  if unmet.size > 0 {
+    shortages_follow_needs(shortages[..unmet.size - 1], unmet[..unmet.size - 1], world)
+  }
+}
+
 // Returns the needs that weren't met in full.
 pub fn meet_needs(
   edit stock: Stock,
@@ -110,6 +154,17 @@ pub fn meet_needs(
   claim every depot: Text, item: Text, date: Int {
     lasting_at(stock, depot, item, date) + report.issued(depot, item, date)
       == lasting_at(old stock, depot, item, date)
+  }
+
+  // What it returns is what the outcomes fell short by.
+  claim every depot: Text {
+    unmet_at(result, depot) == fell_short(report.outcomes_at(depot))
+  }
+
+  claim every need in result {
+    every item: Text {
+      need.units_of(item) == need.short * world.recipe(need.supply, item)
+    }
   }
 
   var unmet = List<Unmet>()

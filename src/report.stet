@@ -65,7 +65,8 @@ pub type Section = notices | deliveries | outcomes | discards
 
 // Whether all that's said of the stock outside one section is as it was in the report `to`.
 pub spec fn Report.adds_only(self, section: Section, to: Report) -> Bool {
-  (every depot: Text { @shipments_from(depot) == to.shipments_from(depot) })
+  identical(@shortages, to.shortages)
+    and (every depot: Text { @shipments_from(depot) == to.shipments_from(depot) })
     and (section is :outcomes or every depot: Text { @outcomes_at(depot) == to.outcomes_at(depot) })
     and every depot: Text, item: Text, date: Int {
       (section is :deliveries or @delivered(depot, item, date) == to.delivered(depot, item, date))

@@ -2,7 +2,7 @@
 // as they can be, and before anything that expires in that month is discarded.
 import json { Json }
 import ./blame { Discarded, Gap, Link, OnShelf, OnTruck, Place, Suspect }
-import ./kits { Parts, Stock }
+import ./kits { lasting_at, Parts, Stock }
 import ./ledger { Ledger, Route, Waste }
 import ./shelf { Month }
 
@@ -10,7 +10,13 @@ import ./shelf { Month }
 pub data Shortage is Json { depot: Text, supply: Text, needed: Int, short: Int, gaps: List<Gap> }
 
 // A need that wasn't met in full, and what one unit of it takes.
-pub data Unmet { depot: Text, supply: Text, needed: Int, short: Int, parts: Parts }
+pub data Unmet { depot: Text, supply: Text, needed: Int, short: Size, parts: Parts }
+
+// What's left on the shelves, by item and depot.
+type Spare = Map<Text, Map<Text, Size>>
+
+// The stock that could still be blamed, by item.
+type Suspects = Map<Text, List<Suspect>>
 
 // Discarded stock that no shortage has been blamed on, by item, with the most recent first. It's
 // kept from month to month, since a unit that hadn't expired could still only have been used once.
@@ -26,6 +32,44 @@ pub fn remember_waste(edit unblamed: Unblamed, item: Str, wasted: [Waste]) {
   unblamed[item] = suspects
 }
 
+// The units of an item that a depot's unmet needs would have taken.
+pub spec fn lacking(unmet: [Unmet], depot: Str, item: Str) -> Int {
+  claim result >= 0
+
+  unmet.sum(need => if need.depot == depot { need.units_of(item) } else { 0 })
+}
+
+pub spec fn Unmet.units_of(self, item: Str) -> Int {
+  claim result >= 0
+
+  if @parts.get(item) is some(count) { @short * count } else { 0 }
+}
+
+// The units of an item that a depot's shortages report as missing.
+pub spec fn missing(shortages: [Shortage], depot: Str, item: Str) -> Int {
+  shortages.sum(shortage => if shortage.depot == depot {
+    missing_in(shortage.gaps, item)
+  } else {
+    0
+  })
+}
+
+spec fn missing_in(gaps: [Gap], item: Str) -> Int {
+  gaps.sum(gap => if gap.item == item { Int(gap.missing) } else { 0 })
+}
+
+// Whether each shortage is about the unmet need in the same position.
+pub spec fn are_about(shortages: [Shortage], unmet: [Unmet]) -> Bool {
+  shortages.size == unmet.size and every at in 0..unmet.size { shortages[at].is_about(unmet[at]) }
+}
+
+pub spec fn Shortage.is_about(self, need: Unmet) -> Bool {
+  @depot == need.depot
+    and @supply == need.supply
+    and @needed == need.needed
+    and @short == need.short
+}
+
 pub fn trace_all(
   unmet: [Unmet],
   stock: Stock,
@@ -33,28 +77,23 @@ pub fn trace_all(
   closed: Set<Route>,
   edit unblamed: Unblamed,
 ) -> List<Shortage> {
-  // What's left on the shelves, by item and depot.
-  var spare = Map<Text, Map<Text, Int>>()
-  for item, ledger in stock {
-    spare[item] = Map.of(ledger.shelves.keys(), depot => (depot, ledger.usable_at(depot, month)))
+  claim are_about(result, unmet)
+
+  // What's missing is what the unmet needs would have taken, less what the depot still has.
+  claim every depot: Text, item: Text {
+    missing(result, depot, item)
+      == max(lacking(unmet, depot, item) - lasting_at(stock, depot, item, month), 0)
   }
 
-  var shortages = List<Shortage>()
-  for need in unmet { shortages.push(need.find_gaps(edit spare)) }
+  var spare = left_on_shelves(stock, month)
+  var shortages = find_all_gaps(unmet, edit spare)
 
-  var suspects = Map<Text, List<Suspect>>()
+  var suspects: Suspects = Map()
   for item, ledger in stock {
     suspects[item] = on_shelves(spare[item]) + on_trucks(ledger, closed) + unblamed[item]
   }
 
-  // Each link is tried for every shortage before the next, so that one depot's late truck isn't
-  // spent on explaining another's shortage.
-  for link in Link.all {
-    for edit shortage in shortages {
-      for edit gap in shortage.gaps { gap.blame(shortage.depot, link, edit suspects[gap.item]) }
-    }
-  }
-
+  blame_all(edit shortages, edit suspects)
   for item, left in suspects {
     unblamed[item] = left.filter(suspect => suspect.place is :discarded(_) and suspect.quantity > 0)
   }
@@ -62,23 +101,125 @@ pub fn trace_all(
   shortages
 }
 
+spec fn spare_at(spare: Spare, depot: Str, item: Str) -> Int {
+  if spare.get(item) is some(shelves) and shelves.get(depot) is some(left) { Int(left) } else { 0 }
+}
+
+fn left_on_shelves(stock: Stock, month: Month) -> Spare {
+  claim every depot: Text, item: Text {
+    spare_at(result, depot, item) == lasting_at(stock, depot, item, month)
+  }
+
+  var spare: Spare = Map()
+  for item, ledger in stock {
+    invariant every depot: Text, name: Text {
+      spare_at(spare, depot, name)
+        == if _rest.has(name) { 0 } else { lasting_at(stock, depot, name, month) }
+    }
+
+    spare[item] = ledger.usable_by_depot(month)
+  }
+
+  spare
+}
+
+fn find_all_gaps(unmet: [Unmet], edit spare: Spare) -> List<Shortage> {
+  claim are_about(result, unmet)
+  claim every depot: Text, item: Text {
+    missing(result, depot, item)
+      == max(lacking(unmet, depot, item) - spare_at(old spare, depot, item), 0)
+  }
+
+  var shortages = List<Shortage>()
+  for at, need in unmet {
+    invariant are_about(shortages, unmet[..at])
+    invariant every depot: Text, item: Text {
+      missing(shortages, depot, item)
+          == max(lacking(unmet[..at], depot, item) - spare_at(old spare, depot, item), 0)
+        and spare_at(spare, depot, item)
+          == max(spare_at(old spare, depot, item) - lacking(unmet[..at], depot, item), 0)
+    }
+
+    shortages.push(need.find_gaps(edit spare))
+  }
+
+  shortages
+}
+
 // Parts that the depot still has weren't missing. They're set aside for its own incomplete kits,
 // and so can't explain a shortage anywhere else.
-fn Unmet.find_gaps(self, edit spare: Map<Text, Map<Text, Int>>) -> Shortage {
+fn Unmet.find_gaps(self, edit spare: Spare) -> Shortage {
+  claim result.is_about(self)
+  claim every item: Text {
+    missing_in(result.gaps, item) == max(@units_of(item) - spare_at(old spare, @depot, item), 0)
+  }
+
+  claim every depot: Text, item: Text {
+    spare_at(spare, depot, item) == max(
+      spare_at(old spare, depot, item) - if depot == @depot { @units_of(item) } else { 0 },
+      0,
+    )
+  }
+
   var gaps = List<Gap>()
   for item, count in @parts {
+    invariant every name: Text {
+      missing_in(gaps, name)
+        == if _rest.has(name) {
+          0
+        } else {
+          max(@units_of(name) - spare_at(old spare, @depot, name), 0)
+        }
+    }
+
+    invariant every depot: Text, name: Text {
+      spare_at(spare, depot, name) == max(
+        spare_at(old spare, depot, name)
+          - if depot == @depot and not _rest.has(name) { @units_of(name) } else { 0 },
+        0,
+      )
+    }
+
     edit left = spare[item].get_or_insert(@depot, 0)
     present = min(left, @short * count)
     left -= present
-    missing = @short * count - present
-    if missing > 0 { gaps.push(Gap(item, missing)) }
+    absent = @short * count - present
+    if absent > 0 { gaps.push(Gap(item, absent)) }
   }
 
   Shortage { depot: @depot, supply: @supply, needed: @needed, short: @short, gaps }
 }
 
+spec fn Shortage.has_same_gaps(self, was: Shortage) -> Bool {
+  @depot == was.depot
+    and @supply == was.supply
+    and @needed == was.needed
+    and @short == was.short
+    and every item: Text { missing_in(@gaps, item) == missing_in(was.gaps, item) }
+}
+
+// Each link is tried for every shortage before the next, so that one depot's late truck isn't
+// spent on explaining another's shortage.
+fn blame_all(edit shortages: List<Shortage>, edit suspects: Suspects) {
+  claim shortages.size == (old shortages).size
+  claim every at in 0..shortages.size { shortages[at].has_same_gaps((old shortages)[at]) }
+  claim every depot: Text, item: Text {
+    missing(shortages, depot, item) == missing(old shortages, depot, item)
+  }
+
+  for link in Link.all {
+    for at in 0..shortages.size { shortages[at].blame(link, edit suspects) }
+  }
+}
+
+fn Shortage.blame(edit self, link: Link, edit suspects: Suspects) {
+  claim @has_same_gaps(old self)
+
+  for edit gap in @gaps { gap.blame(@depot, link, edit suspects[gap.item]) }
+}
+
 // The fullest shelf is first.
-fn on_shelves(spare: Map<Text, Int>) -> List<Suspect> {
+fn on_shelves(spare: Map<Text, Size>) -> List<Suspect> {
   spare
     .map((depot, quantity) => Suspect { place: :shelf(OnShelf { depot }), quantity })
     .sorted_by(suspect => -suspect.quantity)
