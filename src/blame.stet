@@ -39,6 +39,16 @@ pub data Suspect { place: Place, quantity: Size }
 
 pub data Finding is Json { cause: Cause, quantity: Int, place: Place }
 
+// Whether a finding's cause is true of its place, for a shortage at `depot`.
+pub spec fn Finding.fits(self, depot: Str) -> Bool {
+  @quantity > 0 and match @cause {
+    :late => @place is :truck(truck) and truck.to == depot
+    :out_of_date => @place is :discarded(_)
+    :elsewhere => (@place is :shelf(shelf) and shelf.depot != depot)
+      or (@place is :truck(truck) and truck.to != depot)
+  }
+}
+
 // The units of one item that a need lacked.
 pub type Gap {
   pub readonly item: Text,
@@ -55,11 +65,13 @@ pub Gap is Equal
 
 pub fn Gap.new(item: Str, missing: Size) -> Gap { Gap { item, missing, never_bought: missing } }
 
-spec fn blamed(causes: [Finding], place: Place) -> Int {
+pub spec fn blamed(causes: [Finding], place: Place) -> Int {
   causes.sum(finding => if finding.place == place { finding.quantity } else { 0 })
 }
 
-spec fn held(suspects: [Suspect], place: Place) -> Int {
+pub spec fn held(suspects: [Suspect], place: Place) -> Int {
+  claim result >= 0
+
   suspects.sum(suspect => if suspect.place == place { suspect.quantity } else { 0 })
 }
 
@@ -71,6 +83,10 @@ pub fn Gap.blame(edit self, depot: Str, link: Link, edit suspects: List<Suspect>
   claim every place: Place {
     blamed(@causes, place) + held(suspects, place)
       == blamed(old @causes, place) + held(old suspects, place)
+  }
+
+  claim if every finding in old @causes { finding.fits(depot) } {
+    every finding in @causes { finding.fits(depot) }
   }
 
   for at in 0..suspects.size {

@@ -10,7 +10,7 @@ import ./phases { asked, fell_short, scripted, shortages_at, wanting }
 import ./report { Report }
 import ./scenario { Budget, Events, Scenario, Script }
 import ./shelf { Lot, Month, Shelf }
-import ./shortages { missing, Unblamed }
+import ./shortages { is_all_discarded, missing, Unblamed }
 import ./world { World }
 
 // `month` is the one that's being planned. Once the script has run out, it's one past the last.
@@ -22,6 +22,8 @@ pub type Game {
   pub readonly stock: Stock,
   unblamed: Unblamed,
 }
+  // Stock on a shelf or a truck is looked for afresh each month.
+  claim is_all_discarded(@unblamed)
 
 pub Game is store.Row
 pub Game is Equal

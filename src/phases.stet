@@ -6,7 +6,7 @@ import ./orders { Orders }
 import ./report { Delivery, DepotReport, IncomingRequest, Outcome, Report }
 import ./scenario { Need }
 import ./shelf { Lot, Month, Shelf }
-import ./shortages { are_about, lacking, Shortage, Unblamed, Unmet }
+import ./shortages { are_about, is_all_discarded, lacking, Shortage, Unblamed, Unmet }
 import ./world { Name, World }
 
 pub fn blank_report(world: World, emergency: Bool, orders: Map<Text, Orders>) -> Report {
@@ -206,6 +206,8 @@ pub fn discard_expired(
     lasting_at(stock, depot, item, date) + report.discarded(depot, item, date)
       == lasting_at(old stock, depot, item, date) + (old report).discarded(depot, item, date)
   }
+
+  claim if is_all_discarded(old unblamed) { is_all_discarded(unblamed) }
 
   for item in stock.keys() {
     wasted = stock[item].discard_expired(month)

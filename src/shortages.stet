@@ -1,9 +1,9 @@
 // Traces a month's shortages to their causes. It runs once the month's needs have been met as far
 // as they can be, and before anything that expires in that month is discarded.
 import json { Json }
-import ./blame { Discarded, Gap, Link, OnShelf, OnTruck, Place, Suspect }
+import ./blame { blamed, Discarded, Gap, held, Link, OnShelf, OnTruck, Place, Suspect }
 import ./kits { lasting_at, Parts, Stock }
-import ./ledger { Ledger, Route, Waste }
+import ./ledger { Cargo, Ledger, Route, Waste }
 import ./shelf { Month }
 
 // `short` counts kits if `supply` is a kit. `gaps` has the items that they lacked.
@@ -22,7 +22,34 @@ type Suspects = Map<Text, List<Suspect>>
 // kept from month to month, since a unit that hadn't expired could still only have been used once.
 pub type Unblamed = Map<Text, List<Suspect>>
 
+pub spec fn is_all_discarded(unblamed: Unblamed) -> Bool {
+  every _, suspects in unblamed {
+    every suspect in suspects { suspect.place is :discarded(_) }
+  }
+}
+
+spec fn suspected(suspects: Suspects, item: Str, place: Place) -> Int {
+  if suspects.get(item) is some(its) { held(its, place) } else { 0 }
+}
+
+spec fn dumped_at(wasted: [Waste], place: Place) -> Int {
+  :discarded(dump) = place else return 0
+  wasted.sum(waste => {
+    is_there = waste.depot == dump.depot and waste.on_truck == dump.on_truck
+    if is_there and waste.lot.good_through == dump.good_through { waste.lot.quantity } else { 0 }
+  })
+}
+
 pub fn remember_waste(edit unblamed: Unblamed, item: Str, wasted: [Waste]) {
+  claim if is_all_discarded(old unblamed) { is_all_discarded(unblamed) }
+
+  // What can be blamed from now on is just what expired, with its own place and date.
+  claim every name: Text, place: Place {
+    suspected(unblamed, name, place)
+      == suspected(old unblamed, name, place)
+        + if name == item { dumped_at(wasted, place) } else { 0 }
+  }
+
   var suspects = totals_by_place(wasted.map(waste => {
     Waste { depot, lot, on_truck } = waste
     (Place.discarded(Discarded { depot, good_through: lot.good_through, on_truck }), lot.quantity)
@@ -70,6 +97,41 @@ pub spec fn Shortage.is_about(self, need: Unmet) -> Bool {
     and @short == need.short
 }
 
+// The units of an item that a month's shortages blame in one place.
+spec fn blamed_at(shortages: [Shortage], item: Str, place: Place) -> Int {
+  shortages.sum(shortage => blamed_in(shortage.gaps, item, place))
+}
+
+spec fn blamed_in(gaps: [Gap], item: Str, place: Place) -> Int {
+  gaps.sum(gap => if gap.item == item { blamed(gap.causes, place) } else { 0 })
+}
+
+spec fn Shortage.has_fitting_causes(self) -> Bool {
+  every gap in @gaps {
+    every finding in gap.causes { finding.fits(@depot) }
+  }
+}
+
+// The units of an item that the ledgers have on a shelf, and still usable, or on trucks.
+spec fn present_at(stock: Stock, month: Int, closed: Set<Route>, item: Str, place: Place) -> Int {
+  ledger = stock.get(item) else return 0
+  if place is :shelf(shelf) {
+    ledger.lasting_at(shelf.depot, month)
+  } else {
+    carried(ledger.trucks, closed, place)
+  }
+}
+
+spec fn carried(trucks: [Cargo], closed: Set<Route>, place: Place) -> Int {
+  claim result >= 0
+
+  :truck(truck) = place else return 0
+  trucks.sum(cargo => {
+    is_there = cargo.route.from == truck.from and cargo.route.to == truck.to
+    if is_there and closed.has(cargo.route) == truck.road_closed { cargo.lot.quantity } else { 0 }
+  })
+}
+
 pub fn trace_all(
   unmet: [Unmet],
   stock: Stock,
@@ -85,20 +147,64 @@ pub fn trace_all(
       == max(lacking(unmet, depot, item) - lasting_at(stock, depot, item, month), 0)
   }
 
+  // Each cause is true of the place that it names.
+  claim every shortage in result { shortage.has_fitting_causes() }
+
+  // No place is blamed for more than it has, and a discarded unit that's blamed is used up.
+  claim is_all_discarded(unblamed)
+  claim every item: Text, place: Place {
+    blamed_at(result, item, place) + suspected(unblamed, item, place)
+      <= present_at(stock, month, closed, item, place) + suspected(old unblamed, item, place)
+  }
+
   var spare = left_on_shelves(stock, month)
   var shortages = find_all_gaps(unmet, edit spare)
+  var suspects = round_up(stock, spare, closed, unblamed)
+  blame_all(edit shortages, edit suspects)
+  unblamed = still_unblamed(suspects)
+  shortages
+}
+
+fn round_up(stock: Stock, spare: Spare, closed: Set<Route>, unblamed: Unblamed) -> Suspects {
+  claim every item: Text, place: Place {
+    suspected(result, item, place)
+      <= at_large(stock, spare, closed, item, place) + suspected(unblamed, item, place)
+  }
 
   var suspects: Suspects = Map()
   for item, ledger in stock {
+    invariant every name: Text, place: Place {
+      suspected(suspects, name, place)
+        <= at_large(stock, spare, closed, name, place) + suspected(unblamed, name, place)
+    }
+
     suspects[item] = on_shelves(spare[item]) + on_trucks(ledger, closed) + unblamed[item]
   }
 
-  blame_all(edit shortages, edit suspects)
+  suspects
+}
+
+spec fn at_large(stock: Stock, spare: Spare, closed: Set<Route>, item: Str, place: Place) -> Int {
+  ledger = stock.get(item) else return 0
+  if place is :shelf(shelf) {
+    spare_at(spare, shelf.depot, item)
+  } else {
+    carried(ledger.trucks, closed, place)
+  }
+}
+
+fn still_unblamed(suspects: Suspects) -> Unblamed {
+  claim is_all_discarded(result)
+  claim every item: Text, place: Place {
+    suspected(result, item, place) <= suspected(suspects, item, place)
+  }
+
+  var unblamed: Unblamed = Map()
   for item, left in suspects {
     unblamed[item] = left.filter(suspect => suspect.place is :discarded(_) and suspect.quantity > 0)
   }
 
-  shortages
+  unblamed
 }
 
 spec fn spare_at(spare: Spare, depot: Str, item: Str) -> Int {
@@ -124,6 +230,12 @@ fn left_on_shelves(stock: Stock, month: Month) -> Spare {
 }
 
 fn find_all_gaps(unmet: [Unmet], edit spare: Spare) -> List<Shortage> {
+  claim every shortage in result { shortage.has_fitting_causes() }
+  claim every item: Text, place: Place { blamed_at(result, item, place) == 0 }
+  claim every depot: Text, item: Text {
+    spare_at(spare, depot, item) <= spare_at(old spare, depot, item)
+  }
+
   claim are_about(result, unmet)
   claim every depot: Text, item: Text {
     missing(result, depot, item)
@@ -149,7 +261,8 @@ fn find_all_gaps(unmet: [Unmet], edit spare: Spare) -> List<Shortage> {
 // Parts that the depot still has weren't missing. They're set aside for its own incomplete kits,
 // and so can't explain a shortage anywhere else.
 fn Unmet.find_gaps(self, edit spare: Spare) -> Shortage {
-  claim result.is_about(self)
+  claim result.is_about(self) and result.has_fitting_causes()
+  claim every item: Text, place: Place { blamed_in(result.gaps, item, place) == 0 }
   claim every item: Text {
     missing_in(result.gaps, item) == max(@units_of(item) - spare_at(old spare, @depot, item), 0)
   }
@@ -207,6 +320,15 @@ fn blame_all(edit shortages: List<Shortage>, edit suspects: Suspects) {
     missing(shortages, depot, item) == missing(old shortages, depot, item)
   }
 
+  claim if every shortage in old shortages { shortage.has_fitting_causes() } {
+    every shortage in shortages { shortage.has_fitting_causes() }
+  }
+
+  claim every item: Text, place: Place {
+    blamed_at(shortages, item, place) + suspected(suspects, item, place)
+      == blamed_at(old shortages, item, place) + suspected(old suspects, item, place)
+  }
+
   for link in Link.all {
     for at in 0..shortages.size { shortages[at].blame(link, edit suspects) }
   }
@@ -214,18 +336,41 @@ fn blame_all(edit shortages: List<Shortage>, edit suspects: Suspects) {
 
 fn Shortage.blame(edit self, link: Link, edit suspects: Suspects) {
   claim @has_same_gaps(old self)
+  claim if (old self).has_fitting_causes() { @has_fitting_causes() }
+  claim every item: Text, place: Place {
+    blamed_in(@gaps, item, place) + suspected(suspects, item, place)
+      == blamed_in(old @gaps, item, place) + suspected(old suspects, item, place)
+  }
 
   for edit gap in @gaps { gap.blame(@depot, link, edit suspects[gap.item]) }
 }
 
 // The fullest shelf is first.
 fn on_shelves(spare: Map<Text, Size>) -> List<Suspect> {
-  spare
-    .map((depot, quantity) => Suspect { place: :shelf(OnShelf { depot }), quantity })
-    .sorted_by(suspect => -suspect.quantity)
+  claim every place: Place {
+    held(result, place) == if place is :shelf(shelf) { spare.get(shelf.depot) else 0 } else { 0 }
+  }
+
+  var suspects = List<Suspect>()
+  for depot, quantity in spare {
+    invariant every place: Place {
+      held(suspects, place)
+        == if place is :shelf(shelf) and not _rest.has(shelf.depot) {
+          spare.get(shelf.depot) else 0
+        } else {
+          0
+        }
+    }
+
+    suspects.push(Suspect { place: :shelf(OnShelf { depot }), quantity })
+  }
+
+  suspects.sorted_by(suspect => -suspect.quantity)
 }
 
 fn on_trucks(ledger: Ledger, closed: Set<Route>) -> List<Suspect> {
+  claim every place: Place { held(result, place) == carried(ledger.trucks, closed, place) }
+
   totals_by_place(ledger.trucks.map(cargo => {
     Route { from, to } = cargo.route
     (Place.truck(OnTruck { from, to, road_closed: closed.has(cargo.route) }), cargo.lot.quantity)
@@ -233,7 +378,37 @@ fn on_trucks(ledger: Ledger, closed: Set<Route>) -> List<Suspect> {
 }
 
 fn totals_by_place(quantities: [(Place, Int)]) -> List<Suspect> {
+  claim every suspect in result {
+    any entry in quantities { entry.0 == suspect.place }
+  }
+
+  claim every wanted: Place {
+    held(result, wanted) == quantities.sum(entry => if entry.0 == wanted { entry.1 } else { 0 })
+  }
+
   var totals = Map<Place, Int>()
-  for (place, quantity) in quantities { totals.get_or_insert(place, 0) += quantity }
-  totals.map((place, quantity) => Suspect { place, quantity })
+  for at, (place, quantity) in quantities {
+    invariant every known, _ in totals {
+      any entry in quantities { entry.0 == known }
+    }
+
+    invariant every wanted: Place {
+      (totals.get(wanted) else 0)
+        == quantities[..at].sum(entry => if entry.0 == wanted { entry.1 } else { 0 })
+    }
+
+    totals.get_or_insert(place, 0) += quantity
+  }
+
+  var suspects = List<Suspect>()
+  for place, quantity in totals {
+    invariant every suspect in suspects { totals.has(suspect.place) }
+    invariant every wanted: Place {
+      held(suspects, wanted) == if _rest.has(wanted) { 0 } else { totals.get(wanted) else 0 }
+    }
+
+    suspects.push(Suspect { place, quantity })
+  }
+
+  suspects
 }
