@@ -59,8 +59,16 @@ pub fn Game.must_be_in(self, month: Month) {
 pub data Holdings is Json { budget: Int, shelves: Map<Text, List<Lot>> }
 
 pub fn Game.holdings(self, depot: Str) -> Holdings {
+  claim @budgets.get(depot) == result.budget
+  claim every item, _ in result.shelves { @world.items.has(item) }
+  claim every item, _ in @world.items {
+    result.shelves.get(item) is some(lots)
+      and @stock.get(item) is some(ledger)
+      and lots == ledger.lots_at(depot)
+  }
+
   var shelves = Map<Text, List<Lot>>()
-  for item, ledger in @stock { shelves[item] = ledger.lots_at(depot) }
+  for item, _ in @world.items { shelves[item] = @stock[item].lots_at(depot) }
   Holdings { budget: @budgets[depot], shelves }
 }
 

@@ -1,7 +1,9 @@
 // What a keeper decides for one month.
 import json { Json }
-import ./game { Game }
-import ./world { check_input, Name, Quantity }
+import ./game { Game, Holdings }
+import ./kits { lasting_at }
+import ./shelf { count_usable, Month, usable_units }
+import ./world { check_input, Name, Quantity, World }
 
 pub data Purchase is Json { item: Name, quantity: Quantity }
 pub data Shipment is Json { to: Name, item: Name, quantity: Quantity }
@@ -17,39 +19,116 @@ pub type Appeals = List<Appeal> where it.size <= 60, "must have at most 60 lines
 pub data Orders is Json { buy: Purchases = [], send: Shipments = [], request: Appeals = [] }
 
 pub spec fn shipped(shipments: [Shipment], item: Str) -> Int {
+  claim result >= 0
+
   shipments.sum(shipment => if shipment.item == item { Int(shipment.quantity) } else { 0 })
 }
 
-// Fails unless `depot` can carry out all of these orders. Nothing touches a depot's shelves or
-// budget between now and then, so orders that pass can't fall short later. The answer depends on
-// nothing that's hidden from the depot's keeper, such as whether a road will be closed.
+pub spec fn cost_of(purchases: [Purchase], world: World) -> Int {
+  claim result >= 0
+
+  purchases.sum(it => if world.items.get(it.item) is some(item) {
+    it.quantity * item.price
+  } else {
+    0
+  })
+}
+
+// Whether only a national depot buys, every line is for an item, and every trip has a road.
+pub spec fn Orders.fit(self, world: World, depot: Str) -> Bool {
+  (every it in @buy {
+    world.depots.get(depot) == :national and world.items.has(it.item)
+  })
+    and (every it in @send { world.has_road(depot, it.to) and world.items.has(it.item) })
+    and every it in @request { world.has_road(depot, it.to) and world.items.has(it.item) }
+}
+
+// Whether `depot` may give these orders in the game's current month.
+pub spec fn Orders.are_allowed(self, game: Game, depot: Str) -> Bool {
+  @fit(game.world, depot)
+    and game.budgets.get(depot) is some(budget)
+    and cost_of(@buy, game.world) <= budget
+    and every item: Text {
+      shipped(@send, item) <= lasting_at(game.stock, depot, item, game.month)
+    }
+}
+
+// Fails unless `depot` can carry out all of these orders.
 pub fn Orders.validate(self, game: Game, depot: Str) {
-  var cost = 0
-  for at, purchase in @buy {
-    check_input(game.world.depots[depot] is :national, "buy", "only a national depot can buy")
-    game.world.check_item(purchase.item, "buy[{at}].item")
-    cost += purchase.quantity * game.world.items[purchase.item].price
-  }
+  claim succeeds == @are_allowed(game, depot)
 
-  budget = game.budgets[depot]
-  check_input(cost <= budget, "buy", "that costs {cost}, and the budget has {budget} left")
+  @check(game.world, game.month, depot, game.holdings(depot))
+}
 
-  var sent = Map<Text, Int>()
-  for at, shipment in @send {
-    check_line(game, depot, shipment.to, shipment.item, "send[{at}]")
-    edit total = sent.get_or_insert(shipment.item, 0)
-    left = game.stock[shipment.item].usable_at(depot, game.month) - total
-    check_input(shipment.quantity <= left, "send[{at}].quantity", "only {left} are left to send")
-    total += shipment.quantity
-  }
+// This is given only what the depot's keeper is shown, so a refusal can't give anything else away,
+// such as whether a road will be closed.
+fn Orders.check(self, world: World, month: Month, depot: Str, holdings: Holdings) {
+  claim succeeds
+    == (@fit(world, depot)
+      and cost_of(@buy, world) <= holdings.budget
+      and every item, _ in world.items { shipped(@send, item) <= usable_in(holdings, item, month) })
 
+  check_purchases(@buy, world, depot, holdings.budget)
+  check_shipments(@send, world, month, depot, holdings)
   for at, appeal in @request {
-    check_line(game, depot, appeal.to, appeal.item, "request[{at}]")
+    check_line(world, depot, appeal.to, appeal.item, "request[{at}]")
   }
 }
 
-fn check_line(game: Game, depot: Str, to: Str, item: Str, path: Str) {
-  has_road = game.world.travel_time(depot, to) is not none
+fn check_purchases(purchases: [Purchase], world: World, depot: Str, budget: Int) {
+  claim succeeds
+    == ((every it in purchases {
+      world.depots.get(depot) == :national and world.items.has(it.item)
+    }) and cost_of(purchases, world) <= budget)
+
+  var cost = 0
+  for at, purchase in purchases {
+    check_input(world.depots[depot] is :national, "buy", "only a national depot can buy")
+    world.check_item(purchase.item, "buy[{at}].item")
+    cost += purchase.quantity * world.items[purchase.item].price
+  }
+
+  check_input(cost <= budget, "buy", "that costs {cost}, and the budget has {budget} left")
+}
+
+spec fn usable_in(holdings: Holdings, item: Str, month: Int) -> Int {
+  claim result >= 0
+
+  if holdings.shelves.get(item) is some(lots) { usable_units(lots, month) } else { 0 }
+}
+
+fn check_shipments(
+  shipments: [Shipment],
+  world: World,
+  month: Month,
+  depot: Str,
+  holdings: Holdings,
+) {
+  claim succeeds
+    == ((every it in shipments { world.has_road(depot, it.to) and world.items.has(it.item) })
+      and every item, _ in world.items {
+        shipped(shipments, item) <= usable_in(holdings, item, month)
+      })
+
+  var sent = Map<Text, Int>()
+  for at, shipment in shipments {
+    invariant every item: Text { (sent.get(item) else 0) == shipped(shipments[..at], item) }
+    invariant every item: Text {
+      shipped(shipments[..at], item) <= usable_in(holdings, item, month)
+    }
+
+    check_line(world, depot, shipment.to, shipment.item, "send[{at}]")
+    edit total = sent.get_or_insert(shipment.item, 0)
+    left = count_usable(holdings.shelves[shipment.item], month) - total
+    check_input(shipment.quantity <= left, "send[{at}].quantity", "only {left} are left to send")
+    total += shipment.quantity
+  }
+}
+
+fn check_line(world: World, depot: Str, to: Str, item: Str, path: Str) {
+  claim succeeds == (world.has_road(depot, to) and world.items.has(item))
+
+  has_road = world.travel_time(depot, to) is not none
   check_input(has_road, "{path}.to", "no road leads there from this depot")
-  game.world.check_item(item, "{path}.item")
+  world.check_item(item, "{path}.item")
 }

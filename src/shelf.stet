@@ -36,10 +36,16 @@ pub spec fn usable_units(lots: [Lot], month: Int) -> Int {
   lots.sum(lot => lot.usable_units(month))
 }
 
+pub fn count_usable(lots: [Lot], month: Month) -> Int {
+  claim result == usable_units(lots, month) and result >= 0
+
+  lots.sum(lot => if lot.good_through >= month { lot.quantity } else { 0 })
+}
+
 pub fn Shelf.usable(self, month: Month) -> Int {
   claim result == usable_units(@lots, month) and result >= 0
 
-  @lots.sum(lot => if lot.good_through >= month { lot.quantity } else { 0 })
+  count_usable(@lots, month)
 }
 
 pub fn Shelf.add(edit self, lot: Lot) {

@@ -52,6 +52,8 @@ pub fn check_input(is_right: Bool, field: Str, take problem: error.Sentence) {
 }
 
 pub fn World.check_item(self, name: Str, field: Str) {
+  claim succeeds == @items.has(name)
+
   check_input(@items.has(name), field, "there's no such item")
 }
 
@@ -85,8 +87,17 @@ pub fn Road.routes(self) -> List<Route> {
   [Route { from: @between.0, to: @between.1 }, Route { from: @between.1, to: @between.0 }]
 }
 
+pub spec fn World.has_road(self, one: Str, other: Str) -> Bool {
+  any _, road in @roads {
+    (road.between.0 == one and road.between.1 == other)
+      or (road.between.0 == other and road.between.1 == one)
+  }
+}
+
 // Returns how many months the road between two depots takes, or none if there's no such road.
 pub fn World.travel_time(self, from: Str, to: Str) -> Delay? {
+  claim (result is not none) == @has_road(from, to)
+
   for _, road in @roads {
     if road.joins(from, to) { return road.months }
   }
