@@ -1,14 +1,30 @@
 // Carries out the month's purchases and shipments, which puts stock on trucks.
-import ./kits { lasting_at, Stock }
-import ./orders { Orders, Purchase, Shipment, shipped }
+import ./kits { has_same_purchases, lasting_at, Stock }
+import ./orders { cost_of, Orders, Purchase, Purchases, Shipment, shipped }
 import ./scenario { Budget }
 import ./shelf { Lot, Month, Shelf }
-import ./world { World }
+import ./world { Delay, World }
 
 pub type Budgets = Map<Text, Budget>
 
 // Trucks that leave in `month` take `delay` months longer than usual.
-pub data Departure { month: Month, delay: Int }
+pub data Departure { month: Month, delay: Delay } where month <= 36
+
+// The most of one item that a depot can buy in a month: 60 lines of a billion.
+const max_purchase = 60_000_000_000
+
+// No more of one item than this is bought before the exercise, or in any one month.
+pub const max_intake = 2_000_000_000_000
+
+// Whether each item has a ledger, and no more than `limit` of it have been bought. That's what
+// keeps the counts from overflowing.
+pub spec fn is_stocked(stock: Stock, world: World, limit: Int) -> Bool {
+  every item, _ in world.items { stock.get(item) is some(ledger) and ledger.bought <= limit }
+}
+
+pub spec fn purchases_in(orders: Map<Text, Orders>, world: World, depot: Str) -> [Purchase] {
+  if world.depots.has(depot) and orders.get(depot) is some(given) { given.buy } else { [] }
+}
 
 pub spec fn shipments_in(orders: Map<Text, Orders>, world: World, depot: Str) -> [Shipment] {
   if world.depots.has(depot) and orders.get(depot) is some(given) { given.send } else { [] }
@@ -35,6 +51,21 @@ pub fn load_trucks(
   orders: Map<Text, Orders>,
   departure: Departure,
 ) {
+  proved require is_stocked(stock, world, departure.month * max_intake)
+  proved require every depot, given in orders {
+    given.can_be_met(world, stock, budgets, departure.month, depot)
+  }
+
+  // Orders that were accepted are carried out, whatever the other depots have ordered.
+  claim never panics
+  claim is_stocked(stock, world, (departure.month + 1) * max_intake)
+
+  // Each depot pays for its own purchases, and for nothing else.
+  claim every depot, was in old budgets {
+    budgets.get(depot) is some(left)
+      and left == was - cost_of(purchases_in(orders, world, depot), world)
+  }
+
   claim before Shelf.pick(_, _, month) { month == departure.month }
   claim every depot: Text, item: Text, date: Int {
     if date >= departure.month {
@@ -45,6 +76,18 @@ pub fn load_trucks(
 
   proof kits.fewer_last_longer(stock)
   for depot, _ in world.depots {
+    invariant is_stocked(
+      stock,
+      world,
+      departure.month * max_intake + (world.depots.size - _rest.size()) * max_purchase,
+    )
+    invariant every place, was in old budgets {
+      budgets.get(place) is some(left)
+        and left
+          == was
+            - if _rest.has(place) { 0 } else { cost_of(purchases_in(orders, world, place), world) }
+    }
+
     invariant every place: Text, item: Text, date: Int {
       if date >= departure.month {
         lasting_at(stock, place, item, date)
@@ -67,14 +110,29 @@ fn buy(
   edit budget: Budget,
   world: World,
   depot: Str,
-  purchases: [Purchase],
+  purchases: Purchases,
   departure: Departure,
 ) {
+  proved require is_stocked(stock, world, 50 * max_intake)
+  proved require every purchase in purchases { world.items.has(purchase.item) }
+  proved require cost_of(purchases, world) <= budget
+
+  claim never panics
+  claim budget == old budget - cost_of(purchases, world)
+  claim every item, was in old stock {
+    stock.get(item) is some(now) and now.bought <= was.bought + max_purchase
+  }
+
   claim every place: Text, item: Text, date: Int {
     lasting_at(stock, place, item, date) == lasting_at(old stock, place, item, date)
   }
 
-  for purchase in purchases {
+  for at, purchase in purchases {
+    invariant budget == old budget - cost_of(purchases[..at], world)
+    invariant every name, was in old stock {
+      stock.get(name) is some(now) and now.bought <= was.bought + at * 1_000_000_000
+    }
+
     item = world.items[purchase.item]
     budget -= purchase.quantity * item.price
 
@@ -86,6 +144,15 @@ fn buy(
 }
 
 fn ship(edit stock: Stock, world: World, depot: Str, shipments: [Shipment], departure: Departure) {
+  proved require is_stocked(stock, world, 50 * max_intake)
+  proved require every it in shipments { world.has_road(depot, it.to) and world.items.has(it.item) }
+  proved require every item: Text {
+    shipped(shipments, item) <= lasting_at(stock, depot, item, departure.month)
+  }
+
+  claim never panics
+  claim before Shelf.pick(_, _, month) { month == departure.month }
+  claim has_same_purchases(stock, old stock)
   claim every place: Text, item: Text, date: Int {
     if date >= departure.month {
       lasting_at(stock, place, item, date)

@@ -2,10 +2,10 @@
 import error
 import json { Json }
 import server/store
-import ./dispatch { Departure, kept }
+import ./dispatch { Departure, is_stocked, kept, max_intake, purchases_in }
 import ./kits { lasting_at, Stock }
 import ./ledger { Account, Ledger }
-import ./orders { Orders }
+import ./orders { cost_of, Orders }
 import ./phases { asked, fell_short, scripted, shortages_at, wanting }
 import ./report { Report }
 import ./scenario { Budget, Events, Scenario, Script }
@@ -24,6 +24,7 @@ pub type Game {
 }
   // Stock on a shelf or a truck is looked for afresh each month.
   claim is_all_discarded(@unblamed)
+  claim is_stocked(@stock, @world, @month * max_intake)
 
 pub Game is store.Row
 pub Game is Equal
@@ -31,7 +32,9 @@ pub Game is Equal
 // The scenario has to have passed `validate`.
 pub fn Game.new(scenario: Scenario) -> Game {
   var stock: Stock = Map.of(scenario.world.items.keys(), item => (item, Ledger()))
-  for opening in scenario.stock {
+  for at, opening in scenario.stock {
+    invariant is_stocked(stock, scenario.world, at * 1_000_000_000)
+
     lot = Lot { quantity: opening.quantity, good_through: opening.good_through }
     stock[opening.item].add_opening_stock(opening.depot, lot)
   }
@@ -90,15 +93,22 @@ pub fn Game.rewrite(edit self, month: Month, events: Events) {
   @script[month - 1] = events
 }
 
-// Plays the current month. `orders` has those that were given, by depot, and each has to have
-// passed `validate` in this month.
+// Plays the current month. `orders` has those that were given, by depot.
 pub fn Game.resolve(edit self, orders: Map<Text, Orders>) -> Report {
   require not @is_over()
+  proved require every depot, given in orders { given.are_allowed(self, depot) }
 
   claim @month == old @month + 1
 
   // Whatever leaves a shelf is judged by the month that's being played.
   claim before Shelf.pick(_, _, month) { month == old @month }
+
+  // Each depot pays for its own purchases, and is left with 0 or more.
+  claim every depot, was in old @budgets {
+    @budgets.get(depot) is some(left)
+      and left >= 0
+      and left == was - cost_of(purchases_in(orders, old @world, depot), old @world)
+  }
 
   // Each depot's report has its own needs from the script, in order.
   claim every depot: Text {

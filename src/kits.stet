@@ -31,6 +31,11 @@ pub spec fn lasting_at(stock: Stock, depot: Str, item: Str, date: Int) -> Int {
   if stock.get(item) is some(ledger) { ledger.lasting_at(depot, date) } else { 0 }
 }
 
+// Whether both have the same items, and as many of each have been bought.
+pub spec fn has_same_purchases(stock: Stock, was: Stock) -> Bool {
+  every item: Text { stock.get(item)?.bought == was.get(item)?.bought }
+}
+
 pub proof fn fewer_last_longer(stock: Stock) {
   claim every depot: Text, item: Text, date: Int, later: Int {
     if date <= later {
@@ -97,6 +102,7 @@ pub fn assemble(
 
   claim every lot in result.lots { lot.good_through >= month }
 
+  claim has_same_purchases(stock, old stock)
   claim before Shelf.pick(_, _, judged_in) { judged_in == month }
 
   // The lots that it lists are the parts of just those kits, and are what left this depot's

@@ -25,6 +25,7 @@ pub type Ledger {
       + @trucks.sum(cargo => cargo.lot.quantity)
       + @used
       + @discarded
+  claim @used >= 0 and @discarded >= 0
   // Only buying adds to what can be used in any month, so nothing gives a unit a later date.
   claim every method except [add_opening_stock, buy] {
     every date: Int { @lasting(date) <= (old self).lasting(date) }
@@ -94,9 +95,19 @@ pub proof fn Ledger.fewer_last_longer(self) {
   }
 }
 
+proof fn Ledger.shelf_was_bought(self, depot: Str, month: Int) {
+  claim @lasting_at(depot, month) <= units(@lots_at(depot)) <= @bought
+
+  prove every shelf in @shelves.values() { units(shelf.lots) >= 0 }
+  prove units(@lots_at(depot)) <= shelved(@shelves)
+}
+
 pub fn Ledger.usable_at(self, depot: Str, month: Month) -> Int {
   claim result == usable_units(@lots_at(depot), month) and result >= 0
   claim result == @lasting_at(depot, month)
+  claim never panics
+
+  proof @shelf_was_bought(depot, month)
 
   if @shelves.get(depot) is some(shelf) { shelf.usable(month) } else { 0 }
 }
@@ -137,6 +148,7 @@ pub fn Ledger.buy(edit self, depot: Str, lot: Lot, arrives: Month) {
 pub fn Ledger.send(edit self, from: Str, to: Str, quantity: Int, month: Month, arrives: Month) {
   require 0 <= quantity <= @usable_at(from, month)
 
+  claim never panics
   claim @bought == old @bought and @used == old @used and @discarded == old @discarded
   claim units(@lots_at(from)) == units((old self).lots_at(from)) - quantity
   claim every date: Int { @lasting(date) == (old self).lasting(date) }

@@ -1,7 +1,8 @@
 // What a keeper decides for one month.
 import json { Json }
+import ./dispatch { Budgets }
 import ./game { Game, Holdings }
-import ./kits { lasting_at }
+import ./kits { lasting_at, Stock }
 import ./shelf { count_usable, Month, usable_units }
 import ./world { check_input, Name, Quantity, World }
 
@@ -45,11 +46,22 @@ pub spec fn Orders.fit(self, world: World, depot: Str) -> Bool {
 
 // Whether `depot` may give these orders in the game's current month.
 pub spec fn Orders.are_allowed(self, game: Game, depot: Str) -> Bool {
-  @fit(game.world, depot)
-    and game.budgets.get(depot) is some(budget)
-    and cost_of(@buy, game.world) <= budget
+  @can_be_met(game.world, game.stock, game.budgets, game.month, depot)
+}
+
+pub spec fn Orders.can_be_met(
+  self,
+  world: World,
+  stock: Stock,
+  budgets: Budgets,
+  month: Int,
+  depot: Str,
+) -> Bool {
+  @fit(world, depot)
+    and budgets.get(depot) is some(budget)
+    and cost_of(@buy, world) <= budget
     and every item: Text {
-      shipped(@send, item) <= lasting_at(game.stock, depot, item, game.month)
+      shipped(@send, item) <= lasting_at(stock, depot, item, month)
     }
 }
 

@@ -1,6 +1,6 @@
 // The parts of a month that are written up in its report. `Game.resolve` puts them in order.
 import ./dispatch { shipments_in }
-import ./kits { ItemLot, lasting_at, Stock }
+import ./kits { ItemLot, has_same_purchases, lasting_at, Stock }
 import ./ledger { Cargo, cleared, Route, unloaded, Waste }
 import ./orders { Orders }
 import ./report { Delivery, DepotReport, IncomingRequest, Outcome, Report }
@@ -61,6 +61,8 @@ pub fn drive_trucks(edit stock: Stock, month: Month, closed: Set<Route>, edit re
     lasting_at(stock, depot, item, date) - report.delivered(depot, item, date)
       == lasting_at(old stock, depot, item, date) - (old report).delivered(depot, item, date)
   }
+
+  claim has_same_purchases(stock, old stock)
 
   for item in stock.keys() {
     report_deliveries(item, stock[item].drive(month, closed), edit report)
@@ -144,6 +146,7 @@ pub fn meet_needs(
 ) -> List<Unmet> {
   proved require every depot: Text { report.outcomes_at(depot).is_empty() }
 
+  claim has_same_purchases(stock, old stock)
   claim before Shelf.pick(_, _, judged_in) { judged_in == month }
   claim report.adds_only(:outcomes, to: old report)
   claim every depot: Text { asked(report.outcomes_at(depot)) == scripted(needs, depot) }
@@ -207,6 +210,7 @@ pub fn discard_expired(
       == lasting_at(old stock, depot, item, date) + (old report).discarded(depot, item, date)
   }
 
+  claim has_same_purchases(stock, old stock)
   claim if is_all_discarded(old unblamed) { is_all_discarded(unblamed) }
 
   for item in stock.keys() {

@@ -69,8 +69,9 @@ pub fn Shelf.add(edit self, lot: Lot) {
 // Removes `quantity` usable units, the earliest to expire first. This is the only way that stock
 // leaves a shelf for a truck or for use.
 pub fn Shelf.pick(edit self, quantity: Int, month: Month) -> List<Lot> {
-  require 0 <= quantity <= @usable(month)
+  proved require 0 <= quantity <= usable_units(@lots, month)
 
+  claim never panics
   claim units(result) == quantity and units(@lots) == units(old @lots) - quantity
 
   // Nothing expired is picked.

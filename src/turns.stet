@@ -95,7 +95,12 @@ fn resolve_month(edit state: State, facilitator: Viewer, month: Month) {
 
   var given = Map<Text, Orders>()
   for depot, _ in game.world.depots {
-    if facilitator.orders(state, depot) is some(orders) { given[depot] = orders }
+    orders = facilitator.orders(state, depot) else continue
+    orders.validate(game, depot) catch _ {
+      panic("saved orders stay allowed until they're carried out")
+    }
+
+    given[depot] = orders
   }
 
   report = game.resolve(given)
