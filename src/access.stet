@@ -154,6 +154,11 @@ fn Viewer.peek_at_report<R: Owned>(self, state: State, month: Int, look: fn(Repo
 // Fails unless the viewer may give these orders now. Even the facilitator has to keep the depot.
 pub fn Viewer.check_orders(self, state: State, depot: Str, month: Month, given: Orders) {
   claim if succeeds { @exercise.keepers.get(depot) == @member }
+  claim if succeeds {
+    state.games.row(@reader.owner) is some(stored)
+      and stored.read(@reader) is some(game)
+      and given.are_allowed(game, depot)
+  }
 
   @must_find_depot(state, depot)
   if not @keeps(depot) { fail not_keeper() }

@@ -84,6 +84,8 @@ pub fn Game.rewrite(edit self, month: Month, events: Events) {
   claim @month == old @month and @script.size == (old @script).size
   claim every at in 0..min(@month - 1, @script.size) { @script[at] == (old @script)[at] }
 
+  claim identical(self, Game { ..old self, script: @script })
+
   if month > @script.size { fail error.not_found() }
   if month < @month {
     fail error.conflict("that month has been resolved", code: "wrong_month")

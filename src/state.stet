@@ -1,5 +1,5 @@
 // The stored data, and the rules that every change to it follows.
-import server/private_rows { Private }
+import server/private_rows { Private, Reader }
 import server/saved_state { Tx }
 import server/store
 import ./game { Game }
@@ -82,6 +82,21 @@ pub fn State.remove_member(edit self, edit tx: Tx, _member_id: Str) {
 
 fn State.is_run_by(self, id: Str, member: Str) -> Bool { @exercises.get(id)?.facilitator == member }
 
+// Every depot's saved orders are allowed in their game as it's saved, so resolving the month won't
+// refuse them.
+spec fn State.has_allowed_orders(self) -> Bool {
+  every id: Text, depot: Text, reader: Reader {
+    if reader.owner == id and @orders.row((id, depot)) is some(saved) {
+      saved.read(reader) is some(orders)
+        and @games.row(id) is some(stored)
+        and stored.read(reader) is some(game)
+        and orders.are_allowed(game, depot)
+    }
+  }
+}
+
+pub proof fn new_state_has_allowed_orders() { claim State {}.has_allowed_orders() }
+
 pub State is saved_state.Stored {
   keeps_members = true
 
@@ -137,5 +152,9 @@ pub State is saved_state.Stored {
       within_quota,
       message: "You have 100 exercises. Delete one first.",
     )
+
+    if not tx.skips_proof {
+      proved require if before.has_allowed_orders() { after.has_allowed_orders() }
+    }
   }
 }
