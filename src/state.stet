@@ -95,7 +95,22 @@ spec fn State.has_allowed_orders(self) -> Bool {
   }
 }
 
-pub proof fn new_state_has_allowed_orders() { claim State {}.has_allowed_orders() }
+// Each game has a report for every month that it has played. Reports are only ever added, so no
+// change can play a month again, or play one without reporting it.
+spec fn State.has_every_report(self) -> Bool {
+  every id: Text, reader: Reader {
+    if reader.owner == id {
+      @reports.count_in(:under(id)) == match @games.row(id) {
+        some(stored) => if stored.read(reader) is some(game) { game.month - 1 } else { -1 }
+        none => 0
+      }
+    }
+  }
+}
+
+pub proof fn new_state_is_valid() {
+  claim State {}.has_allowed_orders() and State {}.has_every_report()
+}
 
 pub State is saved_state.Stored {
   keeps_members = true
@@ -155,6 +170,7 @@ pub State is saved_state.Stored {
 
     if not tx.skips_proof {
       proved require if before.has_allowed_orders() { after.has_allowed_orders() }
+      proved require if before.has_every_report() { after.has_every_report() }
     }
   }
 }
