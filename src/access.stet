@@ -12,7 +12,7 @@ import ./state { Exercise, State }
 import ./world { World }
 
 // Someone who takes part in an exercise. The reader's owner is the exercise's id.
-pub check Viewer { reader: Reader, member: Text, pub readonly exercise: Exercise }
+pub check Viewer { reader: Reader, pub readonly member: Text, pub readonly exercise: Exercise }
 
 // Someone else's exercise gets 404, as if it didn't exist.
 fn admit(state: State, member: Str, id: Str) -> Viewer {

@@ -4,11 +4,11 @@ import json { Json }
 import server/http { Request, Response, SignedIn }
 import server/private_rows { Private }
 import server/verbs { Verbs }
-import ./access
+import ./access { Viewer }
 import ./orders { Orders }
 import ./report { DepotReport, IncomingRequest }
 import ./shelf { Lot, Month }
-import ./state { database }
+import ./state { database, State }
 
 pub fn add_routes(edit router: http.Router<Text>) {
   router.read("GET /exercises/:id/depots/:depot", show)
@@ -19,7 +19,7 @@ pub fn add_routes(edit router: http.Router<Text>) {
 }
 
 // `requests` were made last month, and `orders` is null until this month's have been given.
-data DepotView {
+pub data DepotView {
   month: Int?,
   emergency: Bool,
   budget: Int,
@@ -28,23 +28,25 @@ data DepotView {
   orders: Orders?,
 }
 
-DepotView is Json { writes_null = true }
+pub DepotView is Json { writes_null = true }
 
 fn show(caller: SignedIn<Text>, request: Request, id: Str, depot: Str) -> DepotView {
-  database.read(request, state => {
-    viewer = access.viewer_for(state, caller, id)
-    holdings = viewer.holdings(state, depot)
-    briefing = viewer.briefing(state)
-    last_report = viewer.depot_report(state, depot, state.reports.count_under(id))
-    DepotView {
-      month: briefing.month,
-      emergency: briefing.emergency,
-      budget: holdings.budget,
-      shelves: holdings.shelves,
-      requests: if last_report is some(report) { report.requests } else { [] },
-      orders: viewer.orders(state, depot),
-    }
-  })
+  database.read(request, state => view(state, access.viewer_for(state, caller, id), depot))
+}
+
+// secrecy.stet proves what this can't depend on, so put any new logic here and not in the handler.
+pub fn view(state: State, viewer: Viewer, depot: Str) -> DepotView {
+  holdings = viewer.holdings(state, depot)
+  briefing = viewer.briefing(state)
+  last_report = viewer.depot_report(state, depot, state.reports.count_under(viewer.id()))
+  DepotView {
+    month: briefing.month,
+    emergency: briefing.emergency,
+    budget: holdings.budget,
+    shelves: holdings.shelves,
+    requests: if last_report is some(report) { report.requests } else { [] },
+    orders: viewer.orders(state, depot),
+  }
 }
 
 fn show_report(

@@ -19,6 +19,7 @@ import ./facilitation
 import ./game
 import ./keepers
 import ./ledger
+import ./secrecy
 import ./shelf
 import ./state { database }
 import ./turns
