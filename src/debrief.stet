@@ -3,9 +3,9 @@ import json { Json }
 import server/http { Request, SignedIn }
 import server/verbs { Verbs }
 import ./access
-import ./blame { Gap }
+import ./blame { Cause, Gap }
 import ./ledger { Account }
-import ./report { Report }
+import ./report { Outcome, Report }
 import ./shelf { Month }
 import ./shortages { Shortage }
 import ./state { database }
@@ -56,20 +56,63 @@ fn show(caller: SignedIn<Text>, request: Request, id: Str, wanted: Wanted) -> De
 }
 
 fn Debrief.add_to_totals(edit self, report: Report) {
-  for _, depot in report.depots {
-    for outcome in depot.needs {
-      edit service = @service.get_or_insert(outcome.supply, Service {})
-      service.needed += outcome.needed
-      service.issued += outcome.issued
-    }
+  for _, depot in report.depots { add_outcomes(edit @service, depot.needs) }
+  for shortage in report.shortages { add_gaps(edit @missing, shortage.gaps) }
+}
+
+fn add_outcomes(edit totals: Map<Text, Service>, outcomes: [Outcome]) {
+  // Each outcome is counted once, under its own supply.
+  claim every supply: Text {
+    (totals.get(supply)?.needed else 0)
+        == ((old totals).get(supply)?.needed else 0)
+          + outcomes.sum(it => if it.supply == supply { it.needed } else { 0 })
+      and (totals.get(supply)?.issued else 0)
+        == ((old totals).get(supply)?.issued else 0)
+          + outcomes.sum(it => if it.supply == supply { it.issued } else { 0 })
   }
 
-  for shortage in report.shortages {
-    for gap in shortage.gaps { @missing.get_or_insert(gap.item, Missing {}).add(gap) }
+  for outcome in outcomes {
+    edit service = totals.get_or_insert(outcome.supply, Service {})
+    service.needed += outcome.needed
+    service.issued += outcome.issued
   }
 }
 
+// A `cause` of none stands for `never_bought`.
+spec fn Missing.due_to(self, cause: Cause?) -> Int {
+  match cause {
+    some(:late) => @late
+    some(:out_of_date) => @out_of_date
+    some(:elsewhere) => @elsewhere
+    none => @never_bought
+  }
+}
+
+spec fn share_of(gap: Gap, cause: Cause?) -> Int {
+  known = cause else return gap.never_bought
+  gap.causes.sum(finding => if finding.cause == known { finding.quantity } else { 0 })
+}
+
+spec fn total_of(totals: Map<Text, Missing>, item: Str, cause: Cause?) -> Int {
+  if totals.get(item) is some(missing) { missing.due_to(cause) } else { 0 }
+}
+
+fn add_gaps(edit totals: Map<Text, Missing>, gaps: [Gap]) {
+  // Each missing unit is counted once, under its own item and cause.
+  claim every item: Text, cause: Cause? {
+    total_of(totals, item, cause)
+      == total_of(old totals, item, cause)
+        + gaps.sum(gap => if gap.item == item { share_of(gap, cause) } else { 0 })
+  }
+
+  for gap in gaps { totals.get_or_insert(gap.item, Missing {}).add(gap) }
+}
+
 fn Missing.add(edit self, gap: Gap) {
+  claim every cause: Cause? {
+    @due_to(cause) == (old self).due_to(cause) + share_of(gap, cause)
+  }
+
   @never_bought += gap.never_bought
   for finding in gap.causes {
     match finding.cause {
