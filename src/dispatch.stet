@@ -1,20 +1,21 @@
 // Carries out the month's purchases and shipments, which puts stock on trucks.
 import ./kits { has_same_purchases, lasting_at, Stock }
 import ./orders { cost_of, Orders, Purchase, Purchases, Shipment, shipped }
-import ./scenario { Budget }
+import ./scenario { Budget, max_months }
 import ./shelf { Lot, Month, Shelf }
 import ./world { Delay, World }
 
 pub type Budgets = Map<Text, Budget>
 
 // Trucks that leave in `month` take `delay` months longer than usual.
-pub data Departure { month: Month, delay: Delay } where month <= 36
+pub data Departure { month: Month, delay: Delay } where month <= max_months
 
 // The most of one item that a depot can buy in a month: 60 lines of a billion.
 const max_purchase = 60_000_000_000
 
 // No more of one item than this is bought before the exercise, or in any one month.
 pub const max_intake = 2_000_000_000_000
+const max_bought = (max_months + 1) * max_intake
 
 // Whether each item has a ledger, and no more than `limit` of it have been bought. That's what
 // keeps the counts from overflowing.
@@ -113,7 +114,7 @@ fn buy(
   purchases: Purchases,
   departure: Departure,
 ) {
-  proved require is_stocked(stock, world, 50 * max_intake)
+  proved require is_stocked(stock, world, max_bought)
   proved require every purchase in purchases { world.items.has(purchase.item) }
   proved require cost_of(purchases, world) <= budget
 
@@ -144,7 +145,7 @@ fn buy(
 }
 
 fn ship(edit stock: Stock, world: World, depot: Str, shipments: [Shipment], departure: Departure) {
-  proved require is_stocked(stock, world, 50 * max_intake)
+  proved require is_stocked(stock, world, max_bought)
   proved require every it in shipments { world.has_road(depot, it.to) and world.items.has(it.item) }
   proved require every item: Text {
     shipped(shipments, item) <= lasting_at(stock, depot, item, departure.month)

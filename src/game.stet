@@ -2,7 +2,7 @@
 import error
 import json { Json }
 import server/store
-import ./dispatch { Departure, is_stocked, kept, max_intake, purchases_in }
+import ./dispatch { Departure, is_stocked, kept, max_intake, purchases_in, shipments_in }
 import ./kits { lasting_at, Stock }
 import ./ledger { Account, Ledger }
 import ./orders { cost_of, Orders }
@@ -24,6 +24,7 @@ pub type Game {
 }
   // Stock on a shelf or a truck is looked for afresh each month.
   claim is_all_discarded(@unblamed)
+  // No count of units can overflow.
   claim is_stocked(@stock, @world, @month * max_intake)
 
 pub Game is store.Row
@@ -84,6 +85,7 @@ pub fn Game.rewrite(edit self, month: Month, events: Events) {
   claim @month == old @month and @script.size == (old @script).size
   claim every at in 0..min(@month - 1, @script.size) { @script[at] == (old @script)[at] }
 
+  // The orders that have been given stay allowed.
   claim identical(self, Game { ..old self, script: @script })
 
   if month > @script.size { fail error.not_found() }
@@ -112,7 +114,11 @@ pub fn Game.resolve(edit self, orders: Map<Text, Orders>) -> Report {
       and left == was - cost_of(purchases_in(orders, old @world, depot), old @world)
   }
 
-  // Each depot's report has its own needs from the script, in order.
+  // Each depot's report has its own shipments, and its own needs from the script, in order.
+  claim every depot: Text {
+    result.shipments_from(depot) == shipments_in(orders, old @world, depot)
+  }
+
   claim every depot: Text {
     asked(result.outcomes_at(depot)) == scripted((old @script)[old @month - 1].needs, depot)
   }
@@ -133,6 +139,9 @@ pub fn Game.resolve(edit self, orders: Map<Text, Orders>) -> Report {
           + kept(old @stock, result.shipments_from(depot), old @month, depot, item, date)
     }
   }
+
+  // Nothing that's reported as discarded could have been used next month.
+  claim every depot: Text, item: Text { result.discarded(depot, item, old @month + 1) == 0 }
 
   // There's a shortage for each need that wasn't met in full, and for no other.
   claim every depot: Text {
@@ -155,11 +164,8 @@ pub fn Game.resolve(edit self, orders: Map<Text, Orders>) -> Report {
   // Every truck is loaded before any arrives, so each depot ships from the shelves that its keeper
   // saw, whatever order the depots are in.
   delay = if events.emergency { @world.emergency_delay } else { 0 }
-  dispatch.load_trucks(edit @stock, edit @budgets, @world, orders, Departure {
-    month: @month,
-    delay,
-  })
-
+  departure = Departure { month: @month, delay }
+  dispatch.load_trucks(edit @stock, edit @budgets, @world, orders, departure)
   phases.pass_on_requests(@world, orders, edit report)
 
   closed = phases.close_roads(@world, events.closed_roads, edit report)

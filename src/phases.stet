@@ -211,6 +211,10 @@ pub fn discard_expired(
   }
 
   claim has_same_purchases(stock, old stock)
+  claim every depot: Text, item: Text {
+    report.discarded(depot, item, month + 1) == (old report).discarded(depot, item, month + 1)
+  }
+
   claim if is_all_discarded(old unblamed) { is_all_discarded(unblamed) }
 
   for item in stock.keys() {

@@ -16,7 +16,8 @@ pub type Closures = List<Name> where it.size <= 60, "must have at most 60 roads"
 pub data Events is Json { needs: Needs = [], closed_roads: Closures = [], emergency: Bool = false }
 
 pub type OpeningStock = List<OpeningLot> where it.size <= 2_000, "must have at most 2,000 lots"
-pub type Script = List<Events> where 1 <= it.size <= 36, "must have 1 to 36 months"
+pub const max_months = 36
+pub type Script = List<Events> where 1 <= it.size <= max_months, "must have 1 to 36 months"
 
 pub data Scenario is Json {
   world: World,
