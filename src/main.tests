@@ -528,7 +528,11 @@ fn set_up_customer(name: Str) -> Customer {
 
   // A leak is recognized by the customer's name, so an item is named after them.
   item = "{name}-water"
-  id = facilitator.post("/exercises", new_exercise(name).replace("water", item)).text_at("id")
+  body = new_exercise(name)
+    .replace("water", item)
+    .replace(`"hill": "regional"`, `"hill": "national"`)
+    .replace(`"capital": 100`, `"capital": 100, "hill": 50`)
+  id = facilitator.post("/exercises", body).text_at("id")
   exercise = "/exercises/{id}"
   expect appoint(facilitator, exercise, "capital", facilitator.name) == 204
   expect appoint(facilitator, exercise, "hill", keeper.name) == 204
