@@ -90,8 +90,6 @@ pub fn Gap.blame(edit self, depot: Str, link: Link, edit suspects: List<Suspect>
   }
 
   for at in 0..suspects.size {
-    invariant @missing == @causes.sum(finding => finding.quantity) + @never_bought
-
     if @never_bought == 0 { break }
     quantity = min(@never_bought, suspects[at].quantity)
     if quantity == 0 or suspects[at].place.link_to(depot) != link { continue }

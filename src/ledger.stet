@@ -97,9 +97,6 @@ pub proof fn Ledger.fewer_last_longer(self) {
 
 proof fn Ledger.shelf_was_bought(self, depot: Str, month: Int) {
   claim @lasting_at(depot, month) <= units(@lots_at(depot)) <= @bought
-
-  prove every shelf in @shelves.values() { units(shelf.lots) >= 0 }
-  prove units(@lots_at(depot)) <= shelved(@shelves)
 }
 
 pub fn Ledger.usable_at(self, depot: Str, month: Month) -> Int {

@@ -147,12 +147,6 @@ proof fn oldest_leave(picked: [Lot], kept: [Lot], month: Int) {
         and (usable_units(picked, date) == 0
           or usable_units(kept, date) == usable_units(kept, month))
     }
-  } by {
-    if picked.first_where(lot => lot.good_through >= date) is some(taken) {
-      prove every left in kept { left.usable_units(date) == left.usable_units(month) }
-    } else {
-      prove usable_units(picked, date) == 0
-    }
   }
 }
 

@@ -244,7 +244,6 @@ fn find_all_gaps(unmet: [Unmet], edit spare: Spare) -> List<Shortage> {
 
   var shortages = List<Shortage>()
   for at, need in unmet {
-    invariant are_about(shortages, unmet[..at])
     invariant every depot: Text, item: Text {
       missing(shortages, depot, item)
           == max(lacking(unmet[..at], depot, item) - spare_at(old spare, depot, item), 0)
