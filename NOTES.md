@@ -15,6 +15,7 @@ SPEC.md is a short brief, so these were decided here. The owner may want another
 5. Until the exercise is over, I see only my own depot, and nobody else gives its orders.
 6. The debrief accounts for every missing unit, and blames only stock that really existed.
 7. A month is resolved once, and what happened in it never changes.
+8. Orders that were accepted are carried out, and no budget goes below 0.
 
 ## Other rules
 - A depot with no keeper, or no orders, does nothing that month. Orders don't repeat, and they stand if the keeper is replaced.
