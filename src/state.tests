@@ -86,3 +86,13 @@ test "a removed member's exercises are deleted, and nobody else's are" {
   expect state.orders.all().keys() == [("storm", "delta")]
   expect state.reports.all().keys() == [("storm", 1)]
 }
+
+// Every other writer waits for a change, and one exercise can hold over 100 MB.
+test "a removed member's exercises are deleted one to a change" {
+  var state = State {}, tx = saved_state.fake_tx("ann", Moment.epoch())
+  for id in ["flood", "quake", "storm"] { add_played(edit state, id, "ann") }
+  for left in reverse 0..3 {
+    state.remove_member(edit tx, "ann")
+    expect state.exercises.size() == left and state.reports.size() == left
+  }
+}
