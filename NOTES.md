@@ -16,6 +16,7 @@ SPEC.md is a short brief, so these were decided here. The owner may want another
 6. The debrief accounts for every missing unit, and blames only stock that really existed.
 7. A month is resolved once, and what happened in it never changes.
 8. Orders that were accepted are carried out, and no budget goes below 0.
+9. A change is to one exercise at most, so nobody waits long for another member's work.
 
 ## Other rules
 - A depot with no keeper, or no orders, does nothing that month. Orders don't repeat, and they stand if the keeper is replaced.

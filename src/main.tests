@@ -101,6 +101,39 @@ test "deleting an account frees its depots, and deletes the exercises that it ra
   })
 }
 
+// Ann and Bo each run two exercises, and keep a depot in the other's.
+fn set_up_pair() -> (TestClient, TestClient) {
+  (ann, bo) = (sign_up("ann"), sign_up("bo"))
+  for _ in 0..2 {
+    expect appoint(ann, create(ann), "hill", "bo") == 204
+    expect appoint(bo, create(bo), "hill", "ann") == 204
+  }
+
+  (ann, bo)
+}
+
+fn roles(member: TestClient) -> List<Text> {
+  listed = member.get("/exercises")
+  List.filled_by(listed.int_at("exercises.size"), at => listed.text_at("exercises.{at}.role"))
+}
+
+test "whatever fails, all of a deleted account's exercises go, and no others" with scenarios {
+  with_server(() => {
+    (ann, bo) = set_up_pair()
+    reply = simulate(() => {
+      deleted = ann.delete("/me")
+      wait(1s)
+      deleted
+    })
+
+    wait(1h)
+    is_gone = ann.get("/exercises").status() == 401
+    if reply.end is :status(204) { expect is_gone }
+    expect roles(bo).count(role => role == "facilitator") == 2
+    expect roles(bo).count(role => role == "keeper") == if is_gone { 0 } else { 2 }
+  })
+}
+
 fn sending_water(quantity: Int) -> Text {
   json.encode(Orders { send: [Shipment { to: "delta", item: "water", quantity }] })
 }

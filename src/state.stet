@@ -82,6 +82,34 @@ pub fn State.remove_member(edit self, edit tx: Tx, _member_id: Str) {
 
 fn State.is_run_by(self, id: Str, member: Str) -> Bool { @exercises.get(id)?.facilitator == member }
 
+// Returns the ids of the exercises that have had a row added, edited or removed in this change.
+fn State.changed_exercises(self, before: State) -> Set<Text> {
+  // A new table won't compile until it's listed here.
+  State { exercises, games, orders, reports } = self
+  var ids = Set<Text>()
+  _ = exercises.all_changes(before.exercises, (id, _, _) => {
+    ids.add(id)
+    true
+  })
+
+  _ = games.all_changes(before.games, (id, _, _) => {
+    ids.add(id)
+    true
+  })
+
+  _ = orders.all_changes(before.orders, ((id, _), _, _) => {
+    ids.add(id)
+    true
+  })
+
+  _ = reports.all_changes(before.reports, ((id, _), _, _) => {
+    ids.add(id)
+    true
+  })
+
+  ids
+}
+
 // Every depot's saved orders are allowed in their game as it's saved, so resolving the month won't
 // refuse them.
 spec fn State.has_allowed_orders(self) -> Bool {
@@ -167,6 +195,9 @@ pub State is saved_state.Stored {
       within_quota,
       message: "You have 100 exercises. Delete one first.",
     )
+
+    // Every other writer waits for a change, and the limits on an exercise keep that wait short.
+    tx.guard_rule("a change is to one exercise at most", after.changed_exercises(before).size <= 1)
 
     if not tx.skips_proof {
       proved require if before.has_allowed_orders() { after.has_allowed_orders() }

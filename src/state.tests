@@ -3,10 +3,12 @@
 import ./samples { valley }
 
 // Returns whether the rules let `user_id` make this edit, starting from a State in which Ann runs
-// the exercise "flood", where Bo keeps hill and Cy keeps delta.
-fn is_allowed(user_id: Str, make_edit: fn(edit State)) -> Bool {
+// the exercise "flood", where Bo keeps hill and Cy keeps delta. She runs `others` more like it,
+// whose ids count from "1".
+fn is_allowed(user_id: Str, make_edit: fn(edit State), others: Int = 0) -> Bool {
   var before = State {}
   add_played(edit before, "flood", "ann")
+  for id in 1..=others { add_played(edit before, "{id}", "ann") }
   var after = copy before, tx = saved_state.fake_tx(user_id, Moment.epoch())
   make_edit(edit after)
   saved_state.run_rules(before, after, edit tx)
@@ -73,8 +75,30 @@ test "months are resolved in order, and a report never changes" {
 }
 
 test "a member runs at most 100 exercises" {
-  expect is_allowed("ann", state => for i in 1..100 { add_exercise(edit state, "{i}", "ann") })
-  expect not is_allowed("ann", state => for i in 1..101 { add_exercise(edit state, "{i}", "ann") })
+  expect is_allowed("ann", state => add_exercise(edit state, "storm", "ann"), others: 98)
+  expect not is_allowed("ann", state => add_exercise(edit state, "storm", "ann"), others: 99)
+}
+
+type TableName = exercises | games | orders | reports
+
+// Makes an edit to one table that the facilitator is allowed to make.
+fn touch(edit state: State, id: Str, name: TableName) {
+  match name {
+    :exercises => _ = state.exercises.update(id, it => { it.deadline = Moment.epoch() })
+    :games => state.games.remove(id)
+    :orders => state.orders.remove((id, "delta"))
+    :reports => add_report(edit state, id, 2)
+  }
+}
+
+test "a change is to one exercise at most" {
+  (first, second, id) = (each(TableName.all), each(TableName.all), each("flood", "1"))
+  was_allowed = is_allowed("ann", state => {
+    touch(edit state, "flood", first)
+    touch(edit state, id, second)
+  }, others: 1)
+
+  expect was_allowed == (id == "flood")
 }
 
 test "a removed member's exercises are deleted, and nobody else's are" {
