@@ -68,16 +68,17 @@ pub fn State.remove_exercise(edit self, id: Str) {
   _ = @reports.remove_range(:under(id))
 }
 
-// Deletes the exercises that a removed member ran, and frees the depots that they kept. The
-// library calls it as that member.
-pub fn State.remove_member(edit self, edit tx: Tx, _member_id: Str) {
-  for id in @exercises.all_with_key(it => it.facilitator, tx.user_id).keys() {
+// Takes a removed member out of one exercise, and returns false if none was left. One that they ran
+// is deleted, and in any other their depots are freed. The library calls it as that member.
+pub fn State.remove_member(edit self, edit tx: Tx, _member_id: Str) -> Bool {
+  [id] = @exercises.all_with_key(it => it.people, tx.user_id).limit(1).keys() else return false
+  if @is_run_by(id, tx.user_id) {
     @remove_exercise(id)
-  }
-
-  for id in @exercises.all_with_key(it => it.people, tx.user_id).keys() {
+  } else {
     _ = @exercises.update(id, it => it.keepers.retain((_, keeper) => keeper != tx.user_id))
   }
+
+  true
 }
 
 fn State.is_run_by(self, id: Str, member: Str) -> Bool { @exercises.get(id)?.facilitator == member }

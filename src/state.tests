@@ -105,7 +105,7 @@ test "a removed member's exercises are deleted, and nobody else's are" {
   var state = State {}, tx = saved_state.fake_tx("ann", Moment.epoch())
   add_played(edit state, "flood", "ann")
   add_played(edit state, "storm", "bo")
-  state.remove_member(edit tx, "ann")
+  while state.remove_member(edit tx, "ann") {}
   expect state.exercises.all().keys() == ["storm"] and state.games.all().keys() == ["storm"]
   expect state.orders.all().keys() == [("storm", "delta")]
   expect state.reports.all().keys() == [("storm", 1)]
@@ -116,7 +116,17 @@ test "a removed member's exercises are deleted one to a change" {
   var state = State {}, tx = saved_state.fake_tx("ann", Moment.epoch())
   for id in ["flood", "quake", "storm"] { add_played(edit state, id, "ann") }
   for left in reverse 0..3 {
-    state.remove_member(edit tx, "ann")
+    expect state.remove_member(edit tx, "ann")
     expect state.exercises.size() == left and state.reports.size() == left
   }
+
+  expect not state.remove_member(edit tx, "ann")
+}
+
+test "a removed member's depots are freed, and nobody else's are" {
+  var state = State {}, tx = saved_state.fake_tx("bo", Moment.epoch())
+  for id in ["flood", "storm"] { add_played(edit state, id, "ann") }
+  set_keeper(edit state, "capital", "bo")
+  while state.remove_member(edit tx, "bo") {}
+  expect state.exercises.all().values().map(it => it.keepers.keys()) == [["delta"], ["delta"]]
 }
