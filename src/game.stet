@@ -6,7 +6,7 @@ import ./dispatch { Departure, is_stocked, kept, max_intake, purchases_in, shipm
 import ./kits { lasting_at, Stock }
 import ./ledger { Account, Ledger }
 import ./orders { cost_of, Orders }
-import ./phases { asked, fell_short, scripted, shortages_at, wanting }
+import ./phases { asked, fell_short, is_out_of, scripted, shortages_at, wanting }
 import ./report { Report }
 import ./scenario { Budget, Events, Scenario, Script }
 import ./shelf { Lot, Month, Shelf }
@@ -148,7 +148,16 @@ pub fn Game.resolve(edit self, orders: Map<Text, Orders>) -> Report {
     shortages_at(result.shortages, depot) == fell_short(result.outcomes_at(depot))
   }
 
-  // What's missing is what those would have taken, less what the depot had left that it could use.
+  // Nobody goes without a supply while their depot has every part of one, even one about to expire.
+  claim every shortage in result.shortages {
+    any item: Text {
+      lasting_at(@stock, shortage.depot, item, old @month)
+          + result.discarded(shortage.depot, item, old @month)
+        < (old @world).recipe(shortage.supply, item)
+    }
+  }
+
+  // What's missing is what the shortages would have taken, less what the depot could still use.
   claim every depot: Text, item: Text {
     missing(result.shortages, depot, item) == max(
       wanting(result.shortages, old @world, depot, item)
@@ -173,7 +182,14 @@ pub fn Game.resolve(edit self, orders: Map<Text, Orders>) -> Report {
   unmet = phases.meet_needs(edit @stock, @world, events.needs, @month, edit report)
   report.shortages = shortages.trace_all(unmet, @stock, @month, closed, edit @unblamed)
   proof phases.shortages_follow_needs(report.shortages, unmet, @world)
+  prove every it in report.shortages { is_out_of(@stock, @world, it.depot, it.supply, @month) }
+  spec stocked = @stock
   phases.discard_expired(edit @stock, @month, edit @unblamed, edit report)
+  prove every depot: Text, item: Text {
+    lasting_at(@stock, depot, item, @month) + report.discarded(depot, item, @month)
+      == lasting_at(stocked, depot, item, @month)
+  }
+
   @month += 1
   report
 }

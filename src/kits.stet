@@ -100,7 +100,13 @@ pub fn assemble(
     (result.kits + 1) * count > (old stock)[item].usable_at(depot, month)
   }
 
+  claim result.kits == wanted
+    or any item, count in parts { lasting_at(stock, depot, item, month) < count }
+
   claim every lot in result.lots { lot.good_through >= month }
+  claim every place: Text, item: Text {
+    lasting_at(stock, place, item, month) <= lasting_at(old stock, place, item, month)
+  }
 
   claim has_same_purchases(stock, old stock)
   claim before Shelf.pick(_, _, judged_in) { judged_in == month }
@@ -129,10 +135,35 @@ pub fn assemble(
       units_of(lots, name) == if _rest.has(name) { 0 } else { kits * (parts.get(name) else 0) }
     }
 
+    invariant every name: Text { lasting_among(lots, name, month) == units_of(lots, name) }
+
     // allow(slow-guard): it adds up one shelf's lots, which `issue` goes through anyway.
     issued = stock[item].issue(depot, kits * count, month)
     lots.append(labeled(item, issued))
   }
 
+  prove every item: Text {
+    lasting_at(stock, depot, item, month) + units_of(lots, item)
+      == lasting_at(old stock, depot, item, month)
+  }
+
+  prove kits == wanted or any item, count in parts {
+    (kits + 1) * count > lasting_at(old stock, depot, item, month)
+  }
+
+  proof one_runs_out(old stock, stock, depot, parts, kits, month)
   Assembly { kits, lots }
+}
+
+proof fn one_runs_out(was: Stock, stock: Stock, depot: Str, parts: Parts, kits: Int, month: Int) {
+  require every item: Text {
+    lasting_at(stock, depot, item, month) + kits * (parts.get(item) else 0)
+      == lasting_at(was, depot, item, month)
+  }
+
+  claim every item, count in parts {
+    if (kits + 1) * count > lasting_at(was, depot, item, month) {
+      lasting_at(stock, depot, item, month) < count
+    }
+  }
 }

@@ -136,6 +136,13 @@ pub proof fn shortages_follow_needs(shortages: [Shortage], unmet: [Unmet], world
   }
 }
 
+// Whether a depot has too little of some part to make up even one of a supply.
+pub spec fn is_out_of(stock: Stock, world: World, depot: Str, supply: Str, month: Int) -> Bool {
+  any item: Text {
+    lasting_at(stock, depot, item, month) < world.recipe(supply, item)
+  }
+}
+
 // Returns the needs that weren't met in full.
 pub fn meet_needs(
   edit stock: Stock,
@@ -170,11 +177,22 @@ pub fn meet_needs(
     }
   }
 
+  claim every need in result { is_out_of(stock, world, need.depot, need.supply, month) }
+
   var unmet = List<Unmet>()
   for need in needs {
+    invariant every it in unmet { is_out_of(stock, world, it.depot, it.supply, month) }
+
     Need { depot, supply, quantity: needed } = need
     parts = world.parts_of(supply) else panic("a checked script needs only known supplies")
+    spec before = stock
     made = kits.assemble(edit stock, depot, parts, needed, month)
+    prove every place: Text, item: Text {
+      lasting_at(stock, place, item, month) <= lasting_at(before, place, item, month)
+    }
+
+    prove every it in unmet { is_out_of(stock, world, it.depot, it.supply, month) }
+    prove if made.kits < needed { is_out_of(stock, world, depot, supply, month) }
     report_outcome(
       depot,
       Outcome { supply, needed, issued: made.kits, lots: made.lots },
