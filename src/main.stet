@@ -27,6 +27,9 @@ import ./turns
 // A saved game can only be read for someone who takes part in its exercise.
 claim never uses private_rows.read_as except [access.viewer_for, access.writer_for]
 
+// There's one way to play a month, and its claims tie the month to what's saved.
+claim never uses game.Game.resolve except [turns.resolve_month]
+
 // Stock leaves a shelf only while a month is being resolved.
 claim never uses shelf.Shelf.pick except [game.Game.resolve]
 

@@ -192,6 +192,37 @@ test "a request is seen the next month, and the shipment that answers it arrives
   })
 }
 
+test "a purchase is paid for when it's resolved, and comes after its lead time" with scenarios {
+  with_server(() => {
+    Team { exercise, ann, bo, .. } = set_up_team()
+    capital = "{exercise}/depots/capital"
+    expect appoint(ann, exercise, "capital", "bo") == 204
+    expect bo.put("{capital}/orders/1", `{"buy":[{"item":"tarp","quantity":3}]}`).status() == 204
+    expect bo.get(capital).int_at("budget") == 100
+
+    expect resolve(ann, exercise, 1).status() == 200
+    expect bo.get(capital).int_at("budget") == 85
+    expect bo.get("{capital}/reports/1").json_at("delivered") == "[]"
+
+    expect resolve(ann, exercise, 2).status() == 200
+    expect bo.get("{capital}/reports/2").json_at("delivered")
+      == `[{"item":"tarp","quantity":3,"good_through":25}]`
+  })
+}
+
+test "orders stand when their keeper is replaced, or their month is rewritten" with scenarios {
+  with_server(() => {
+    Team { exercise, ann, bo, cy } = set_up_team()
+    hill = "{exercise}/depots/hill"
+    expect bo.put("{hill}/orders/1", sending_water(4)).status() == 204
+    expect bo.delete("{hill}/keeper").status() == 204
+      and appoint(ann, exercise, "hill", "cy") == 204
+    expect ann.put("{exercise}/script/1", `{"emergency":true}`).status() == 204
+    expect resolve(ann, exercise, 1).status() == 200
+    expect cy.get(hill).int_at("shelves.water.0.quantity") == 6
+  })
+}
+
 test "when the script runs out, play stops and every depot is open to view" with scenarios {
   with_server(() => {
     Team { exercise, ann, bo, cy } = set_up_team()

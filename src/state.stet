@@ -111,6 +111,14 @@ fn State.changed_exercises(self, before: State) -> Set<Text> {
   ids
 }
 
+pub spec fn State.orders_of(self, reader: Reader, depot: Str) -> Orders? {
+  if @orders.row((reader.owner, depot)) is some(saved) and saved.read(reader) is some(orders) {
+    orders
+  } else {
+    none
+  }
+}
+
 // Every depot's saved orders are allowed in their game as it's saved, so resolving the month won't
 // refuse them.
 spec fn State.has_allowed_orders(self) -> Bool {

@@ -1,11 +1,12 @@
 // Moves an exercise on from one month to the next, once a day or when its facilitator says so.
 import server/http { Request, Response, SignedIn }
 import server/jobs
-import server/private_rows { Private }
+import server/private_rows { Private, Reader }
 import server/saved_state { Tx }
 import server/verbs { Verbs }
 import ./access { Viewer }
 import ./exercises
+import ./game { Game }
 import ./orders { Orders }
 import ./shelf { Month }
 import ./state { database, State }
@@ -89,12 +90,45 @@ fn set_deadline(edit state: State, viewer: Viewer, deadline: Moment?) {
 }
 
 fn resolve_month(edit state: State, facilitator: Viewer, month: Month) {
+  // The month is played with every depot's saved orders, and no others.
+  claim before Game.resolve(game, given) {
+    every depot: Text, reader: Reader {
+      if reader.owner == facilitator.id() and game.world.depots.has(depot) {
+        given.get(depot) == (old state).orders_of(reader, depot)
+      }
+    }
+  }
+
+  // The report that's saved is that month's own.
+  claim if succeeds {
+    any Game.resolve returned played {
+      every reader: Reader {
+        if reader.owner == facilitator.id() {
+          state.reports.row((reader.owner, month)) is some(saved)
+            and saved.read(reader) is some(report)
+            and identical(report, played)
+        }
+      }
+    }
+  }
+
   id = facilitator.id()
   var game = facilitator.whole_game(state, game => copy game)
   game.must_be_in(month)
 
   var given = Map<Text, Orders>()
   for depot, _ in game.world.depots {
+    invariant every place: Text, reader: Reader {
+      if reader.owner == id {
+        given.get(place)
+          == if game.world.depots.has(place) and not _rest.has(place) {
+            state.orders_of(reader, place)
+          } else {
+            none
+          }
+      }
+    }
+
     orders = facilitator.orders(state, depot) else continue
     orders.validate(game, depot) catch _ {
       panic("saved orders stay allowed until they're carried out")
