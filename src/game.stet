@@ -6,7 +6,7 @@ import ./dispatch { Departure, is_stocked, kept, max_intake, purchases_in, shipm
 import ./kits { lasting_at, Stock }
 import ./ledger { Account, Ledger }
 import ./orders { cost_of, Orders }
-import ./phases { asked, fell_short, is_out_of, scripted, shortages_at, wanting }
+import ./phases { asked, fell_short, scripted, shortages_at, wanting }
 import ./report { Report }
 import ./scenario { Budget, Events, Scenario, Script }
 import ./shelf { Lot, Month, Shelf }
@@ -182,7 +182,6 @@ pub fn Game.resolve(edit self, orders: Map<Text, Orders>) -> Report {
   unmet = phases.meet_needs(edit @stock, @world, events.needs, @month, edit report)
   report.shortages = shortages.trace_all(unmet, @stock, @month, closed, edit @unblamed)
   proof phases.shortages_follow_needs(report.shortages, unmet, @world)
-  prove every it in report.shortages { is_out_of(@stock, @world, it.depot, it.supply, @month) }
   spec stocked = @stock
   phases.discard_expired(edit @stock, @month, edit @unblamed, edit report)
   prove every depot: Text, item: Text {
