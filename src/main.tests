@@ -590,9 +590,11 @@ test "an old session needs the password to delete the account" with scenarios {
 fn set_up_customer(name: Str) -> Customer {
   (facilitator, keeper, spare) = (sign_up(name), sign_up("{name}-keeper"), sign_up("{name}-spare"))
 
-  // A leak is recognized by the customer's name, so an item is named after them.
+  // A leak is recognized by the customer's name, so an item is named after them. The access test
+  // makes up a kit called "aa", and needs to see one work with two parts.
   item = "{name}-water"
   body = new_exercise(name)
+    .replace(`"kits": {`, `"kits": {"aa": {"water": 1, "tarp": 1}, `)
     .replace("water", item)
     .replace(`"hill": "regional"`, `"hill": "national"`)
     .replace(`"capital": 100`, `"capital": 100, "hill": 50`)
