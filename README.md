@@ -46,7 +46,9 @@ For each item that a shortage lacked, the debrief blames these in turn, and name
 | `out_of_date` | discarded earlier at that depot, or on the way to it |
 | `elsewhere` | on another depot's shelf, or on a truck to another |
 | `out_of_date` | discarded earlier anywhere else |
-| `never_bought` | nowhere: there wasn't enough |
+| `never_bought` | nowhere to spare that month |
+
+The totals add up each month's findings. Stock that stays late or elsewhere is counted again each month, so they can come to more than was bought.
 
 ## Routes
 `POST /join` and `POST /login` take a `name` and a `password`, and return the `token` that the rest need. There are also `POST /logout`, `DELETE /me` and `GET /healthz`. A refusal has an `error` code and a `message`, and names the `field` at fault if there is one.
@@ -71,7 +73,7 @@ For each item that a shortage lacked, the debrief blames these in turn, and name
 
 \* and every keeper, once the last month has been resolved.
 
-A scenario may have 36 months of 120 needs each, 30 depots, 60 roads, 30 items, 30 kits of 10 parts, and 2,000 opening lots. A month's orders may have 60 lines of each kind, and a member may run 100 exercises.
+A scenario may have 36 months of 120 needs each, 30 depots, 60 roads, 30 items, 30 kits of 10 parts, and 2,000 opening lots. A month's orders may have 60 lines of each kind, and a member may run 100 exercises. All are kept in memory, where one played at these limits takes up to about 150 MB.
 
 ## What's proved, and what's tested
 The proofs trust sign-in, the store and the server library. They're about a month that does resolve: only loading its trucks is proved never to fail.
@@ -79,18 +81,18 @@ The proofs trust sign-in, the store and the server library. They're about a mont
 | Rule | Proved | Where the proof stops |
 |-|-|-|
 | Expiry | A lot that leaves a shelf, for use or for a truck, hasn't expired in the month being resolved, and no usable lot with an earlier date stays on that shelf. Units keep their dates when they're loaded, driven, unloaded and shelved. | The date that a bought or opening lot starts with is only tested, and so is that expired stock gets discarded. |
-| Kits | For each need in the script, the depot's report lists exactly the catalog's parts for the kits that it says were issued, and none had expired. Assembly uses up those parts and nothing else, and stops short only when one runs out. | |
+| Kits | For each need in the script, the depot's report lists exactly the catalog's parts for the kits that it says were issued, and none had expired. Assembly uses up those parts and nothing else, and a need falls short only if the depot has run out of one of them. | That earlier needs get the stock first is only tested. |
 | The balance | For each item, the units bought equal those on shelves, on trucks, used and discarded. | That a purchase adds the right amount is only tested. |
 | Reports | Date by date, what a depot had, less the oldest units that its orders sent, plus `delivered`, equals its needs' `lots`, plus `discarded`, plus what it has now. Nothing in `discarded` could have been used next month. | Where a truck goes and when it arrives, a delivery's `from`, closures and requests are only tested. |
-| Orders | The check of a month's orders passes just when they follow roads, name items, buy only for a national depot, and fit the budget and the shelves. No route or job can leave saved orders that wouldn't pass it, and loading the trucks for them can't fail. Each depot pays exactly for its own purchases, and no budget goes below 0. | That a keeper's request saves the orders that they sent is only tested. |
+| Orders | The check of a month's orders passes just when they follow roads, name items, buy only for a national depot, and fit the budget and the shelves. No route or job can leave saved orders that wouldn't pass it, and loading the trucks for them can't fail. A month is played with just the orders that are saved. Each depot pays exactly for its own purchases, and no budget goes below 0. | That the orders a keeper sends are saved, and stay saved until then, is only tested. |
 | Shortages | There's one for each need that wasn't met in full, and its `short` is the difference. For each depot and item, `missing` adds up to what those would have taken, less what the depot had left. Each gap's causes and `never_bought` add up to its `missing`. | How `missing` is split among one depot's shortages is only tested. |
-| Blame | Each cause is true of the place that it names. In a month, no shelf or truck is blamed for more than it holds, and no discarded unit is ever blamed twice. The debrief's sums count each outcome and finding that they're given once, under its own supply or cause. | Only tested: that the tracing is given the month's real stock, closures and waste; the order of causes; that waiting parts aren't blamed; that `never_bought` is the last resort; and that the debrief covers every month. |
+| Blame | Each cause is true of the place that it names. In a month, no shelf or truck is blamed for more than it holds, and no unit is ever blamed twice as `out_of_date`. The debrief's sums count each outcome and finding that they're given once, under its own supply or cause. | Only tested: that the tracing is given the month's real stock, closures and waste; the order of causes; that waiting parts aren't blamed; that `never_bought` is the last resort; and that the debrief covers every month. |
 | Secrecy | Until the exercise is over, reading a depot's shelves, orders or reports is refused to all but its keeper and the facilitator, and reading the whole game to all but the facilitator. What a keeper reads, and the answer to their orders, including a refusal's words, don't depend on other depots' stock, budgets, orders or reports, on trucks, or on the script, apart from whether this month is an emergency. | It covers the questions listed in src/secrecy.stet, and not timing. That the handlers send only those answers, and that a depot's own report gives nothing else away, is only tested. |
-| Months | Whichever route or job changes it, a game has one report for each month that it has played. | |
+| Months | Whichever route or job changes it, a game has one report for each month that it has played. Resolving a month saves that month's own report. | |
 
-Checked on every change, before it's saved: only a depot's keeper gives its orders, only the facilitator or their clock changes a game, and months are reported in order and never rewritten. Saved orders are also checked again when their month is resolved.
+Checked on every change, before it's saved: only a depot's keeper gives its orders, only the facilitator or their clock changes a game, months are reported in order and never rewritten, and no change is to more than one exercise. Saved orders are also checked again when their month is resolved.
 
 The tests:
 - A model that follows every unit plays drawn exercises, with any lead times, delays, shelf lives, prices, kits and roads among four depots. It checks which orders are refused, every shelf, truck, budget and report, and each finding's place and cause.
 - A drawn exercise is played twice on the server, for four months, with different secrets. One keeper reads their exercise and gives orders, and has to get the same replies both times.
-- Others cover the daily clock; races, crashes and disk faults while a month is resolved; and the largest exercise, on the built server.
+- Others cover the daily clock; races, crashes and disk faults while a month is resolved; crashes and disk faults while an account is deleted; and the largest exercise, on the built server.
