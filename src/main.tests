@@ -118,6 +118,7 @@ fn roles(member: TestClient) -> List<Text> {
 }
 
 test "whatever fails, all of a deleted account's exercises go, and no others" with scenarios {
+  set_time_limit(120s)
   with_server(() => {
     (ann, bo) = set_up_pair()
     reply = simulate(() => {
