@@ -48,7 +48,9 @@ For each item that a shortage lacked, the debrief blames these in turn, and name
 | `out_of_date` | discarded earlier anywhere else |
 | `never_bought` | nowhere to spare that month |
 
-The totals add up each month's findings. Stock that stays late or elsewhere is counted again each month, so they can come to more than was bought.
+The totals add up each month's findings. Stock that stays late or elsewhere is counted again each month, so they can come to more than was bought. To see whether enough was bought, read `demand`, which every page has for each item in the catalog:
+- `needed` is the units that the needs of all resolved months called for, met or not. A kit counts as its parts.
+- `underbought` is `needed` less the item's `bought`, or 0 if that's negative.
 
 ## Routes
 `POST /join` and `POST /login` take a `name` and a `password`, and return the `token` that the rest need. There are also `POST /logout`, `DELETE /me` and `GET /healthz`. A refusal has an `error` code and a `message`, and names the `field` at fault if there is one.
@@ -69,7 +71,7 @@ The totals add up each month's findings. Stock that stays late or elsewhere is c
 | `GET …/overview` | facilitator * | Every shelf and truck, and the depots without orders |
 | `GET …/script` | facilitator * | The script |
 | `PUT …/script/:month` | facilitator | Replaces the `needs`, `closed_roads` and `emergency` of a month that isn't resolved |
-| `GET …/debrief` | facilitator * | Totals, and each shortage's causes so far. Pass `next` as `?from=` |
+| `GET …/debrief` | facilitator * | Totals, demand, and each shortage's causes so far. Pass `next` as `?from=` |
 
 \* and every keeper, once the last month has been resolved.
 

@@ -4,6 +4,7 @@ import server/http { Request, SignedIn }
 import server/verbs { Verbs }
 import ./access
 import ./blame { Cause, Gap }
+import ./demand { Demand }
 import ./ledger { Account }
 import ./report { Outcome, Report }
 import ./shelf { Month }
@@ -28,11 +29,12 @@ data Missing is Json {
 
 data ShortMonth is Json { month: Int, emergency: Bool, shortages: List<Shortage> }
 
-// `service` is by supply, and `missing` and `accounts` are by item. Those three cover the whole
-// exercise on every page. `next` is the month that the next page starts from.
+// `service` is by supply, and `missing`, `demand` and `accounts` are by item. Those four cover the
+// whole exercise on every page. `next` is the month that the next page starts from.
 data Debrief {
   service: Map<Text, Service> = Map(),
   missing: Map<Text, Missing> = Map(),
+  demand: Map<Text, Demand>,
   accounts: Map<Text, Account>,
   months: List<ShortMonth> = [],
   next: Int? = none,
@@ -45,7 +47,10 @@ data Wanted is http.Query { from: Month = 1 }
 fn show(caller: SignedIn<Text>, request: Request, id: Str, wanted: Wanted) -> Debrief {
   database.read(request, state => {
     viewer = access.viewer_for(state, caller, id)
-    var debrief = Debrief { accounts: viewer.whole_game(state, game => game.accounts()) }
+    var debrief = viewer.whole_game(state, game => {
+      Debrief { demand: demand.by_item(game), accounts: game.accounts() }
+    })
+
     viewer.each_report(state, (month, report) => {
       debrief.add_to_totals(report)
       if month >= wanted.from { debrief.add_to_page(month, report) }

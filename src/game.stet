@@ -103,6 +103,7 @@ pub fn Game.resolve(edit self, orders: Map<Text, Orders>) -> Report {
   proved require every depot, given in orders { given.are_allowed(self, depot) }
 
   claim @month == old @month + 1
+  claim identical(@script, old @script) and identical(@world, old @world)
 
   // Whatever leaves a shelf is judged by the month that's being played.
   claim before Shelf.pick(_, _, month) { month == old @month }

@@ -400,6 +400,36 @@ test "a long debrief comes in pages, each with the totals of the whole" with sce
     expect first.int_at("months.size") == 2 and first.int_at("next") == 3
     expect second.int_at("months.0.month") == 3 and second.int_at("months.size") == 2
     expect second.json_at("next") == "null" and second.int_at("service.water.needed") == 200
+    for page in [first, second] {
+      expect page.json_at("demand")
+        == `{"water":{"needed":200,"underbought":182},"tarp":{"needed":0,"underbought":0}}`
+    }
+  })
+}
+
+const flood: [u8] = embed "../examples/flood.json"
+
+// Returns `needed` and `underbought` for water, salts, tarp and blanket.
+fn flood_demand(debrief: Reply) -> List<(Int, Int)> {
+  ["water", "salts", "tarp", "blanket"].map(item => {
+    (debrief.int_at("demand.{item}.needed"), debrief.int_at("demand.{item}.underbought"))
+  })
+}
+
+test "the debrief says when too little was bought, though the same stock is blamed each month"
+    with scenarios {
+  with_server(() => {
+    ann = sign_up("ann")
+    exercise = "/exercises/{ann.post("/exercises", flood.utf8_lossy()).text_at("id")}"
+    expect flood_demand(ann.get("{exercise}/debrief")) == [(0, 0), (0, 0), (0, 0), (0, 0)]
+
+    for month in 1..=7 { expect resolve(ann, exercise, month).status() == 200 }
+    expect flood_demand(ann.get("{exercise}/debrief")) == [(820, 50), (120, 0), (60, 0), (120, 0)]
+
+    for month in 8..=10 { expect resolve(ann, exercise, month).status() == 200 }
+    debrief = ann.get("{exercise}/debrief")
+    expect flood_demand(debrief) == [(1_580, 810), (600, 250), (140, 40), (280, 100)]
+    expect debrief.int_at("missing.tarp.elsewhere") == 140
   })
 }
 

@@ -3,6 +3,7 @@
 import error
 import random { Rng }
 import ./blame { Cause, Discarded, Finding, OnShelf, OnTruck, Place }
+import ./demand { Demand }
 import ./drawn { any_orders, any_scenario, any_world }
 import ./game { Game }
 import ./orders { Orders, Purchase, Shipment }
@@ -25,7 +26,7 @@ data Unit { item: Text, good_through: Int, is_at: Whereabouts, is_spoken_for: Bo
 type News = List<Text>
 
 // `news` is what each depot has seen this month. `blamed_waste` counts the discarded units of each
-// item that have explained a shortage.
+// item that have explained a shortage, and `needed` counts all that have been called for.
 type Model {
   world: World,
   budgets: Map<Text, Int>,
@@ -33,6 +34,7 @@ type Model {
   units: List<Unit> = [],
   news: Map<Text, News> = Map(),
   blamed_waste: Map<Text, Int> = Map(),
+  needed: Map<Text, Int> = Map(),
 }
 
 fn Model.new(scenario: Scenario) -> Model {
@@ -164,6 +166,10 @@ fn Model.drive(edit self, events: Events) {
 fn Model.meet(edit self, need: Need, nth: Int) -> Int {
   Need { depot, supply, quantity } = need
   items = @world.items.keys()
+  for item in items {
+    @needed.get_or_insert(item, 0) += quantity * @recipe(supply, item)
+  }
+
   var short: Int = quantity
   while short > 0 and items.all(item => @shelved(depot, item) >= @recipe(supply, item)) {
     for item in items {
@@ -376,6 +382,14 @@ fn Model.expect_stock(self, item: Str, game: Game) {
   expect cargoes.sorted() == loads.sorted()
 }
 
+fn Model.demand(self) -> Map<Text, Demand> {
+  Map.of(@world.items.keys(), item => {
+    needed = @needed.get(item) else 0
+    bought = @units.count(unit => unit.item == item)
+    (Text(item), Demand { needed, underbought: if needed > bought { needed - bought } else { 0 } })
+  })
+}
+
 fn load(from: Text?, to: Str, good_through: Int, arrives: Int) -> Text {
   "{from else "the supplier"} to {to}, due in {arrives} and good through {good_through}"
 }
@@ -410,6 +424,7 @@ fn expect_agreement(edit rng: Rng, world: World) {
     model.month += 1
     for item, _ in world.items { model.expect_stock(item, game) }
     for depot, budget in model.budgets { expect game.budgets[depot] == budget }
+    expect demand.by_item(game) == model.demand()
   }
 }
 

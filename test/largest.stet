@@ -13,7 +13,8 @@ data Joined is Json { token: Text }
 data NewExercise is Json { title: Text, scenario: Scenario }
 data Summary is Json { id: Text }
 data Account is Json { bought: Int, on_shelves: Int, on_trucks: Int, used: Int, discarded: Int }
-data Debrief is Json { accounts: Map<Text, Account>, next: Int? }
+data Demand is Json { needed: Int }
+data Debrief is Json { demand: Map<Text, Demand>, accounts: Map<Text, Account>, next: Int? }
 
 const count = 30  // of items, of kits and of depots
 const months = 36
@@ -136,6 +137,8 @@ fn main() {
     debrief = api.get_json<Debrief>("/exercises/{id}/debrief?from={from}")
     bought = debrief.accounts.values().sum(account => account.bought)
     if bought != 2_000 * 300 + months * count * lines { panic("{bought} units were bought") }
+    needed = debrief.demand.values().sum(demand => demand.needed)
+    if needed != months * 120 * 1_000_000_000 * 10 * 1_000 { panic("{needed} units were needed") }
     next = debrief.next
   }
 
