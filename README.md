@@ -44,9 +44,12 @@ For each item that a shortage lacked, the debrief blames these in turn, and name
 |-|-|
 | `late` | on a truck to that depot |
 | `out_of_date` | discarded earlier at that depot, or on the way to it |
-| `elsewhere` | on another depot's shelf, or on a truck to another |
+| `elsewhere` | on another depot's shelf, the nearest first |
+| `elsewhere` | on a truck to another depot |
 | `out_of_date` | discarded earlier anywhere else |
 | `never_bought` | nowhere to spare that month |
+
+The nearest depot has the quickest way to the one that was short. A way takes its roads' `months`, plus one for each depot that it passes through, whatever the closures and emergencies. Depots with no way come last, and in a tie the fullest is first.
 
 The totals add up each month's findings. Stock that stays late or elsewhere is counted again each month, so they can come to more than was bought. To see whether enough was bought, read `demand`, which every page has for each item in the catalog:
 - `needed` is the units that the needs of all resolved months called for, met or not. A kit counts as its parts.

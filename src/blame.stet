@@ -34,6 +34,15 @@ fn Place.link_to(self, depot: Str) -> Link? {
   }
 }
 
+// Orders the places that have the same link to a depot. `ways` has the months that it takes to get
+// there from each other depot, and one with no way comes last.
+fn Place.remoteness(self, ways: Map<Text, Int>) -> Int {
+  match self {
+    :shelf(shelf) => ways.get(shelf.depot) else Int.max_value()
+    :truck(_) | :discarded(_) => 0
+  }
+}
+
 // Units of one item that no shortage has been blamed on yet.
 pub data Suspect { place: Place, quantity: Size }
 
@@ -75,8 +84,15 @@ pub spec fn held(suspects: [Suspect], place: Place) -> Int {
   suspects.sum(suspect => if suspect.place == place { suspect.quantity } else { 0 })
 }
 
-// Explains as much of a gap at `depot` as it can with the suspects that have this link to it.
-pub fn Gap.blame(edit self, depot: Str, link: Link, edit suspects: List<Suspect>) {
+// Explains as much of a gap at `depot` as it can with the suspects that have this link to it. The
+// nearest is first, and those that are as near go in the list's order.
+pub fn Gap.blame(
+  edit self,
+  depot: Str,
+  ways: Map<Text, Int>,
+  link: Link,
+  edit suspects: List<Suspect>,
+) {
   claim @missing == old @missing and @item == old @item
 
   // What's blamed is taken from the suspects, so it can't be blamed again.
@@ -89,10 +105,16 @@ pub fn Gap.blame(edit self, depot: Str, link: Link, edit suspects: List<Suspect>
     every finding in @causes { finding.fits(depot) }
   }
 
-  for at in 0..suspects.size {
-    if @never_bought == 0 { break }
+  if @never_bought == 0 { return }
+  var linked = List<Int>()
+  for at, suspect in suspects {
+    if suspect.quantity > 0 and suspect.place.link_to(depot) == link { linked.push(at) }
+  }
+
+  linked.sort_by(at => suspects[at].place.remoteness(ways))
+  for at in linked {
     quantity = min(@never_bought, suspects[at].quantity)
-    if quantity == 0 or suspects[at].place.link_to(depot) != link { continue }
+    if quantity == 0 { break }
     @causes.push(Finding { cause: link.cause, quantity, place: suspects[at].place })
     @never_bought -= quantity
     suspects[at].quantity -= quantity

@@ -11,6 +11,7 @@ import ./report { Report }
 import ./scenario { Budget, Events, Scenario, Script }
 import ./shelf { Lot, Month, Shelf }
 import ./shortages { is_all_discarded, missing, Unblamed }
+import ./ways
 import ./world { World }
 
 // `month` is the one that's being planned. Once the script has run out, it's one past the last.
@@ -181,7 +182,8 @@ pub fn Game.resolve(edit self, orders: Map<Text, Orders>) -> Report {
   closed = phases.close_roads(@world, events.closed_roads, edit report)
   phases.drive_trucks(edit @stock, @month, closed, edit report)
   unmet = phases.meet_needs(edit @stock, @world, events.needs, @month, edit report)
-  report.shortages = shortages.trace_all(unmet, @stock, @month, closed, edit @unblamed)
+  report.shortages =
+    shortages.trace_all(unmet, @stock, @month, closed, ways.quickest(@world), edit @unblamed)
   proof phases.shortages_follow_needs(report.shortages, unmet, @world)
   spec stocked = @stock
   phases.discard_expired(edit @stock, @month, edit @unblamed, edit report)

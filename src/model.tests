@@ -63,6 +63,17 @@ fn Model.road_between(self, one: Text, other: Text) -> Text? {
   })
 }
 
+// Tries every way that passes through none of `avoided`, and returns the months of the quickest.
+fn Model.quickest_way(self, from: Text, to: Text, avoided: [Text]) -> Int? {
+  times = @world.depots.keys().filter_map(next => {
+    if avoided.has(next) { return none }
+    months = Int(@world.roads[try @road_between(from, next)].months)
+    if next == to { months } else { months + 1 + (try @quickest_way(next, to, avoided + [from])) }
+  })
+
+  times.min()
+}
+
 fn Model.is_held_up(self, trip: Trip, events: Events) -> Bool {
   trip.from is some(from)
     and @road_between(from, trip.to) is some(road)
@@ -236,15 +247,16 @@ fn news_in(report: DepotReport) -> News {
 table Reason      | cause: Cause {
   coming          | :late
   expired_here    | :out_of_date
-  somewhere_else  | :elsewhere
+  on_other_shelf  | :elsewhere
+  on_other_truck  | :elsewhere
   expired_far_off | :out_of_date
 }
 
 fn Unit.reason(self, short_depot: Str) -> Reason? {
   match @is_at {
-    :on_truck(trip) => if trip.to == short_depot { :coming } else { :somewhere_else }
+    :on_truck(trip) => if trip.to == short_depot { :coming } else { :on_other_truck }
     :discarded(dump) => if dump.depot == short_depot { :expired_here } else { :expired_far_off }
-    :on_shelf(depot) => if depot == short_depot { none } else { :somewhere_else }
+    :on_shelf(depot) => if depot == short_depot { none } else { :on_other_shelf }
     :used => none
   }
 }
@@ -290,9 +302,23 @@ fn Model.expect_gaps(edit self, unmet: [(Need, Int)], report: Report) -> List<La
   lacks
 }
 
+// Where a place comes in the order of blame, lowest first. `present` has the place of each unit of
+// the item, before any was blamed. The rules don't order trucks, or discarded stock.
+fn Model.rank(self, place: Place, short_depot: Text, present: [Place]) -> (Bool, Int, Int) {
+  :shelf(OnShelf { depot }) = place else return (false, 0, 0)
+  way = @quickest_way(depot, short_depot, [])
+  (way is none, way else 0, -present.count(it => it == place))
+}
+
 // Expects a lack's next findings to blame as many units for this reason as they could, each in a
-// place that really has them. The rules don't say which of several such places is blamed.
-fn Model.expect_blame(edit self, edit lack: Lack, reason: Reason, events: Events) {
+// place that really has them, and that no other outranks.
+fn Model.expect_blame(
+  edit self,
+  edit lack: Lack,
+  reason: Reason,
+  events: Events,
+  present: [Place],
+) {
   loop {
     suspects = List.filled_by(@units.size, at => at).filter(at => {
       unit = @units[at]
@@ -304,7 +330,11 @@ fn Model.expect_blame(edit self, edit lack: Lack, reason: Reason, events: Events
     finding = lack.findings.remove(0)
     there = suspects.filter(at => @place_of(@units[at], events) == finding.place)
     expect finding.cause == reason.cause
-    expect 1 <= finding.quantity <= min(there.size, lack.unexplained)
+    expect finding.quantity == min(there.size, lack.unexplained) and finding.quantity >= 1
+
+    rivals = Set.of(suspects.filter_map(at => @place_of(@units[at], events))).keys()
+    expect @rank(finding.place, lack.depot, present)
+      == rivals.map(place => @rank(place, lack.depot, present)).min()
 
     for at in there[..finding.quantity] { @units[at].is_spoken_for = true }
     lack.unexplained -= finding.quantity
@@ -313,8 +343,13 @@ fn Model.expect_blame(edit self, edit lack: Lack, reason: Reason, events: Events
 
 fn Model.expect_findings(edit self, unmet: [(Need, Int)], events: Events, report: Report) {
   var lacks = @expect_gaps(unmet, report)
+  unblamed = @units.filter(unit => not unit.is_spoken_for)
   for reason in Reason.all {
-    for edit lack in lacks { @expect_blame(edit lack, reason, events) }
+    for edit lack in lacks {
+      present =
+        unblamed.filter(unit => unit.item == lack.item).filter_map(unit => @place_of(unit, events))
+      @expect_blame(edit lack, reason, events, present)
+    }
   }
 
   for lack in lacks {

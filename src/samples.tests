@@ -1,4 +1,4 @@
-// A small scenario that several modules' tests share.
+// Small scenarios that several modules' tests share.
 import json
 import ./game { Game }
 import ./orders { Orders }
@@ -38,6 +38,34 @@ pub const valley_json = `
   `
 
 pub fn valley() -> Scenario { json.decode<Scenario>(valley_json) }
+
+// Town needs 65 water. The further a depot is, the more it holds, and island has no road.
+const crossroads_json = `
+  {
+    "world": {
+      "items": {"water": {"shelf_life": 12}},
+      "depots": {
+        "town": "district", "hub": "district", "hill": "district",
+        "port": "district", "ridge": "district", "island": "district"
+      },
+      "roads": {
+        "town-hub": {"between": ["town", "hub"], "months": 0},
+        "hub-hill": {"between": ["hub", "hill"], "months": 0},
+        "town-port": {"between": ["town", "port"], "months": 1},
+        "hub-ridge": {"between": ["hub", "ridge"], "months": 1}
+      }
+    },
+    "stock": [
+      {"depot": "port", "item": "water", "quantity": 10, "good_through": 12},
+      {"depot": "hill", "item": "water", "quantity": 20, "good_through": 12},
+      {"depot": "ridge", "item": "water", "quantity": 30, "good_through": 12},
+      {"depot": "island", "item": "water", "quantity": 40, "good_through": 12}
+    ],
+    "script": [{"needs": [{"depot": "town", "supply": "water", "quantity": 65}]}]
+  }
+  `
+
+pub fn crossroads() -> Scenario { json.decode<Scenario>(crossroads_json) }
 
 // Resolves a month. `given` is JSON that has the orders by depot.
 pub fn play(edit game: Game, given: Str = `{}`) -> Report {

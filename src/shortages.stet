@@ -5,6 +5,7 @@ import ./blame { blamed, Discarded, Gap, held, Link, OnShelf, OnTruck, Place, Su
 import ./kits { lasting_at, Parts, Stock }
 import ./ledger { Cargo, Ledger, Route, Waste }
 import ./shelf { Month }
+import ./ways { Ways }
 
 // `short` counts kits if `supply` is a kit. `gaps` has the items that they lacked.
 pub data Shortage is Json { depot: Text, supply: Text, needed: Int, short: Int, gaps: List<Gap> }
@@ -137,6 +138,7 @@ pub fn trace_all(
   stock: Stock,
   month: Month,
   closed: Set<Route>,
+  ways: Ways,
   edit unblamed: Unblamed,
 ) -> List<Shortage> {
   claim are_about(result, unmet)
@@ -160,7 +162,7 @@ pub fn trace_all(
   var spare = left_on_shelves(stock, month)
   var shortages = find_all_gaps(unmet, edit spare)
   var suspects = round_up(stock, spare, closed, unblamed)
-  blame_all(edit shortages, edit suspects)
+  blame_all(edit shortages, ways, edit suspects)
   unblamed = still_unblamed(suspects)
   shortages
 }
@@ -312,7 +314,7 @@ spec fn Shortage.has_same_gaps(self, was: Shortage) -> Bool {
 
 // Each link is tried for every shortage before the next, so that one depot's late truck isn't
 // spent on explaining another's shortage.
-fn blame_all(edit shortages: List<Shortage>, edit suspects: Suspects) {
+fn blame_all(edit shortages: List<Shortage>, ways: Ways, edit suspects: Suspects) {
   claim shortages.size == (old shortages).size
   claim every at in 0..shortages.size { shortages[at].has_same_gaps((old shortages)[at]) }
   claim every depot: Text, item: Text {
@@ -329,11 +331,11 @@ fn blame_all(edit shortages: List<Shortage>, edit suspects: Suspects) {
   }
 
   for link in Link.all {
-    for at in 0..shortages.size { shortages[at].blame(link, edit suspects) }
+    for at in 0..shortages.size { shortages[at].blame(ways, link, edit suspects) }
   }
 }
 
-fn Shortage.blame(edit self, link: Link, edit suspects: Suspects) {
+fn Shortage.blame(edit self, ways: Ways, link: Link, edit suspects: Suspects) {
   claim @has_same_gaps(old self)
   claim if (old self).has_fitting_causes() { @has_fitting_causes() }
   claim every item: Text, place: Place {
@@ -341,10 +343,12 @@ fn Shortage.blame(edit self, link: Link, edit suspects: Suspects) {
       == blamed_in(old @gaps, item, place) + suspected(old suspects, item, place)
   }
 
-  for edit gap in @gaps { gap.blame(@depot, link, edit suspects[gap.item]) }
+  for edit gap in @gaps {
+    gap.blame(@depot, ways[@depot], link, edit suspects[gap.item])
+  }
 }
 
-// The fullest shelf is first.
+// The fullest shelf is first, which settles ties between those that are as near to a shortage.
 fn on_shelves(spare: Map<Text, Size>) -> List<Suspect> {
   claim every place: Place {
     held(result, place) == if place is :shelf(shelf) { spare.get(shelf.depot) else 0 } else { 0 }

@@ -1,6 +1,6 @@
 import ./blame { Cause, Finding }
 import ./game { Game }
-import ./samples { play, valley }
+import ./samples { crossroads, play, valley }
 import ./scenario { Need }
 
 fn causes(gap: Gap) -> List<(Cause, Int)> { gap.causes.map(it => (it.cause, it.quantity)) }
@@ -70,7 +70,36 @@ test "parts that wait for a depot's own incomplete kits aren't also blamed for a
     Need { depot: "hill", supply: "family", quantity: 3 },
   ]
 
-  // Hill has no tarps, and its three kits would take 6 of its 10 water. Delta has 8.
+  // Hill has no tarps, and its three kits would take 6 of its 10 water. Delta, beyond it, has 8.
   var game = Game(scenario)
-  expect causes(play(edit game).shortages[0].gaps[0]) == [(:elsewhere, 8), (:elsewhere, 4)]
+  expect causes(play(edit game).shortages[0].gaps[0]) == [(:elsewhere, 4), (:elsewhere, 8)]
+}
+
+fn on_shelf(depot: Str, quantity: Int) -> Finding {
+  Finding { cause: :elsewhere, quantity, place: :shelf(OnShelf { depot }) }
+}
+
+test "the nearest shelf is blamed first, then the fullest, whatever is closed or delayed" {
+  var scenario = crossroads()
+  if each(false, true) { scenario.script[0].closed_roads = ["town-hub"] }
+  scenario.script[0].emergency = each(false, true)
+  var game = Game(scenario)
+  expect play(edit game).shortages[0].gaps[0].causes
+    == [on_shelf("hill", 20), on_shelf("port", 10), on_shelf("ridge", 30), on_shelf("island", 5)]
+}
+
+test "each shortage has its own nearest shelf, and ties go by what was spare before any blame" {
+  var scenario = crossroads()
+  scenario.script[0].needs = [
+    Need { depot: "town", supply: "water", quantity: 15 },
+    Need { depot: "town", supply: "water", quantity: 6 },
+    Need { depot: "hub", supply: "water", quantity: 31 },
+  ]
+
+  var game = Game(scenario)
+  expect play(edit game).shortages.map(it => it.gaps[0].causes) == [
+    [on_shelf("hill", 15)],
+    [on_shelf("hill", 5), on_shelf("port", 1)],
+    [on_shelf("ridge", 30), on_shelf("port", 1)],
+  ]
 }
