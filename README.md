@@ -38,7 +38,7 @@ Keepers give orders, and may change them until the month is resolved. Then, in t
 3. **Needs are met** from the depot's own shelves, in the script's order. A need is for an item or a kit. Only complete kits are issued, and what isn't met is a shortage, which doesn't carry over.
 4. **Stock expires.** A lot can be used in its `good_through` month, and is then discarded, even from a truck.
 
-For each item that a shortage lacked, the debrief blames these in turn, and names the place:
+For each item that a shortage lacked, the debrief blames these in turn, and names the place. Each is tried for all of the month's shortages before the next:
 
 | Cause | The stock was |
 |-|-|
@@ -47,7 +47,8 @@ For each item that a shortage lacked, the debrief blames these in turn, and name
 | `elsewhere` | on another depot's shelf, the nearest first |
 | `elsewhere` | on a truck to another depot |
 | `out_of_date` | discarded earlier anywhere else |
-| `never_bought` | nowhere to spare that month |
+| `elsewhere` | `waiting` at another depot for a kit that it couldn't complete, the nearest first |
+| `never_bought` | none of those |
 
 The nearest depot has the quickest way to the one that was short. A way takes its roads' `months`, plus one for each depot that it passes through, whatever the closures and emergencies. Depots with no way come last, and in a tie the fullest is first.
 
@@ -91,7 +92,7 @@ The proofs trust sign-in, the store and the server library. They're about a mont
 | Reports | Date by date, what a depot had, less the oldest units that its orders sent, plus `delivered`, equals its needs' `lots`, plus `discarded`, plus what it has now. Nothing in `discarded` could have been used next month. | Where a truck goes and when it arrives, a delivery's `from`, closures and requests are only tested. |
 | Orders | The check of a month's orders passes just when they follow roads, name items, buy only for a national depot, and fit the budget and the shelves. No route or job can leave saved orders that wouldn't pass it, and loading the trucks for them can't fail. A month is played with just the orders that are saved. Each depot pays exactly for its own purchases, and no budget goes below 0. | That the orders a keeper sends are saved, and stay saved until then, is only tested. |
 | Shortages | There's one for each need that wasn't met in full, and its `short` is the difference. For each depot and item, `missing` adds up to what those would have taken, less what the depot had left. Each gap's causes and `never_bought` add up to its `missing`. | How `missing` is split among one depot's shortages is only tested. |
-| Blame | Each cause is true of the place that it names. In a month, no shelf or truck is blamed for more than it holds, and no unit is ever blamed twice as `out_of_date`. The debrief's sums count each outcome and finding that they're given once, under its own supply or cause. | Only tested: that the tracing is given the month's real stock, closures and waste; the order of causes; that waiting parts aren't blamed; that `never_bought` is the last resort; and that the debrief covers every month. |
+| Blame | Each cause is true of the place that it names. In a month, no shelf or truck is blamed for more than it holds, and no unit is ever blamed twice as `out_of_date`. The debrief's sums count each outcome and finding that they're given once, under its own supply or cause. | Only tested: that the tracing is given the month's real stock, closures and waste; the order of causes; that `never_bought` is the last resort; and that the debrief covers every month. |
 | Secrecy | Until the exercise is over, reading a depot's shelves, orders or reports is refused to all but its keeper and the facilitator, and reading the whole game to all but the facilitator. What a keeper reads, and the answer to their orders, including a refusal's words, don't depend on other depots' stock, budgets, orders or reports, on trucks, or on the script, apart from whether this month is an emergency. | It covers the questions listed in src/secrecy.stet, and not timing. That the handlers send only those answers, and that a depot's own report gives nothing else away, is only tested. |
 | Months | Whichever route or job changes it, a game has one report for each month that it has played. Resolving a month saves that month's own report. | |
 

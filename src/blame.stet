@@ -11,7 +11,8 @@ pub data OnTruck is Json { from: Text?, to: Text, road_closed: Bool }
 // If `on_truck`, it expired on its way to `depot`.
 pub data Discarded is Json { depot: Text, good_through: Month, on_truck: Bool }
 
-pub type Place = shelf(OnShelf) | truck(OnTruck) | discarded(Discarded)
+// What's `waiting` is on a shelf too, but is set aside for that depot's incomplete kits.
+pub type Place = shelf(OnShelf) | truck(OnTruck) | discarded(Discarded) | waiting(OnShelf)
 pub Place is Json { tag = :member("type") }
 
 pub type Cause = late | out_of_date | elsewhere
@@ -23,6 +24,7 @@ pub table Link      | cause: Cause {
   on_another_shelf  | :elsewhere
   on_another_truck  | :elsewhere
   expired_elsewhere | :out_of_date
+  waiting_elsewhere | :elsewhere
 }
 
 // Stock on the depot's own shelf has no link, since it wasn't missing.
@@ -31,6 +33,7 @@ fn Place.link_to(self, depot: Str) -> Link? {
     :shelf(shelf) => if shelf.depot == depot { none } else { :on_another_shelf }
     :truck(truck) => if truck.to == depot { :on_its_way } else { :on_another_truck }
     :discarded(waste) => if waste.depot == depot { :expired_here } else { :expired_elsewhere }
+    :waiting(shelf) => if shelf.depot == depot { none } else { :waiting_elsewhere }
   }
 }
 
@@ -38,7 +41,7 @@ fn Place.link_to(self, depot: Str) -> Link? {
 // there from each other depot, and one with no way comes last.
 fn Place.remoteness(self, ways: Map<Text, Int>) -> Int {
   match self {
-    :shelf(shelf) => ways.get(shelf.depot) else Int.max_value()
+    :shelf(shelf) | :waiting(shelf) => ways.get(shelf.depot) else Int.max_value()
     :truck(_) | :discarded(_) => 0
   }
 }
@@ -55,6 +58,7 @@ pub spec fn Finding.fits(self, depot: Str) -> Bool {
     :out_of_date => @place is :discarded(_)
     :elsewhere => (@place is :shelf(shelf) and shelf.depot != depot)
       or (@place is :truck(truck) and truck.to != depot)
+      or (@place is :waiting(shelf) and shelf.depot != depot)
   }
 }
 

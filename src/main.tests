@@ -387,6 +387,28 @@ test "the debrief traces each shortage, and keepers get it once the exercise is 
   })
 }
 
+test "the debrief names the depot where parts were waiting, even after a restart" with scenarios {
+  with_server(() => {
+    ann = sign_up("ann")
+    exercise = create(ann)
+    needs: List<Need> = [
+      Need { depot: "capital", supply: "water", quantity: 20 },
+      Need { depot: "hill", supply: "family", quantity: 5 },
+    ]
+
+    expect ann.put("{exercise}/script/1", json.encode(Events { needs })).status() == 204
+    expect resolve(ann, exercise, 1).status() == 200
+    kill()
+    start([])
+
+    debrief = ann.get("{exercise}/debrief")
+    expect debrief.json_at("months.0.shortages.0.gaps.0.causes.1")
+      == `{"cause":"elsewhere","quantity":10,"place":{"type":"waiting","depot":"hill"}}`
+    expect debrief.json_at("missing.water")
+      == `{"late":0,"out_of_date":0,"elsewhere":18,"never_bought":2}`
+  })
+}
+
 test "a long debrief comes in pages, each with the totals of the whole" with scenarios {
   with_server(() => {
     Team { exercise, ann, .. } = set_up_team()

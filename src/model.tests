@@ -19,8 +19,15 @@ data Dump { depot: Text, on_truck: Bool }
 
 type Whereabouts = on_shelf(Text) | on_truck(Trip) | used | discarded(Dump)
 
-// A unit that `is_spoken_for` has explained a shortage, or waits for an incomplete kit.
-data Unit { item: Text, good_through: Int, is_at: Whereabouts, is_spoken_for: Bool = false }
+// A unit that `is_waiting` is set aside for an incomplete kit, and one that `is_blamed` has
+// explained a shortage.
+data Unit {
+  item: Text,
+  good_through: Int,
+  is_at: Whereabouts,
+  is_waiting: Bool = false,
+  is_blamed: Bool = false,
+}
 
 // A month's report, with a line for each unit. Nothing says in which order lots are listed.
 type News = List<Text>
@@ -250,19 +257,22 @@ table Reason      | cause: Cause {
   on_other_shelf  | :elsewhere
   on_other_truck  | :elsewhere
   expired_far_off | :out_of_date
+  waiting_far_off | :elsewhere
 }
 
 fn Unit.reason(self, short_depot: Str) -> Reason? {
   match @is_at {
     :on_truck(trip) => if trip.to == short_depot { :coming } else { :on_other_truck }
     :discarded(dump) => if dump.depot == short_depot { :expired_here } else { :expired_far_off }
-    :on_shelf(depot) => if depot == short_depot { none } else { :on_other_shelf }
+    :on_shelf(depot) if depot == short_depot => none
+    :on_shelf(_) => if @is_waiting { :waiting_far_off } else { :on_other_shelf }
     :used => none
   }
 }
 
 fn Model.place_of(self, unit: Unit, events: Events) -> Place? {
   match unit.is_at {
+    :on_shelf(depot) if unit.is_waiting => :waiting(OnShelf { depot })
     :on_shelf(depot) => :shelf(OnShelf { depot })
     :on_truck(trip) =>
       :truck(OnTruck { from: trip.from, to: trip.to, road_closed: @is_held_up(trip, events) })
@@ -283,9 +293,9 @@ fn Model.expect_gaps(edit self, unmet: [(Need, Int)], report: Report) -> List<La
     for item in @world.items.keys() {
       var missing = short * @recipe(need.supply, item)
       for edit unit in @units {
-        if missing == 0 or unit.is_spoken_for { continue }
+        if missing == 0 or unit.is_waiting { continue }
         if unit.item == item and unit.is_at == :on_shelf(need.depot) {
-          unit.is_spoken_for = true
+          unit.is_waiting = true
           missing -= 1
         }
       }
@@ -305,7 +315,7 @@ fn Model.expect_gaps(edit self, unmet: [(Need, Int)], report: Report) -> List<La
 // Where a place comes in the order of blame, lowest first. `present` has the place of each unit of
 // the item, before any was blamed. The rules don't order trucks, or discarded stock.
 fn Model.rank(self, place: Place, short_depot: Text, present: [Place]) -> (Bool, Int, Int) {
-  :shelf(OnShelf { depot }) = place else return (false, 0, 0)
+  :shelf(OnShelf { depot }) | :waiting(OnShelf { depot }) = place else return (false, 0, 0)
   way = @quickest_way(depot, short_depot, [])
   (way is none, way else 0, -present.count(it => it == place))
 }
@@ -322,7 +332,7 @@ fn Model.expect_blame(
   loop {
     suspects = List.filled_by(@units.size, at => at).filter(at => {
       unit = @units[at]
-      unit.item == lack.item and not unit.is_spoken_for and unit.reason(lack.depot) == reason
+      unit.item == lack.item and not unit.is_blamed and unit.reason(lack.depot) == reason
     })
 
     if lack.unexplained == 0 or suspects.is_empty() { return }
@@ -336,14 +346,14 @@ fn Model.expect_blame(
     expect @rank(finding.place, lack.depot, present)
       == rivals.map(place => @rank(place, lack.depot, present)).min()
 
-    for at in there[..finding.quantity] { @units[at].is_spoken_for = true }
+    for at in there[..finding.quantity] { @units[at].is_blamed = true }
     lack.unexplained -= finding.quantity
   }
 }
 
 fn Model.expect_findings(edit self, unmet: [(Need, Int)], events: Events, report: Report) {
   var lacks = @expect_gaps(unmet, report)
-  unblamed = @units.filter(unit => not unit.is_spoken_for)
+  unblamed = @units.filter(unit => not unit.is_blamed)
   for reason in Reason.all {
     for edit lack in lacks {
       present =
@@ -358,13 +368,14 @@ fn Model.expect_findings(edit self, unmet: [(Need, Int)], events: Events, report
 
   // Only a discarded unit stays blamed.
   for edit unit in @units {
-    if unit.is_at is not :discarded(_) { unit.is_spoken_for = false }
+    unit.is_waiting = false
+    if unit.is_at is not :discarded(_) { unit.is_blamed = false }
   }
 }
 
 // Checks the totals by themselves, without the order in which stock is blamed.
 fn Model.expect_causes(edit self, item: Str, unmet: [(Need, Int)], report: Report) {
-  var lacking = 0, never_bought = 0
+  var lacking = 0, never_bought = 0, waiting = 0
   discarded = @units.count(unit => unit.item == item and unit.is_at is :discarded(_))
   waste = discarded - @blamed_waste.get_or_insert(item, 0)
   for depot in @world.depots.keys() {
@@ -381,13 +392,15 @@ fn Model.expect_causes(edit self, item: Str, unmet: [(Need, Int)], report: Repor
     expect causes.filter(it => it.cause is :late).sum(it => it.quantity) == min(missing, inbound)
 
     lacking += lacking_here
+    waiting += causes.filter(it => it.place is :waiting(_)).sum(it => it.quantity)
     never_bought += gaps.sum(gap => gap.never_bought)
     @blamed_waste[item] += causes.filter(it => it.cause is :out_of_date).sum(it => it.quantity)
   }
 
-  // Too little was bought only if every unit that wasn't used couldn't have closed the gaps.
+  // Waiting parts, and then `never_bought`, account for just what every unit that wasn't used
+  // couldn't have made up.
   idle = @units.count(unit => unit.item == item and unit.is_at is :on_shelf(_) | :on_truck(_))
-  expect never_bought == max(lacking - idle - waste, 0)
+  expect waiting + never_bought == max(lacking - idle - waste, 0)
   expect @blamed_waste[item] <= discarded
 }
 

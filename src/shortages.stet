@@ -113,13 +113,22 @@ spec fn Shortage.has_fitting_causes(self) -> Bool {
   }
 }
 
-// The units of an item that the ledgers have on a shelf, and still usable, or on trucks.
-spec fn present_at(stock: Stock, month: Int, closed: Set<Route>, item: Str, place: Place) -> Int {
+// The units of an item that the ledgers have on a shelf, and still usable, or on trucks. Those that
+// their own depot's unmet needs would have taken are waiting.
+spec fn present_at(
+  stock: Stock,
+  unmet: [Unmet],
+  month: Int,
+  closed: Set<Route>,
+  item: Str,
+  place: Place,
+) -> Int {
   ledger = stock.get(item) else return 0
-  if place is :shelf(shelf) {
-    ledger.lasting_at(shelf.depot, month)
-  } else {
-    carried(ledger.trucks, closed, place)
+  match place {
+    :shelf(shelf) =>
+      max(ledger.lasting_at(shelf.depot, month) - lacking(unmet, shelf.depot, item), 0)
+    :waiting(shelf) => min(ledger.lasting_at(shelf.depot, month), lacking(unmet, shelf.depot, item))
+    :truck(_) | :discarded(_) => carried(ledger.trucks, closed, place)
   }
 }
 
@@ -156,42 +165,58 @@ pub fn trace_all(
   claim is_all_discarded(unblamed)
   claim every item: Text, place: Place {
     blamed_at(result, item, place) + suspected(unblamed, item, place)
-      <= present_at(stock, month, closed, item, place) + suspected(old unblamed, item, place)
+      <= present_at(stock, unmet, month, closed, item, place) + suspected(old unblamed, item, place)
   }
 
-  var spare = left_on_shelves(stock, month)
+  shelved = left_on_shelves(stock, month)
+  var spare = copy shelved
   var shortages = find_all_gaps(unmet, edit spare)
-  var suspects = round_up(stock, spare, closed, unblamed)
+  var suspects = round_up(stock, shelved, spare, closed, unblamed)
   blame_all(edit shortages, ways, edit suspects)
   unblamed = still_unblamed(suspects)
   shortages
 }
 
-fn round_up(stock: Stock, spare: Spare, closed: Set<Route>, unblamed: Unblamed) -> Suspects {
+fn round_up(
+  stock: Stock,
+  shelved: Spare,
+  spare: Spare,
+  closed: Set<Route>,
+  unblamed: Unblamed,
+) -> Suspects {
   claim every item: Text, place: Place {
     suspected(result, item, place)
-      <= at_large(stock, spare, closed, item, place) + suspected(unblamed, item, place)
+      <= at_large(stock, shelved, spare, closed, item, place) + suspected(unblamed, item, place)
   }
 
   var suspects: Suspects = Map()
   for item, ledger in stock {
     invariant every name: Text, place: Place {
       suspected(suspects, name, place)
-        <= at_large(stock, spare, closed, name, place) + suspected(unblamed, name, place)
+        <= at_large(stock, shelved, spare, closed, name, place) + suspected(unblamed, name, place)
     }
 
-    suspects[item] = on_shelves(spare[item]) + on_trucks(ledger, closed) + unblamed[item]
+    suspects[item] =
+      on_shelves(shelved[item], spare[item]) + on_trucks(ledger, closed) + unblamed[item]
   }
 
   suspects
 }
 
-spec fn at_large(stock: Stock, spare: Spare, closed: Set<Route>, item: Str, place: Place) -> Int {
+spec fn at_large(
+  stock: Stock,
+  shelved: Spare,
+  spare: Spare,
+  closed: Set<Route>,
+  item: Str,
+  place: Place,
+) -> Int {
   ledger = stock.get(item) else return 0
-  if place is :shelf(shelf) {
-    spare_at(spare, shelf.depot, item)
-  } else {
-    carried(ledger.trucks, closed, place)
+  match place {
+    :shelf(shelf) => spare_at(spare, shelf.depot, item)
+    :waiting(shelf) =>
+      max(spare_at(shelved, shelf.depot, item) - spare_at(spare, shelf.depot, item), 0)
+    :truck(_) | :discarded(_) => carried(ledger.trucks, closed, place)
   }
 }
 
@@ -235,7 +260,8 @@ fn find_all_gaps(unmet: [Unmet], edit spare: Spare) -> List<Shortage> {
   claim every shortage in result { shortage.has_fitting_causes() }
   claim every item: Text, place: Place { blamed_at(result, item, place) == 0 }
   claim every depot: Text, item: Text {
-    spare_at(spare, depot, item) <= spare_at(old spare, depot, item)
+    spare_at(spare, depot, item)
+      == max(spare_at(old spare, depot, item) - lacking(unmet, depot, item), 0)
   }
 
   claim are_about(result, unmet)
@@ -260,7 +286,7 @@ fn find_all_gaps(unmet: [Unmet], edit spare: Spare) -> List<Shortage> {
 }
 
 // Parts that the depot still has weren't missing. They're set aside for its own incomplete kits,
-// and so can't explain a shortage anywhere else.
+// and so explain a shortage elsewhere only when nothing else does.
 fn Unmet.find_gaps(self, edit spare: Spare) -> Shortage {
   claim result.is_about(self) and result.has_fitting_causes()
   claim every item: Text, place: Place { blamed_in(result.gaps, item, place) == 0 }
@@ -348,24 +374,37 @@ fn Shortage.blame(edit self, ways: Ways, link: Link, edit suspects: Suspects) {
   }
 }
 
-// The fullest shelf is first, which settles ties between those that are as near to a shortage.
-fn on_shelves(spare: Map<Text, Size>) -> List<Suspect> {
-  claim every place: Place {
-    held(result, place) == if place is :shelf(shelf) { spare.get(shelf.depot) else 0 } else { 0 }
+spec fn stored_at(shelved: Map<Text, Size>, spare: Map<Text, Size>, place: Place) -> Int {
+  match place {
+    :shelf(shelf) => spare.get(shelf.depot) else 0
+    :waiting(shelf) => if spare.get(shelf.depot) is some(left) {
+      (shelved.get(shelf.depot) else 0) - left
+    } else {
+      0
+    }
+    :truck(_) | :discarded(_) => 0
   }
+}
+
+// What's shelved and isn't spare is waiting. The fullest place is first, which settles ties between
+// those that are as near to a shortage.
+fn on_shelves(shelved: Map<Text, Size>, spare: Map<Text, Size>) -> List<Suspect> {
+  claim every place: Place { held(result, place) == stored_at(shelved, spare, place) }
 
   var suspects = List<Suspect>()
   for depot, quantity in spare {
     invariant every place: Place {
       held(suspects, place)
-        == if place is :shelf(shelf) and not _rest.has(shelf.depot) {
-          spare.get(shelf.depot) else 0
+        == if place is :shelf(shelf) | :waiting(shelf) and not _rest.has(shelf.depot) {
+          stored_at(shelved, spare, place)
         } else {
           0
         }
     }
 
+    waiting = (shelved.get(depot) else 0) - quantity
     suspects.push(Suspect { place: :shelf(OnShelf { depot }), quantity })
+    suspects.push(Suspect { place: :waiting(OnShelf { depot }), quantity: waiting })
   }
 
   suspects.sorted_by(suspect => -suspect.quantity)

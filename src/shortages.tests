@@ -1,7 +1,10 @@
+import json
 import ./blame { Cause, Finding }
+import ./demand { Demand }
 import ./game { Game }
 import ./samples { crossroads, play, valley }
-import ./scenario { Need }
+import ./scenario { Events, Need, OpeningLot, Scenario }
+import ./world { Name, Quantity, World }
 
 fn causes(gap: Gap) -> List<(Cause, Int)> { gap.causes.map(it => (it.cause, it.quantity)) }
 
@@ -63,18 +66,6 @@ test "stock that's going to another depot, or expired at one, is blamed last" {
     == [(:elsewhere, 3), (:elsewhere, 7), (:out_of_date, 5)]
 }
 
-test "parts that wait for a depot's own incomplete kits aren't also blamed for another's shortage" {
-  var scenario = valley()
-  scenario.script[0].needs = [
-    Need { depot: "capital", supply: "water", quantity: 20 },
-    Need { depot: "hill", supply: "family", quantity: 3 },
-  ]
-
-  // Hill has no tarps, and its three kits would take 6 of its 10 water. Delta, beyond it, has 8.
-  var game = Game(scenario)
-  expect causes(play(edit game).shortages[0].gaps[0]) == [(:elsewhere, 4), (:elsewhere, 8)]
-}
-
 fn on_shelf(depot: Str, quantity: Int) -> Finding {
   Finding { cause: :elsewhere, quantity, place: :shelf(OnShelf { depot }) }
 }
@@ -102,4 +93,92 @@ test "each shortage has its own nearest shelf, and ties go by what was spare bef
     [on_shelf("hill", 5), on_shelf("port", 1)],
     [on_shelf("ridge", 30), on_shelf("port", 1)],
   ]
+}
+
+fn waiting_at(depot: Str, quantity: Int) -> Finding {
+  Finding { cause: :elsewhere, quantity, place: :waiting(OnShelf { depot }) }
+}
+
+test "parts that wait for a depot's own incomplete kits are blamed after every spare shelf" {
+  var scenario = valley()
+  scenario.script[0].needs = [
+    Need { depot: "capital", supply: "water", quantity: 20 },
+    Need { depot: "hill", supply: "family", quantity: 3 },
+  ]
+
+  // Hill has no tarps, and its three kits would take 6 of its 10 water. Delta, beyond it, has 8.
+  var game = Game(scenario)
+  water = play(edit game).shortages[0].gaps[0]
+  expect water.causes == [on_shelf("hill", 4), on_shelf("delta", 8), waiting_at("hill", 6)]
+  expect water.never_bought == 2
+}
+
+// Plays one month with no orders, on a line of roads from town through camp to far. Each of `stock`
+// is a depot, an item and a quantity, and each of `needs` is a depot, a supply and a quantity.
+fn play_month(
+  stock: [(Name, Name, Quantity)],
+  needs: [(Name, Name, Quantity)],
+) -> (Game, List<Gap>) {
+  world = json.decode<World>(`
+    {
+      "items": {"water": {"shelf_life": 12}, "tarp": {"shelf_life": 12}},
+      "kits": {"family": {"water": 1, "tarp": 1}},
+      "depots": {"town": "district", "camp": "district", "far": "district"},
+      "roads": {
+        "town-camp": {"between": ["town", "camp"], "months": 1},
+        "camp-far": {"between": ["camp", "far"], "months": 1}
+      }
+    }
+    `)
+
+  var game = Game(Scenario {
+    world,
+    stock: stock.map(((depot, item, quantity)) => OpeningLot {
+      depot,
+      item,
+      quantity,
+      good_through: 12,
+    }),
+    script: [
+      Events { needs: needs.map(((depot, supply, quantity)) => Need { depot, supply, quantity }) },
+    ],
+  })
+
+  gaps = play(edit game).shortages.flat_map(shortage => shortage.gaps)
+  (game, gaps)
+}
+
+test "waiting parts explain what a further shelf can't, and stay where they are" {
+  (game, gaps) = play_month(stock: [("camp", "water", 10), ("far", "water", 4)], needs: [
+    ("camp", "family", 10),
+    ("town", "water", 15),
+  ])
+
+  expect gaps.map(gap => (gap.item, gap.causes, Int(gap.never_bought)))
+    == [("tarp", [], 10), ("water", [on_shelf("far", 4), waiting_at("camp", 10)], 1)]
+
+  expect game.stock["water"].usable_at("camp", 2) == 10
+}
+
+test "two depots may each wait with what the other lacks, though too little was bought" {
+  (game, gaps) = play_month(stock: [("camp", "water", 10), ("town", "tarp", 10)], needs: [
+    ("camp", "family", 10),
+    ("town", "family", 10),
+  ])
+
+  expect gaps.map(gap => (gap.item, gap.causes, Int(gap.never_bought)))
+    == [("tarp", [waiting_at("town", 10)], 0), ("water", [waiting_at("camp", 10)], 0)]
+
+  expect demand.by_item(game).values() == List.filled(2, Demand { needed: 20, underbought: 10 })
+}
+
+test "waiting parts are blamed once, the nearest first, and never for their own depot's shortage" {
+  (_, gaps) = play_month(stock: [("camp", "water", 4), ("far", "water", 6)], needs: [
+    ("town", "water", 7),
+    ("far", "family", 9),
+    ("camp", "family", 9),
+  ])
+
+  expect gaps.filter(gap => gap.item == "water").map(gap => (gap.causes, Int(gap.never_bought)))
+    == [([waiting_at("camp", 4), waiting_at("far", 3)], 0), ([], 3), ([waiting_at("far", 3)], 2)]
 }
