@@ -38,6 +38,9 @@ Keepers give orders, and may change them until the month is resolved. Then, in t
 3. **Needs are met** from the depot's own shelves, in the script's order. A need is for an item or a kit. Only complete kits are issued, and what isn't met is a shortage, which doesn't carry over.
 4. **Stock expires.** A lot can be used in its `good_through` month, and is then discarded, even from a truck.
 
+While the clock runs, a month is resolved every 24 hours. If the clock finds a deadline more than an hour past, as after an outage, it resolves nothing: the saved orders stand, and the deadline is 24 hours from then. An outage that ends before the deadline, or up to an hour after it, earns no extra time, however long it lasted.
+
+## The debrief
 For each item that a shortage lacked, the debrief blames these in turn, and names the place. Each is tried for all of the month's shortages before the next:
 
 | Cause | The stock was |

@@ -68,18 +68,27 @@ fn summary_response(state: State, tx: Tx, id: Str) -> Response {
 }
 
 fn end_day(edit state: State, tx: Tx, id: Str) {
+  // The clock never plays a month that keepers may have been locked out of.
+  claim before resolve_month(_, _, _) {
+    (old state).exercises.row(id)?.deadline is some(due) and tx.now - due <= 1h
+  }
+
   viewer = access.writer_for(state, tx, id)
   deadline = viewer.exercise.deadline else panic("an exercise that's due has a deadline")
   month = viewer.briefing(state).month else panic("the clock stops when the exercise is over")
-  resolve_month(edit state, viewer, month)
-  set_deadline(edit state, viewer, next_deadline(deadline, tx.now))
+  if was_missed(deadline, tx.now) {
+    set_deadline(edit state, viewer, tx.now + day)
+  } else {
+    resolve_month(edit state, viewer, month)
+    set_deadline(edit state, viewer, deadline + day)  // Months end at the same time each day.
+  }
 }
 
-// Months end at the same time each day. But the days that the server was down aren't made up, since
-// nobody could have given orders for them.
-fn next_deadline(last: Moment, now: Moment) -> Moment {
-  if now - last <= 1h { last + day } else { now + day }
-}
+// Whether the server may have been down for long enough to keep keepers from giving their orders.
+fn was_missed(deadline: Moment, now: Moment) -> Bool { now - deadline > 1h }
+
+expect not was_missed(Moment.epoch(), Moment.epoch() + 1h)
+expect was_missed(Moment.epoch(), Moment.epoch() + 1h + 1ms)
 
 // The clock stops for good when the exercise is over.
 fn set_deadline(edit state: State, viewer: Viewer, deadline: Moment?) {
