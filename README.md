@@ -7,6 +7,8 @@ An HTTP service for a turn-based exercise. Depot keepers rotate expiring supplie
     stet build
     tmp/main    # serves http://127.0.0.1:8080, and saves in data/. HOST, PORT and DATA change those.
 
+**If you open the server to a network, set `JOIN_CODE`,** and give it to those who take part. Without one anyone may join, and a single stranger can fill the server and stop everyone's orders. Guesses aren't limited, so make the code long and random, as `openssl rand -hex 16` does. Those who have already joined keep their accounts.
+
 In another shell, Ann sets up [the example flood](examples/flood.json), and Bo keeps the north store for a month:
 
 ```sh
@@ -60,7 +62,7 @@ The totals add up each month's findings. Stock that stays late or elsewhere is c
 - `underbought` is `needed` less the item's `bought`, or 0 if that's negative.
 
 ## Routes
-`POST /join` and `POST /login` take a `name` and a `password`, and return the `token` that the rest need. There are also `POST /logout`, `DELETE /me` and `GET /healthz`. A refusal has an `error` code and a `message`, and names the `field` at fault if there is one.
+`POST /join` and `POST /login` take a `name` and a `password`, and return the `token` that the rest need. If the server has a `JOIN_CODE` that isn't empty, joining also takes it as `code`, and gets 403 without it. There are also `POST /logout`, `DELETE /me` and `GET /healthz`. A refusal has an `error` code and a `message`, and names the `field` at fault if there is one.
 
 | Route | Who | What |
 |-|-|-|

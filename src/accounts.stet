@@ -1,8 +1,10 @@
 // Signing up, logging in and leaving.
+import settings
 import server/account
 import server/http { Anyone, NoLimit, Request, Response, SignedIn }
 import server/members
 import server/verbs { Verbs }
+import ./join_code { JoinCode }
 import ./state { database, State }
 
 pub fn add_routes(edit router: http.Router<Text>) {
@@ -20,8 +22,10 @@ pub fn add_routes(edit router: http.Router<Text>) {
   })
 }
 
-// server/members limits these two itself.
+// server/members limits sign-ups and logins itself.
 fn join(_: Anyone<NoLimit>, request: Request) -> Response {
+  // This comes first, or a 409 would tell a stranger which names are taken.
+  settings.Given<JoinCode>.get().check(request)
   members.sign_up_by_name(request, database)
 }
 

@@ -6,7 +6,8 @@ import time
 import server/access_test { Customer }
 import server/request_search
 import server/scenarios {
-  Reply, TestClient, anonymous, as_user, day, kill, move_clock, set_disk_fault, start, wait,
+  Reply, TestClient, anonymous, as_user, checkpoint, count_writes_containing, day, kill, move_clock,
+  set_disk_fault, start, wait,
 }
 import ./drawn { any_events, any_orders, any_scenario, any_world }
 import ./orders { Appeal, Orders, Purchase, Shipment }
@@ -695,6 +696,71 @@ test "no reply to a keeper, not even a refusal of their orders, depends on what'
     for at, reply in one.seen { expect reply == other.seen[at] }
     expect team.ann.get("{one.team.exercise}/script").body
       != team.ann.get("{other.team.exercise}/script").body
+  })
+}
+
+const river = "river-2027"
+
+// `code` is JSON, and is left out if it's none.
+fn join_with(name: Str, code: Str?) -> Reply {
+  field = if code is some(sent) { `,"code":` + sent } else { "" }
+  anonymous().post("/join", "\{\"name\":\"{name}\",\"password\":\"{name} password\"{field}}")
+}
+
+fn log_in(name: Str) -> Reply {
+  anonymous().post("/login", "name={name}&password={name}+password", :form)
+}
+
+test "once the server has a code, joining needs it and logging in doesn't" with scenarios {
+  with_server(() => {
+    _ = sign_up("ann")
+    kill()
+    since = checkpoint()
+    start(["JOIN_CODE={river}"])
+    expect log_in("ann").status() == 200
+
+    refusal = join_with("bo", none)
+    expect refusal.status() == 403 and refusal.text_at("error") == "wrong_code"
+    near_misses = [`"River-2027"`, `""`, `"river-202"`, `"river-2027 "`, `"river-2027\u0000"`]
+    for code in near_misses[..] + ["null", "true", "2027", `["river-2027"]`, `"river-2027`] {
+      for name in ["bo", "ann", ""] {
+        reply = join_with(name, code)
+        expect reply.status() == 403 and reply.body == refusal.body
+      }
+    }
+
+    expect anonymous().post("/join?code={river}", "name=bo&password=bo+password", :form).status()
+      == 403
+    expect log_in("bo").status() == 401
+
+    (joined, taken) = (join_with("bo", json.quote(river)), join_with("ann", json.quote(river)))
+    expect joined.status() == 200 and taken.status() == 409 and log_in("bo").status() == 200
+    by_form = anonymous().post("/join", "name=cy&password=cy+password&code={river}", :form)
+    expect by_form.status() == 200
+
+    wait(1m)
+    for reply in [refusal, joined, taken, by_form] { expect not reply.contains(river) }
+    expect since.was_logged("POST /join") and since.places_reached(river).is_empty()
+    expect not since.output().contains(river) and count_writes_containing(river) == 0
+  })
+}
+
+test "with no JOIN_CODE, or an empty one, any code is ignored" with scenarios {
+  scenarios.run(main, settings: if each(false, true) { ["JOIN_CODE="] } else { [] }, () => {
+    for at, code in [`"guess"`, `""`, "null", `{"a":1}`] {
+      expect join_with("member{at}", code).status() == 200
+    }
+  })
+}
+
+test "of those who join at the same time, just the ones with the code get in" with scenarios {
+  scenarios.run(main, settings: ["JOIN_CODE={river}"], () => {
+    statuses = simulate(only: [], () => tasks.map_index(4, i => {
+      join_with("member{i}", json.quote(if i % 2 == 0 { river } else { "guess" })).status()
+    }))
+
+    expect statuses == [200, 403, 200, 403]
+    expect List.filled_by(4, i => log_in("member{i}").status()) == [200, 401, 200, 401]
   })
 }
 
