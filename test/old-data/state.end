@@ -1,0 +1,2 @@
+
+1889274427 8726 10 2 4822
