@@ -24,6 +24,8 @@ pub fn add_routes(edit router: http.Router<Text>) {
 
 // server/members limits sign-ups and logins itself.
 fn join(_: Anyone<NoLimit>, request: Request) -> Response {
+  claim before members.sign_up_by_name(_, _) { JoinCode.check(_, request) returned _ }
+
   // This comes first, or a 409 would tell a stranger which names are taken.
   settings.Given<JoinCode>.get().check(request)
   members.sign_up_by_name(request, database)

@@ -88,8 +88,22 @@ pub spec fn held(suspects: [Suspect], place: Place) -> Int {
   suspects.sum(suspect => if suspect.place == place { suspect.quantity } else { 0 })
 }
 
-// Explains as much of a gap at `depot` as it can with the suspects that have this link to it. The
-// nearest is first, and those that are as near go in the list's order.
+// Returns the positions of the suspects that have units left, and this link to `depot`. Those that
+// are as near stay in the list's order.
+fn nearest_first(suspects: [Suspect], depot: Str, ways: Map<Text, Int>, link: Link) -> List<Int> {
+  claim every at in result {
+    0 <= at < suspects.size and suspects[at].place.link_to(depot) == link
+  }
+
+  var linked = List<Int>()
+  for at, suspect in suspects {
+    if suspect.quantity > 0 and suspect.place.link_to(depot) == link { linked.push(at) }
+  }
+
+  linked.sorted_by(at => suspects[at].place.remoteness(ways))
+}
+
+// Explains as much of a gap at `depot` as it can with the suspects that have this link to it.
 pub fn Gap.blame(
   edit self,
   depot: Str,
@@ -110,13 +124,10 @@ pub fn Gap.blame(
   }
 
   if @never_bought == 0 { return }
-  var linked = List<Int>()
-  for at, suspect in suspects {
-    if suspect.quantity > 0 and suspect.place.link_to(depot) == link { linked.push(at) }
-  }
+  for at in nearest_first(suspects, depot, ways, link) {
+    invariant suspects.size == (old suspects).size
+    invariant every i in 0..suspects.size { suspects[i].place == (old suspects)[i].place }
 
-  linked.sort_by(at => suspects[at].place.remoteness(ways))
-  for at in linked {
     quantity = min(@never_bought, suspects[at].quantity)
     if quantity == 0 { break }
     @causes.push(Finding { cause: link.cause, quantity, place: suspects[at].place })

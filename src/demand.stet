@@ -21,7 +21,14 @@ pub fn by_item(game: Game) -> Map<Text, Demand> {
   }
 
   var totals = Map<Text, Int>()
-  for events in game.script[..game.month - 1] { add_needs(edit totals, events.needs, game.world) }
+  resolved = game.script[..game.month - 1]
+  for at, events in resolved {
+    invariant every item: Text {
+      (totals.get(item) else 0) == resolved[..at].sum(it => called_for(it.needs, game.world, item))
+    }
+
+    add_needs(edit totals, events.needs, game.world)
+  }
 
   var demand = Map<Text, Demand>()
   for item, _ in game.world.items {
@@ -37,8 +44,22 @@ fn add_needs(edit totals: Map<Text, Int>, needs: [Need], world: World) {
     (totals.get(item) else 0) == ((old totals).get(item) else 0) + called_for(needs, world, item)
   }
 
-  for need in needs {
+  for at, need in needs {
+    invariant every item: Text {
+      (totals.get(item) else 0)
+        == ((old totals).get(item) else 0) + called_for(needs[..at], world, item)
+    }
+
     parts = world.parts_of(need.supply) else panic("a checked script needs only known supplies")
-    for item, count in parts { totals.get_or_insert(item, 0) += need.quantity * count }
+    spec before = totals
+    for item, count in parts {
+      invariant every name: Text {
+        (totals.get(name) else 0)
+          == (before.get(name) else 0)
+            + if _rest.has(name) { 0 } else { need.quantity * (parts.get(name) else 0) }
+      }
+
+      totals.get_or_insert(item, 0) += need.quantity * count
+    }
   }
 }

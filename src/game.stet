@@ -10,7 +10,7 @@ import ./phases { asked, fell_short, scripted, shortages_at, wanting }
 import ./report { Report }
 import ./scenario { Budget, Events, Scenario, Script }
 import ./shelf { Lot, Month, Shelf }
-import ./shortages { is_all_discarded, missing, Unblamed }
+import ./shortages { blamed_on_shelf, is_all_discarded, missing, Unblamed }
 import ./ways
 import ./world { World }
 
@@ -167,6 +167,12 @@ pub fn Game.resolve(edit self, orders: Map<Text, Orders>) -> Report {
         - result.discarded(depot, item, old @month),
       0,
     )
+  }
+
+  // A depot is never blamed for more than it could still use, whether that's waiting or not.
+  claim every depot: Text, item: Text {
+    blamed_on_shelf(result.shortages, depot, item)
+      <= lasting_at(@stock, depot, item, old @month) + result.discarded(depot, item, old @month)
   }
 
   events = copy @script[@month - 1]

@@ -11,6 +11,17 @@ pub fn JoinCode.from_settings() -> JoinCode { JoinCode { secret: settings.secret
 
 // Fails unless the request's `code` is this one, or the server has none.
 pub fn JoinCode.check(self, request: Request) {
+  claim if @secret is some(secret) {
+    succeeds == any account.text_if_sent(asked, field) returned sent {
+      identical(asked, request)
+        and field == "code"
+        and sent is some(code)
+        and code.bytes == secret.expose().bytes
+    }
+  } else {
+    succeeds
+  }
+
   secret = @secret else return
 
   // A code that can't be read, or a body that can't, is refused like any other wrong code.

@@ -28,6 +28,12 @@ import ./turns
 // A saved game can only be read for someone who takes part in its exercise.
 claim never uses private_rows.read_as except [access.viewer_for, access.writer_for]
 
+// The only way to get an account is the route that checks the join code.
+claim never uses members.sign_up_by_name except [accounts.join]
+claim never uses members.sign_up except [members.sign_up_by_name]
+claim never uses members.sign_up_and_log_in except [members.sign_up_by_name]
+claim never uses members.add_account except [members.sign_up_by_name]
+
 // There's one way to play a month, and its claims tie the month to what's saved.
 claim never uses game.Game.resolve except [turns.resolve_month]
 

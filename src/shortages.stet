@@ -103,6 +103,12 @@ spec fn blamed_at(shortages: [Shortage], item: Str, place: Place) -> Int {
   shortages.sum(shortage => blamed_in(shortage.gaps, item, place))
 }
 
+// The units that they blame at one depot, whether spare or waiting.
+pub spec fn blamed_on_shelf(shortages: [Shortage], depot: Text, item: Str) -> Int {
+  blamed_at(shortages, item, :shelf(OnShelf { depot }))
+    + blamed_at(shortages, item, :waiting(OnShelf { depot }))
+}
+
 spec fn blamed_in(gaps: [Gap], item: Str, place: Place) -> Int {
   gaps.sum(gap => if gap.item == item { blamed(gap.causes, place) } else { 0 })
 }
@@ -168,11 +174,24 @@ pub fn trace_all(
       <= present_at(stock, unmet, month, closed, item, place) + suspected(old unblamed, item, place)
   }
 
+  // No unit on a shelf is blamed both as spare and as waiting.
+  claim if is_all_discarded(old unblamed) {
+    every depot: Text, item: Text {
+      blamed_on_shelf(result, depot, item) <= lasting_at(stock, depot, item, month)
+    }
+  }
+
   shelved = left_on_shelves(stock, month)
   var spare = copy shelved
   var shortages = find_all_gaps(unmet, edit spare)
   var suspects = round_up(stock, shelved, spare, closed, unblamed)
   blame_all(edit shortages, ways, edit suspects)
+  prove if is_all_discarded(unblamed) {
+    every item: Text, place: Place {
+      if place is not :discarded(_) { suspected(unblamed, item, place) == 0 }
+    }
+  }
+
   unblamed = still_unblamed(suspects)
   shortages
 }
