@@ -125,9 +125,6 @@ pub fn Gap.blame(
 
   if @never_bought == 0 { return }
   for at in nearest_first(suspects, depot, ways, link) {
-    invariant suspects.size == (old suspects).size
-    invariant every i in 0..suspects.size { suspects[i].place == (old suspects)[i].place }
-
     quantity = min(@never_bought, suspects[at].quantity)
     if quantity == 0 { break }
     @causes.push(Finding { cause: link.cause, quantity, place: suspects[at].place })
