@@ -97,13 +97,15 @@ The proofs trust sign-in, the store and the server library. They're about a mont
 | Reports | Date by date, what a depot had, less the oldest units that its orders sent, plus `delivered`, equals its needs' `lots`, plus `discarded`, plus what it has now. Nothing in `discarded` could have been used next month. | Where a truck goes and when it arrives, a delivery's `from`, closures and requests are only tested. |
 | Orders | The check of a month's orders passes just when they follow roads, name items, buy only for a national depot, and fit the budget and the shelves. No route or job can leave saved orders that wouldn't pass it, and loading the trucks for them can't fail. A month is played with just the orders that are saved. Each depot pays exactly for its own purchases, and no budget goes below 0. | That the orders a keeper sends are saved, and stay saved until then, is only tested. |
 | Shortages | There's one for each need that wasn't met in full, and its `short` is the difference. For each depot and item, `missing` adds up to what those would have taken, less what the depot had left. Each gap's causes and `never_bought` add up to its `missing`. | How `missing` is split among one depot's shortages is only tested. |
-| Blame | Each cause is true of the place that it names. In a month, no shelf or truck is blamed for more than it holds, and no unit is ever blamed twice as `out_of_date`. The debrief's sums count each outcome and finding that they're given once, under its own supply or cause. | Only tested: that the tracing is given the month's real stock, closures and waste; the order of causes; that `never_bought` is the last resort; and that the debrief covers every month. |
+| Blame | Each cause is true of the place that it names. In a month, no shelf or truck is blamed for more than it holds, counting a depot's spare and waiting units together. No more is blamed as `waiting` than that depot's unmet needs would have taken, and none for its own shortage. No unit is ever blamed twice as `out_of_date`. The debrief's sums count each outcome and finding that they're given once, under its own supply or cause. | Only tested: that the tracing is given the month's real stock, closures and waste; the order of causes, and which depot is nearest; that `never_bought` is the last resort; and that the debrief covers every month. |
+| Demand | An item's `needed` counts each need in the script's resolved months once, with a kit as its parts, and `underbought` is what that exceeds `bought` by, if anything. Resolving a month or rewriting the script leaves the needs of earlier months as they were. | That every page of the debrief sends those numbers is only tested. |
 | Secrecy | Until the exercise is over, reading a depot's shelves, orders or reports is refused to all but its keeper and the facilitator, and reading the whole game to all but the facilitator. What a keeper reads, and the answer to their orders, including a refusal's words, don't depend on other depots' stock, budgets, orders or reports, on trucks, or on the script, apart from whether this month is an emergency. | It covers the questions listed in src/secrecy.stet, and not timing. That the handlers send only those answers, and that a depot's own report gives nothing else away, is only tested. |
-| Months | Whichever route or job changes it, a game has one report for each month that it has played. Resolving a month saves that month's own report. | |
+| Months | Whichever route or job changes it, a game has one report for each month that it has played. Resolving a month saves that month's own report. The clock never resolves a month whose deadline is more than an hour past. | That the clock does resolve the others, and the deadline that it then sets, are only tested. |
+| Joining | `POST /join` signs someone up only after checking the code, and nothing else signs up or adds a member by name and password. The check passes just when the server has no code, or the request's `code` is exactly that one. | Only tested: that the code comes from `JOIN_CODE`, that every refusal is the same 403, and that the code is in no reply or log. |
 
 Checked on every change, before it's saved: only a depot's keeper gives its orders, only the facilitator or their clock changes a game, months are reported in order and never rewritten, and no change is to more than one exercise. Saved orders are also checked again when their month is resolved.
 
 The tests:
-- A model that follows every unit plays drawn exercises, with any lead times, delays, shelf lives, prices, kits and roads among four depots. It checks which orders are refused, every shelf, truck, budget and report, and each finding's place and cause.
+- A model that follows every unit plays drawn exercises, with any lead times, delays, shelf lives, prices, kits and roads among four depots. It checks which orders are refused, every shelf, truck, budget and report, each finding's place and cause, the order in which shelves and waiting parts are blamed, and the demand.
 - A drawn exercise is played twice on the server, for four months, with different secrets. One keeper reads their exercise and gives orders, and has to get the same replies both times.
-- Others cover the daily clock; races, crashes and disk faults while a month is resolved; crashes and disk faults while an account is deleted; and the largest exercise, on the built server.
+- Others cover the daily clock and its outages; data saved before there was `demand`; races, crashes and disk faults while a month is resolved; crashes and disk faults while an account is deleted; and the largest exercise, on the built server.
