@@ -1,7 +1,7 @@
 # Notes
 
 ## Open questions
-- **Should guesses at the join code be limited?** Here they aren't, since every wrong code is to get 403, and a limit by address would let one person lock out a class that shares it. So a short code can be guessed, and README.md asks for a long, random one.
+- **May a request's `id` give away how many lines came before it?** The ticket numbers a request by its line in the asker's orders, and also says that I learn nothing of other depots' requests (rule 15). But if hub is sent only `town-3-2`, it can tell that town asked someone else for something in month 3, though not whom, for what or how many. The ids are as the ticket gives them. Hiding that would take another form of id, such as one that names both depots and counts only the lines between them.
 
 ## Rules that must always hold
 1. Expired stock is never issued or shipped.
@@ -16,10 +16,13 @@
 10. An item's `needed` counts every need of every resolved month exactly once.
 11. Within a month, no unit is blamed for two shortages, waiting or not.
 12. On a server with a join code, nobody gets an account without it.
+13. Every unit that I asked for is in exactly one of its request's six counts.
+14. What's `on_the_way` is really on a truck between those depots, and what's `received` was really delivered. No unit fills two requests.
+15. Until the exercise is over, I learn nothing of requests between depots that I don't keep, but for what an `id` shows (see above).
 
 ## Other rules
 - Kits aren't stocked. Only items are bought and shipped, and a kit is assembled at the depot that needs it, in the month of the need.
-- A keeper doesn't see trucks, even those on their way to them. They do see the map, the catalog, their own budget, orders and past months, and whether this month is an emergency.
+- All that a keeper learns of trucks is the counts of their own depot's requests, which both ends see alike: no arrival months, no dates of lots on the way, and nothing of a surplus until it arrives. They do see the map, the catalog, their own budget, orders and past months, and whether this month is an emergency.
 - A depot with no keeper, or no orders, does nothing that month. Orders don't repeat, and they stand if the keeper is replaced.
 - Orders are refused whole if they send more than is on the shelf now, or cost more than the budget has left. So stock can't be passed on in the month that it arrives.
 - Shipments are loaded before the depot's own needs are met, and in the order listed. They take the oldest lots even if those will expire on the way.
@@ -32,9 +35,16 @@
 - Parts that wait for an incomplete kit are blamed last, and never for their own depot's shortage. Of two depots as near, the one with more of that item waiting goes first.
 - A month keeps the findings that it was resolved with, even if the rules of blame have changed since.
 - `underbought` is an item's `needed` less all that was bought, even what expired or is still on a truck, and is never below 0.
-- No keeper is told of a lot that expires on a truck, even one that they paid for.
+- No keeper is told of a lot that expires on a truck, even one that they paid for, except as a request's `spoiled`.
+- A request never lapses, reserves no stock and forces nobody to send any. Those made in the last month are opened too, and stay `owed`.
+- A shipment's oldest lots fill the oldest requests, so any surplus is its newest. A surplus fills nothing, then or later, and nor does a truck that left before there were requests. Spoiled units aren't owed again.
+- Closing is checked against what's owed when the orders are given. So a depot may fill a request and decline it in the same month, and just the rest is declined. If both ends close it, the rest is `withdrawn`.
+- An id that can't be closed gets the same refusal whether it's unknown, another pair's, the wrong way round or has nothing owed.
+- The `next` of a list of requests is the `id` that the following page starts from. A `from` that isn't one of that depot's requests gets 400.
+- A gap's `asked` never changes once its month is resolved, and counts requests that were closed or filled long before.
+- Months that were resolved before requests stayed open have opened none. Their incoming requests have no `id`, and their gaps have no `asked`.
 - An exercise starts with its clock stopped. Starting the clock, or resolving a month early while it runs, gives a full 24 hours. Orders are taken until the month is actually resolved.
 - When the clock finds a deadline over an hour past, it resolves nothing, and the deadline is 24 hours from then. If it's up to an hour late, it resolves the month, and the next deadline is 24 hours from the one that it missed.
-- The join code has to match exactly, and is checked before the name and the password. So a request with no code that can be read gets the same 403, whatever else is wrong with it. The code is in no reply or log.
+- The join code has to match exactly, and is checked before the name and the password. So a request with no code that can be read gets the same 403, whatever else is wrong with it. The code is in no reply or log, and guesses at it aren't limited.
 - A facilitator may appoint any member, without asking them, and a keeper may leave. One member may keep several depots. The facilitator gives orders only for a depot that they've appointed themselves to.
 - Deleting an account deletes the exercises that it ran, and frees the depots that it kept. That follows the reply, one exercise at a time.
