@@ -4,6 +4,7 @@ import error
 import server/http { SignedIn }
 import server/private_rows { Reader }
 import server/saved_state { Tx }
+import ./dealings { Dealings }
 import ./game { Game, Holdings }
 import ./orders { Orders }
 import ./report { DepotReport, Report }
@@ -115,6 +116,13 @@ pub fn Viewer.holdings(self, state: State, depot: Str) -> Holdings {
 
   @must_see(state, depot)
   @peek(state, game => game.holdings(depot))
+}
+
+pub fn Viewer.dealings(self, state: State, depot: Str) -> Dealings {
+  claim if succeeds { @may_see(state, depot) }
+
+  @must_see(state, depot)
+  @peek(state, game => game.dealings(depot))
 }
 
 // Returns the orders that a depot has given for the current month.

@@ -5,6 +5,7 @@ import server/http { Request, Response, SignedIn }
 import server/private_rows { Private }
 import server/verbs { Verbs }
 import ./access { Viewer }
+import ./dealings { RequestPage }
 import ./orders { Orders }
 import ./report { DepotReport, IncomingRequest }
 import ./shelf { Lot, Month }
@@ -13,6 +14,7 @@ import ./state { database, State }
 pub fn add_routes(edit router: http.Router<Text>) {
   router.read("GET /exercises/:id/depots/:depot", show)
   router.read("GET /exercises/:id/depots/:depot/reports/:month", show_report)
+  router.read("GET /exercises/:id/depots/:depot/requests", list_requests)
 
   // allow(mass-assignment): every field of Orders is the keeper's to set.
   router.write("PUT /exercises/:id/depots/:depot/orders/:month", give_orders)
@@ -59,6 +61,25 @@ fn show_report(
   database.read(request, state => {
     error.found(access.viewer_for(state, caller, id).depot_report(state, depot, month))
   })
+}
+
+pub data Wanted is http.Query { from: Text?, open: Bool = false }
+
+fn list_requests(
+  caller: SignedIn<Text>,
+  request: Request,
+  id: Str,
+  depot: Str,
+  wanted: Wanted,
+) -> RequestPage {
+  database.read(request, state => {
+    request_page(state, access.viewer_for(state, caller, id), depot, wanted)
+  })
+}
+
+// secrecy.stet covers this too.
+pub fn request_page(state: State, viewer: Viewer, depot: Str, wanted: Wanted) -> RequestPage {
+  viewer.dealings(state, depot).page(wanted.from, only_open: wanted.open)
 }
 
 // These replace any that were given earlier in the month. The path names the month, so that orders

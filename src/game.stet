@@ -2,6 +2,7 @@
 import error
 import json { Json }
 import server/store
+import ./dealings { Dealings }
 import ./dispatch { Departure, is_stocked, kept, max_intake, purchases_in, shipments_in }
 import ./kits { lasting_at, Stock }
 import ./ledger { Account, Ledger }
@@ -76,6 +77,8 @@ pub fn Game.holdings(self, depot: Str) -> Holdings {
   for item, _ in @world.items { shelves[item] = @stock[item].lots_at(depot) }
   Holdings { budget: @budgets[depot], shelves }
 }
+
+pub fn Game.dealings(self, depot: Str) -> Dealings { Dealings(@stock, depot) }
 
 pub fn Game.accounts(self) -> Map<Text, Account> {
   Map.of(@stock.keys(), item => (item, @stock[item].account()))
@@ -183,7 +186,9 @@ pub fn Game.resolve(edit self, orders: Map<Text, Orders>) -> Report {
   delay = if events.emergency { @world.emergency_delay } else { 0 }
   departure = Departure { month: @month, delay }
   dispatch.load_trucks(edit @stock, edit @budgets, @world, orders, departure)
-  phases.pass_on_requests(@world, orders, edit report)
+
+  // The trucks have left, so none of them fills a request of this month.
+  phases.open_requests(edit @stock, @world, orders, @month, edit report)
 
   closed = phases.close_roads(@world, events.closed_roads, edit report)
   phases.drive_trucks(edit @stock, @month, closed, edit report)

@@ -64,6 +64,6 @@ test "a request reaches only the depot that's asked, and moves nothing" {
   report =
     play(edit game, `{"delta": {"request": [{"to": "hill", "item": "water", "quantity": 9}]}}`)
   expect report.depots["hill"].requests
-    == [IncomingRequest { from: "delta", item: "water", quantity: 9 }]
+    == [IncomingRequest { id: "delta-1-1", from: "delta", item: "water", quantity: 9 }]
   expect report.depots["capital"].requests.is_empty() and game.stock["water"].trucks.is_empty()
 }

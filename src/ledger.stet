@@ -1,6 +1,7 @@
-// Where every unit of one item is. Units move only through this module.
+// Where every unit of one item is, and who has asked for any. Units move only through this module.
 import json { Json }
 import server/store
+import ./requests { Request, Requests }
 import ./shelf { Lot, Month, Shelf, units, usable_units }
 
 // The way that a truck goes. One from the supplier has no `from`.
@@ -18,6 +19,7 @@ pub type Ledger {
   pub readonly trucks: List<Cargo> = [],
   pub readonly used: Int = 0,
   pub readonly discarded: Int = 0,
+  pub readonly requests: Requests = Map(),
 }
   // Every unit bought is on a shelf, on a truck, used or discarded.
   claim @bought
@@ -140,6 +142,11 @@ pub fn Ledger.buy(edit self, depot: Str, lot: Lot, arrives: Month) {
 
   @trucks.push(Cargo { route: Route { from: none, to: depot }, lot, arrives })
   @bought += lot.quantity
+}
+
+// `route` leads from the depot that's asked to the one that asks.
+pub fn Ledger.open_request(edit self, route: Route, request: Request) {
+  @requests.get_or_insert(route, []).push(request)
 }
 
 pub fn Ledger.send(edit self, from: Str, to: Str, quantity: Int, month: Month, arrives: Month) {

@@ -11,7 +11,7 @@ import server/scenarios {
 }
 import ./drawn { any_events, any_orders, any_scenario, any_world }
 import ./orders { Appeal, Orders, Purchase, Shipment }
-import ./samples { valley_json }
+import ./samples { hub_json, valley_json }
 import ./scenario { Events, Need, Scenario }
 import ./world { World }
 
@@ -184,7 +184,8 @@ test "a request is seen the next month, and the shipment that answers it arrives
     expect bo.get(hill).json_at("requests") == "[]" and resolve(bo, exercise, 1).status() == 403
 
     expect resolve(ann, exercise, 1).int_at("month") == 2
-    expect bo.get(hill).json_at("requests") == `[{"from":"delta","item":"water","quantity":6}]`
+    expect bo.get(hill).json_at("requests")
+      == `[{"id":"delta-1-1","from":"delta","item":"water","quantity":6}]`
     expect cy.get(delta).json_at("orders") == "null"
     expect bo.put("{hill}/orders/2", sending_water(6)).status() == 204
     for month in 2..=4 { expect resolve(ann, exercise, month).status() == 200 }
@@ -525,6 +526,116 @@ test "the debrief says when too little was bought, though the same stock is blam
   })
 }
 
+// An exercise with the `hub_json` sample, which Ann runs. Each keeper is named after their depot.
+type Drill { exercise: Text, ann: TestClient, keepers: Map<Text, TestClient>, month: Int = 1 }
+
+fn Drill.new() -> Drill {
+  ann = sign_up("ann")
+  id = ann.post("/exercises", "\{\"title\":\"Drill\",\"scenario\":{hub_json}}").text_at("id")
+  var drill = Drill { exercise: "/exercises/{id}", ann, keepers: Map() }
+  for depot in ["hub", "town", "camp"] {
+    drill.keepers[depot] = sign_up(depot)
+    expect appoint(ann, drill.exercise, depot, depot) == 204
+  }
+
+  drill
+}
+
+// What a depot's own keeper gets for a path under it.
+fn Drill.get(self, depot: Str, path: Str = "") -> Reply {
+  @keepers[depot].get("{@exercise}/depots/{depot}{path}")
+}
+
+fn Drill.offer(self, depot: Str, orders: Orders) -> Reply {
+  @keepers[depot].put("{@exercise}/depots/{depot}/orders/{@month}", json.encode(orders))
+}
+
+fn Drill.give(self, depot: Str, orders: Orders) { expect @offer(depot, orders).status() == 204 }
+
+fn Drill.ask_hub(self, depot: Str, quantities: [Int]) {
+  @give(depot, Orders {
+    request: quantities.map(it => Appeal { to: "hub", item: "water", quantity: it }),
+  })
+}
+
+fn Drill.play_through(edit self, last: Int) {
+  while @month <= last {
+    expect resolve(@ann, @exercise, @month).status() == 200
+    @month += 1
+  }
+}
+
+fn ids_in(page: Reply) -> List<Text> {
+  List.filled_by(page.int_at("requests.size"), at => page.text_at("requests.{at}.id"))
+}
+
+fn numbered(prefix: Str, first: Int, last: Int) -> List<Text> {
+  List.filled_by(last - first + 1, at => "{prefix}-{first + at}")
+}
+
+test "a request opens when its month is resolved, and both ends list it until the end"
+    with scenarios {
+  with_server(() => {
+    var drill = Drill()
+    drill.ask_hub("town", [50])
+    expect drill.get("town", "/requests").body == `{"requests":[],"next":null}`
+
+    for month in [1, 6] {
+      drill.play_through(month)
+      for depot in ["hub", "town"] {
+        expect drill.get(depot, "/requests").json_at("requests")
+          == `[{"id":"town-1-1","from":"town","to":"hub","item":"water","month":1,"quantity":50,`
+            + `"owed":50,"on_the_way":0,"received":0,"spoiled":0,"declined":0,"withdrawn":0}]`
+      }
+
+      expect ids_in(drill.get("camp", "/requests")).is_empty()
+    }
+
+    expect ids_in(drill.get("hub", "/reports/1")) == ["town-1-1"]
+    expect ids_in(drill.get("hub")).is_empty()
+      and drill.get("hub", "/requests?open=maybe").status() == 400
+  })
+}
+
+test "requests are listed by month, asker and line, 100 to a page" with scenarios {
+  with_server(() => {
+    var drill = Drill()
+    for depot in ["town", "camp"] { drill.ask_hub(depot, List.filled(60, 1)) }
+    drill.play_through(1)
+
+    first = drill.get("hub", "/requests")
+    expect ids_in(first) == numbered("camp-1", 1, 60) + numbered("town-1", 1, 40)
+    second = drill.get("hub", "/requests?from={first.text_at("next")}")
+    expect ids_in(second) == numbered("town-1", 41, 60) and second.json_at("next") == "null"
+    expect drill.get("hub", "/requests?from=").body == first.body
+
+    drill.ask_hub("camp", [1])
+    drill.play_through(2)
+    full = drill.get("hub", "/requests?from=camp-1-22")
+    expect ids_in(full) == numbered("camp-1", 22, 60) + numbered("town-1", 1, 60) + ["camp-2-1"]
+    expect full.json_at("next") == "null"
+  })
+}
+
+test "another depot's requests are hidden until the exercise is over" with scenarios {
+  with_server(() => {
+    var drill = Drill()
+    drill.ask_hub("town", [50])
+    drill.play_through(5)
+    towns = "{drill.exercise}/depots/town/requests"
+    for other in ["hub", "camp"] { expect drill.keepers[other].get(towns).status() == 403 }
+    expect ids_in(drill.ann.get(towns)) == ["town-1-1"]
+    expect drill.ann.get(towns.replace("town", "moon")).status() == 404
+
+    guess = drill.get("camp", "/requests?from=town-1-1")
+    expect guess.status() == 400 and guess.text_at("field") == "from"
+    expect guess.body == drill.get("camp", "/requests?from=town-1-9").body
+
+    drill.play_through(6)
+    expect ids_in(drill.keepers["camp"].get(towns)) == ["town-1-1"]
+  })
+}
+
 // Plays the first month of an exercise, and returns all that delta's keeper is sent about it.
 fn seen_from_delta(team: Team, body: Str, hill_orders: Str) -> List<Text> {
   Team { ann, bo, cy, .. } = team
@@ -798,7 +909,10 @@ fn set_up_customer(name: Str) -> Customer {
     request: List.filled(2, Appeal { to: "hill", item, quantity: 1 }),
   })
 
+  asking_hill = json.encode(Orders { request: [Appeal { to: "hill", item, quantity: 3 }] })
+  expect facilitator.put("{exercise}/depots/capital/orders/1", asking_hill).status() == 204
   expect resolve(facilitator, exercise, 1).status() == 200
+  expect facilitator.get("{exercise}/depots/capital/requests?from=capital-1-1").status() == 200
   expect facilitator.put("{exercise}/depots/capital/orders/2", orders).status() == 204
   appeal = `{"request":[{"to":"hill","item":"tarp","quantity":1}]}`
   expect facilitator.put("{exercise}/depots/capital/orders/2", appeal).status() == 204

@@ -2,8 +2,9 @@
 import ./dispatch { shipments_in }
 import ./kits { ItemLot, has_same_purchases, lasting_at, Stock }
 import ./ledger { Cargo, cleared, Route, unloaded, Waste }
-import ./orders { Orders }
+import ./orders { Appeal, Orders }
 import ./report { Delivery, DepotReport, IncomingRequest, Outcome, Report }
+import ./requests { Request }
 import ./scenario { Need }
 import ./shelf { Lot, Month, Shelf }
 import ./shortages { are_about, is_all_discarded, lacking, Shortage, Unblamed, Unmet }
@@ -28,13 +29,26 @@ pub fn blank_report(world: World, emergency: Bool, orders: Map<Text, Orders>) ->
   }
 }
 
-pub fn pass_on_requests(world: World, orders: Map<Text, Orders>, edit report: Report) {
+pub fn open_requests(
+  edit stock: Stock,
+  world: World,
+  orders: Map<Text, Orders>,
+  month: Month,
+  edit report: Report,
+) {
   claim report.adds_only(:notices, to: old report)
 
   for depot, _ in world.depots {
-    for appeal in (orders.get(depot) else continue).request {
-      request = IncomingRequest { from: depot, item: appeal.item, quantity: appeal.quantity }
-      report.depots[appeal.to].requests.push(request)
+    for at, appeal in (orders.get(depot) else continue).request {
+      Appeal { to, item, quantity } = appeal
+      request = Request(depot, month, line: at + 1, quantity)
+      stock[item].open_request(Route { from: to, to: depot }, request)
+      report.depots[to].requests.push(IncomingRequest {
+        id: request.id,
+        from: depot,
+        item,
+        quantity,
+      })
     }
   }
 }

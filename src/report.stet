@@ -12,7 +12,8 @@ pub data Delivery is Json { from: Text?, item: Text, quantity: Int, good_through
 // How far one need was met. `needed` and `issued` count kits if `supply` is a kit.
 pub data Outcome is Json { supply: Text, needed: Int, issued: Int, lots: List<ItemLot> }
 
-pub data IncomingRequest is Json { from: Text, item: Text, quantity: Int }
+// One that was made before requests stayed open has no `id`.
+pub data IncomingRequest is Json { id: Text? = none, from: Text, item: Text, quantity: Int }
 
 // The month as one depot saw it. Its keeper is shown all of this, so it holds nothing of another
 // depot's but what was sent here.

@@ -67,6 +67,25 @@ const crossroads_json = `
 
 pub fn crossroads() -> Scenario { json.decode<Scenario>(crossroads_json) }
 
+// Six quiet months. Hub's road to town takes a month, and its road to camp takes none.
+pub const hub_json = `
+  {
+    "world": {
+      "items": {"water": {"shelf_life": 12}},
+      "depots": {"hub": "regional", "town": "district", "camp": "district"},
+      "roads": {
+        "hub-town": {"between": ["hub", "town"], "months": 1},
+        "hub-camp": {"between": ["hub", "camp"], "months": 0}
+      }
+    },
+    "stock": [
+      {"depot": "hub", "item": "water", "quantity": 20, "good_through": 3},
+      {"depot": "hub", "item": "water", "quantity": 100, "good_through": 12}
+    ],
+    "script": [{}, {}, {}, {}, {}, {}]
+  }
+  `
+
 // Resolves a month. `given` is JSON that has the orders by depot.
 pub fn play(edit game: Game, given: Str = `{}`) -> Report {
   orders = json.decode_strict<Map<Text, Orders>>(given)

@@ -3,7 +3,8 @@
 import error
 import server/private_rows { Private }
 import ./access { Briefing, Viewer }
-import ./depots { DepotView }
+import ./dealings { RequestPage }
+import ./depots { DepotView, Wanted }
 import ./game { Game }
 import ./orders { Orders }
 import ./report { DepotReport, Report }
@@ -16,6 +17,7 @@ pub type Question =
   | briefing
   | depot(Text)
   | report(Text, Month)
+  | requests(Text, Wanted)
   | give_orders(Text, Month, Orders)
   | whole_game
 
@@ -23,6 +25,7 @@ type Answer =
   | briefed(Briefing)
   | shown(DepotView)
   | reported(DepotReport?)
+  | listed(RequestPage)
   | accepted
   | revealed(Game)
   | refused(error.Error)
@@ -32,6 +35,7 @@ fn answer(state: State, viewer: Viewer, question: Question) -> Answer {
     :briefing => Answer.briefed(viewer.briefing(state))
     :depot(depot) => Answer.shown(depots.view(state, viewer, depot))
     :report(depot, month) => Answer.reported(viewer.depot_report(state, depot, month))
+    :requests(depot, wanted) => Answer.listed(depots.request_page(state, viewer, depot, wanted))
     :give_orders(depot, month, orders) => {
       viewer.check_orders(state, depot, month, orders)
       Answer.accepted
@@ -50,7 +54,8 @@ spec fn keeps(viewer: Viewer, depot: Str) -> Bool {
 }
 
 // Two games that are under way, and agree on the map, the catalog, the month, whether it's an
-// emergency and what the viewer's depots hold. Their scripts, trucks and other depots may differ.
+// emergency, what the viewer's depots hold and the requests made by or to those. Their scripts,
+// trucks, other depots and other requests may differ.
 spec fn look_alike(one: Game, other: Game, viewer: Viewer) -> Bool {
   one.month == other.month
     and one.month <= min(one.script.size, other.script.size)
@@ -60,6 +65,13 @@ spec fn look_alike(one: Game, other: Game, viewer: Viewer) -> Bool {
       if keeps(viewer, depot)
           and one.holdings(depot) returns mine
           and other.holdings(depot) returns theirs {
+        identical(mine, theirs)
+      }
+    }
+    and every depot: Text {
+      if keeps(viewer, depot)
+          and one.dealings(depot) returns mine
+          and other.dealings(depot) returns theirs {
         identical(mine, theirs)
       }
     }
@@ -141,7 +153,8 @@ pub fn reports_are_hidden(
   after = answer(state, viewer, question)
   spec is_hidden =
     is_only_keeper(viewer) and game.month <= game.script.size and read_alike(one, other, viewer)
-  prove if is_hidden and question is :briefing | :whole_game | :give_orders(_, _, _) {
+  prove if is_hidden
+      and question is :briefing | :whole_game | :requests(_, _) | :give_orders(_, _, _) {
     identical(before, after)
   }
 

@@ -46,9 +46,11 @@ pub data World is Json {
 pub fn check_input(is_right: Bool, field: Str, take problem: error.Sentence) {
   claim succeeds == is_right
 
-  if not is_right {
-    fail error.with_field(error.bad_request(problem, code: "invalid"), field)
-  }
+  if not is_right { fail bad_input(field, problem) }
+}
+
+pub fn bad_input(field: Str, take problem: error.Sentence) -> error.Error {
+  error.with_field(error.bad_request(problem, code: "invalid"), field)
 }
 
 pub fn World.check_item(self, name: Str, field: Str) {
