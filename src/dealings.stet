@@ -19,6 +19,25 @@ pub fn Dealings.new(stock: Stock, depot: Str) -> Dealings {
   Dealings { depot, by_item }
 }
 
+// What the depot owes others, by item.
+pub fn Dealings.owes(self) -> Map<Text, Int> {
+  @totals((route, tally) => if route.from == @depot { tally.owed } else { 0 })
+}
+
+// What's owed or on the way on its own requests, by item.
+pub fn Dealings.awaits(self) -> Map<Text, Int> {
+  @totals((route, tally) => if route.to == @depot { tally.awaited() } else { 0 })
+}
+
+fn Dealings.totals(self, count: fn(Route, Tally) -> Int) -> Map<Text, Int> {
+  var totals = Map<Text, Int>()
+  for item, by_route in @by_item {
+    totals[item] = by_route.map((route, made) => made.sum(it => count(route, it.tally))).sum()
+  }
+
+  totals
+}
+
 pub data Listed is Json {
   id: Text,
   from: Text,

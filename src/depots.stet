@@ -27,6 +27,8 @@ pub data DepotView {
   budget: Int,
   shelves: Map<Text, List<Lot>>,
   requests: List<IncomingRequest>,
+  owes: Map<Text, Int>,
+  awaits: Map<Text, Int>,
   orders: Orders?,
 }
 
@@ -39,6 +41,7 @@ fn show(caller: SignedIn<Text>, request: Request, id: Str, depot: Str) -> DepotV
 // secrecy.stet proves what this can't depend on, so put any new logic here and not in the handler.
 pub fn view(state: State, viewer: Viewer, depot: Str) -> DepotView {
   holdings = viewer.holdings(state, depot)
+  dealings = viewer.dealings(state, depot)
   briefing = viewer.briefing(state)
   last_report = viewer.depot_report(state, depot, state.reports.count_under(viewer.id()))
   DepotView {
@@ -47,6 +50,8 @@ pub fn view(state: State, viewer: Viewer, depot: Str) -> DepotView {
     budget: holdings.budget,
     shelves: holdings.shelves,
     requests: if last_report is some(report) { report.requests } else { [] },
+    owes: dealings.owes(),
+    awaits: dealings.awaits(),
     orders: viewer.orders(state, depot),
   }
 }

@@ -1,14 +1,17 @@
 // Where every unit of one item is, and who has asked for any. Units move only through this module.
 import json { Json }
 import server/store
-import ./requests { Request, Requests }
+import ./requests { Fill, Request, Requests }
 import ./shelf { Lot, Month, Shelf, units, usable_units }
 
 // The way that a truck goes. One from the supplier has no `from`.
 pub data Route is Json { from: Text?, to: Text }
 
 // A lot on a truck. It's unloaded in the month `arrives`, unless its road is closed before then.
-pub data Cargo is Json { route: Route, lot: Lot, arrives: Month }
+// Any of its units that aren't in `fills` are surplus.
+pub data Cargo { route: Route, lot: Lot, arrives: Month, fills: List<Fill> = [] }
+pub Cargo is Json { skip fills }
+pub Cargo is store.Row
 
 // A lot that expired at `depot`, or on a truck that was going there.
 pub data Waste is Json { depot: Text, lot: Lot, on_truck: Bool }
@@ -169,7 +172,21 @@ pub fn Ledger.send(edit self, from: Str, to: Str, quantity: Int, month: Month, a
 
   proof @fewer_last_longer()
   lots = @shelves.get_or_insert(from, Shelf()).pick(quantity, month)
-  @trucks.append(lots.map(lot => Cargo { route: Route { from, to }, lot, arrives }))
+  @trucks.append(load(lots, Route { from, to }, arrives, edit @requests))
+}
+
+fn load(lots: [Lot], route: Route, arrives: Month, edit asked: Requests) -> List<Cargo> {
+  var trucks = List<Cargo>()
+  for lot in lots {
+    trucks.push(Cargo {
+      route,
+      lot,
+      arrives,
+      fills: requests.fill(edit asked, route, lot.quantity),
+    })
+  }
+
+  trucks
 }
 
 // Uses up stock at a depot, and returns the lots that it came from.
@@ -235,6 +252,7 @@ pub fn Ledger.drive(edit self, month: Month, closed: Set<Route>) -> List<Cargo> 
   }
 
   @trucks = driving
+  requests.settle(edit @requests, arrived, :received)
   arrived
 }
 
@@ -258,12 +276,12 @@ pub fn Ledger.discard_expired(edit self, month: Month) -> List<Waste> {
     @lasting_at(place, date) + cleared(result, place, date) == (old self).lasting_at(place, date)
   }
 
-  wasted = clear_trucks(edit @trucks, month) + clear_shelves(edit @shelves, month)
+  wasted = clear_trucks(edit @trucks, edit @requests, month) + clear_shelves(edit @shelves, month)
   @discarded += wasted.sum(waste => waste.lot.quantity)
   wasted
 }
 
-fn clear_trucks(edit trucks: List<Cargo>, month: Month) -> List<Waste> {
+fn clear_trucks(edit trucks: List<Cargo>, edit asked: Requests, month: Month) -> List<Waste> {
   claim loaded(trucks) + result.sum(waste => waste.lot.quantity) == loaded(old trucks)
   claim every waste in result { waste.lot.good_through <= month }
   claim every date: Int {
@@ -273,11 +291,10 @@ fn clear_trucks(edit trucks: List<Cargo>, month: Month) -> List<Waste> {
 
   claim every place: Text, date: Int { cleared(result, place, date) == 0 }
 
-  wasted = trucks
-    .filter(cargo => cargo.lot.good_through <= month)
-    .map(cargo => Waste { depot: cargo.route.to, lot: cargo.lot, on_truck: true })
+  expired = trucks.filter(cargo => cargo.lot.good_through <= month)
   trucks.retain(cargo => cargo.lot.good_through > month)
-  wasted
+  requests.settle(edit asked, expired, :spoiled)
+  expired.map(cargo => Waste { depot: cargo.route.to, lot: cargo.lot, on_truck: true })
 }
 
 fn clear_shelves(edit shelves: Map<Text, Shelf>, month: Month) -> List<Waste> {

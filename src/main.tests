@@ -558,6 +558,12 @@ fn Drill.ask_hub(self, depot: Str, quantities: [Int]) {
   })
 }
 
+fn water_to(to: Str, quantity: Int) -> Shipment { Shipment { to, item: "water", quantity } }
+
+fn Drill.ship(self, to: Str, quantity: Int) {
+  @give("hub", Orders { send: [water_to(to, quantity)] })
+}
+
 fn Drill.play_through(edit self, last: Int) {
   while @month <= last {
     expect resolve(@ann, @exercise, @month).status() == 200
@@ -567,6 +573,31 @@ fn Drill.play_through(edit self, last: Int) {
 
 fn ids_in(page: Reply) -> List<Text> {
   List.filled_by(page.int_at("requests.size"), at => page.text_at("requests.{at}.id"))
+}
+
+// The counts that aren't 0, of the tally at `path`.
+fn counts_at(reply: Reply, path: Str) -> Text {
+  ["owed", "on_the_way", "received", "spoiled", "declined", "withdrawn"]
+    .filter(count => reply.int_at("{path}.{count}") != 0)
+    .map(count => "{reply.int_at("{path}.{count}")} {count}")
+    .join(", ")
+}
+
+// Expects both ends to list a request alike, and returns its counts.
+fn Drill.counts(self, id: Str) -> Text {
+  seen = ["hub", id.cut('-').0].map(depot => {
+    page = @get(depot, "/requests")
+    counts_at(page, "requests.{ids_in(page).find(id) else panic("it's listed")}")
+  })
+
+  expect seen[0] == seen[1]
+  seen[0]
+}
+
+// What a depot owes, and what it awaits.
+fn Drill.totals(self, depot: Str) -> (Int, Int) {
+  view = @get(depot)
+  (view.int_at("owes.water"), view.int_at("awaits.water"))
 }
 
 fn numbered(prefix: Str, first: Int, last: Int) -> List<Text> {
@@ -608,12 +639,84 @@ test "requests are listed by month, asker and line, 100 to a page" with scenario
     second = drill.get("hub", "/requests?from={first.text_at("next")}")
     expect ids_in(second) == numbered("town-1", 41, 60) and second.json_at("next") == "null"
     expect drill.get("hub", "/requests?from=").body == first.body
+    expect drill.totals("hub") == (120, 0)
 
     drill.ask_hub("camp", [1])
     drill.play_through(2)
     full = drill.get("hub", "/requests?from=camp-1-22")
     expect ids_in(full) == numbered("camp-1", 22, 60) + numbered("town-1", 1, 60) + ["camp-2-1"]
     expect full.json_at("next") == "null"
+  })
+}
+
+test "a shipment is on the way and then received, and the rest stays owed" with scenarios {
+  with_server(() => {
+    var drill = Drill()
+    drill.ask_hub("town", [50])
+    drill.play_through(1)
+    drill.ship("town", 30)
+    expect drill.counts("town-1-1") == "50 owed"
+    expect ["hub", "town", "camp"].map(it => drill.totals(it)) == [(50, 0), (0, 50), (0, 0)]
+
+    drill.play_through(2)
+    expect drill.counts("town-1-1") == "20 owed, 30 on_the_way"
+    expect drill.totals("hub") == (20, 0) and drill.totals("town") == (0, 50)
+    expect drill.ann.get("{drill.exercise}/overview").json_at("trucks.water.0")
+      == `{"route":{"from":"hub","to":"town"},"lot":{"quantity":20,"good_through":3},"arrives":3}`
+
+    for month in [3, 6] {
+      drill.play_through(month)
+      expect drill.counts("town-1-1") == "20 owed, 30 received" and drill.totals("town") == (0, 20)
+    }
+
+    expect drill.get("town", "/reports/3").int_at("discarded.0.quantity") == 20
+  })
+}
+
+test "the oldest request is filled first, and a surplus fills nothing" with scenarios {
+  with_server(() => {
+    var drill = Drill()
+    for quantity in [10, 15, 40] {
+      drill.ask_hub("camp", [quantity])
+      if drill.month == 2 { drill.ship("camp", 12) }
+      drill.play_through(drill.month)
+    }
+
+    expect drill.counts("camp-1-1") == "10 received" and drill.counts("camp-2-1") == "15 owed"
+    expect drill.totals("hub") == (55, 0)
+
+    drill.ship("camp", 25)
+    drill.play_through(4)
+    expect drill.counts("camp-2-1") == "15 received"
+    expect drill.counts("camp-3-1") == "30 owed, 10 received"
+  })
+}
+
+test "units that expire on the truck are spoiled, and aren't owed again" with scenarios {
+  with_server(() => {
+    var drill = Drill()
+    expect drill.ann.put("{drill.exercise}/script/3", `{"closed_roads":["hub-town"]}`).status()
+      == 204
+    drill.ask_hub("town", [15, 25])
+    drill.play_through(1)
+    drill.ship("town", 50)
+    drill.play_through(2)
+    expect drill.totals("town") == (0, 40)
+
+    // What each truck fills is saved with it.
+    kill()
+    start([])
+    drill.play_through(3)
+    expect drill.counts("town-1-1") == "15 spoiled"
+    expect drill.counts("town-1-2") == "20 on_the_way, 5 spoiled"
+    for from in ["", "town-1-1"] {
+      expect ids_in(drill.get("town", "/requests?open=true&from={from}")) == ["town-1-2"]
+    }
+
+    drill.play_through(4)
+    expect drill.counts("town-1-2") == "20 received, 5 spoiled" and drill.totals("hub") == (0, 0)
+    expect drill.get("town", "/reports/4").json_at("delivered")
+      == `[{"from":"hub","item":"water","quantity":30,"good_through":12}]`
   })
 }
 
@@ -737,7 +840,10 @@ fn Twin.probe(edit self, month: Int) {
 
   for path in ["", "/overview", "/script", "/debrief"] { replies.push(cy.get("{exercise}{path}")) }
   for depot in ["delta", "coast"] {
-    replies.push(cy.get("{exercise}/depots/{depot}"))
+    for path in ["", "/requests", "/requests?open=true", "/requests?from=coast-1-1"] {
+      replies.push(cy.get("{exercise}/depots/{depot}{path}"))
+    }
+
     for past in 1..=month {
       replies.push(cy.get("{exercise}/depots/{depot}/reports/{past}"))
     }
@@ -778,12 +884,22 @@ fn Twin.give_orders(self, depot: Str, month: Int, wished: Orders) {
   _ = offer(@team.bo, "{@team.exercise}/depots/{depot}/orders/{month}", wished)
 }
 
-// A hidden depot may send trucks toward delta, as long as they don't arrive while Cy is watching.
+// Whether `depot` still owes delta any of this item.
+fn Twin.owes_delta(self, depot: Str, item: Str) -> Bool {
+  page = @team.ann.get("{@team.exercise}/depots/delta/requests")
+  json.parse(page.body).at("requests").items().any(it => {
+    it.at("to").text() == depot and it.at("item").text() == item and it.at("owed").int() > 0
+  })
+}
+
+// A hidden depot may send trucks toward delta, as long as they fill none of its requests, and don't
+// arrive while Cy is watching.
 fn Twin.unseen_orders(edit self, depot: Str, month: Int) -> Orders {
   if is_known(depot) { return any_orders(edit @known, @world) }
 
   var orders = any_orders(edit @secret, @world)
   orders.request.retain(appeal => appeal.to != "delta")
+  orders.send.retain(shipment => shipment.to != "delta" or not @owes_delta(depot, shipment.item))
   orders.send.retain(shipment => {
     not is_known(shipment.to)
       or month + (@world.travel_time(depot, shipment.to) else 0) > twin_months

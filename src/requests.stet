@@ -1,7 +1,7 @@
 // The requests for one item, and what has become of each unit that was asked for.
 import json { Json }
 import server/store
-import ./ledger { Route }
+import ./ledger { Cargo, Route }
 import ./shelf { Month }
 
 // The units of one request, or of several together.
@@ -25,6 +25,27 @@ pub fn Tally.new(quantity: Size) -> Tally { Tally { quantity, owed: quantity } }
 
 pub fn Tally.awaited(self) -> Int { @owed + @on_the_way }
 
+// Moves as many as `available` from `owed` to `on_the_way`, and returns how many.
+fn Tally.load(edit self, available: Size) -> Size {
+  loaded = min(available, @owed)
+  @owed -= loaded
+  @on_the_way += loaded
+  loaded
+}
+
+// How a truck's trip ends.
+pub type Fate = received | spoiled
+
+fn Tally.settle(edit self, quantity: Size, fate: Fate) {
+  require quantity <= @on_the_way
+
+  @on_the_way -= quantity
+  match fate {
+    :received => @received += quantity
+    :spoiled => @spoiled += quantity
+  }
+}
+
 // `line` is its position in the asker's orders, from 1.
 pub data Request { id: Text, month: Month, line: Int, tally: Tally }
 
@@ -38,3 +59,28 @@ pub fn Request.new(asker: Str, month: Month, line: Int, quantity: Size) -> Reque
 // They're kept by the route that would fill them, which leads to the asker. Each list is oldest
 // first, and is only ever added to.
 pub type Requests = Map<Route, List<Request>>
+
+// Units of a cargo that fill a request, which is given by its position in their route's list.
+pub data Fill { request: Size, quantity: Size }
+
+// Puts units that are being loaded toward what's owed on their route, the oldest request first.
+pub fn fill(edit requests: Requests, route: Route, quantity: Size) -> List<Fill> {
+  edit made = requests.get(route) else return []
+  var fills = List<Fill>(), left = quantity
+  for at in 0..made.size {
+    loaded = made[at].tally.load(left)
+    if loaded > 0 { fills.push(Fill { request: at, quantity: loaded }) }
+    left -= loaded
+  }
+
+  fills
+}
+
+// Records what became of the units that were filling requests on these trucks.
+pub fn settle(edit requests: Requests, trucks: [Cargo], fate: Fate) {
+  for cargo in trucks {
+    for it in cargo.fills {
+      requests[cargo.route][it.request].tally.settle(it.quantity, fate)
+    }
+  }
+}
