@@ -3,7 +3,7 @@ import format
 import json { Json }
 import ./kits { Stock }
 import ./ledger { Route }
-import ./requests { Request, Requests, Tally }
+import ./requests { Closing, Request, Requests, Tally }
 import ./world { bad_input }
 
 const page_size = 100
@@ -36,6 +36,26 @@ fn Dealings.totals(self, count: fn(Route, Tally) -> Int) -> Map<Text, Int> {
   }
 
   totals
+}
+
+// Returns the ids of the requests that the depot may close in this way.
+pub fn Dealings.closable(self, closing: Closing) -> Set<Text> {
+  var ids = Set<Text>()
+  for _, by_route in @by_item {
+    for route, made in by_route {
+      is_its_end = match closing {
+        :decline => route.from == @depot
+        :withdraw => route.to == @depot
+      }
+
+      if not is_its_end { continue }
+      for request in made {
+        if request.tally.owed > 0 { ids.add(request.id) }
+      }
+    }
+  }
+
+  ids
 }
 
 pub data Listed is Json {

@@ -187,7 +187,8 @@ pub fn Game.resolve(edit self, orders: Map<Text, Orders>) -> Report {
   departure = Departure { month: @month, delay }
   dispatch.load_trucks(edit @stock, edit @budgets, @world, orders, departure)
 
-  // The trucks have left, so none of them fills a request of this month.
+  // The trucks have left, so none is turned back, and none fills a request of this month.
+  phases.close_requests(edit @stock, orders)
   phases.open_requests(edit @stock, @world, orders, @month, edit report)
 
   closed = phases.close_roads(@world, events.closed_roads, edit report)

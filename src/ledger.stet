@@ -1,7 +1,7 @@
 // Where every unit of one item is, and who has asked for any. Units move only through this module.
 import json { Json }
 import server/store
-import ./requests { Fill, Request, Requests }
+import ./requests { Closing, Fill, Request, Requests }
 import ./shelf { Lot, Month, Shelf, units, usable_units }
 
 // The way that a truck goes. One from the supplier has no `from`.
@@ -150,6 +150,10 @@ pub fn Ledger.buy(edit self, depot: Str, lot: Lot, arrives: Month) {
 // `route` leads from the depot that's asked to the one that asks.
 pub fn Ledger.open_request(edit self, route: Route, request: Request) {
   @requests.get_or_insert(route, []).push(request)
+}
+
+pub fn Ledger.close_requests(edit self, ids: Set<Text>, closing: Closing) {
+  requests.close(edit @requests, ids, closing)
 }
 
 pub fn Ledger.send(edit self, from: Str, to: Str, quantity: Int, month: Month, arrives: Month) {

@@ -720,6 +720,108 @@ test "units that expire on the truck are spoiled, and aren't owed again" with sc
   })
 }
 
+// Town and camp have asked for 50 and 40. In month 2, hub is to send part of each and decline the
+// rest, and camp is to withdraw.
+fn Drill.order_closings(edit self) {
+  @ask_hub("town", [50])
+  @ask_hub("camp", [40])
+  @play_through(1)
+  @give("hub", Orders {
+    send: [water_to("town", 30), water_to("camp", 10)],
+    decline: ["town-1-1", "camp-1-1"],
+  })
+
+  @give("camp", Orders { withdraw: ["camp-1-1"] })
+}
+
+test "what's still owed once the trucks are loaded is withdrawn, or else declined" with scenarios {
+  with_server(() => {
+    var drill = Drill()
+    drill.order_closings()
+    expect drill.counts("town-1-1") == "50 owed" and drill.counts("camp-1-1") == "40 owed"
+
+    drill.play_through(2)
+    expect drill.counts("town-1-1") == "30 on_the_way, 20 declined"
+    expect drill.counts("camp-1-1") == "10 received, 30 withdrawn"
+    expect ids_in(drill.get("hub", "/requests?open=true")) == ["town-1-1"]
+
+    drill.play_through(3)
+    expect ids_in(drill.get("hub", "/requests?open=true")).is_empty()
+  })
+}
+
+// Expects a 400 for this field that leaves the saved orders as they were, and returns its body.
+fn Drill.expect_refusal(self, depot: Str, orders: Orders, field: Str) -> Text {
+  saved = @get(depot).json_at("orders")
+  reply = @offer(depot, orders)
+  expect reply.status() == 400 and reply.text_at("field") == field
+  expect @get(depot).json_at("orders") == saved
+  reply.body
+}
+
+test "only its own end closes a request, once, and while something is owed" with scenarios {
+  with_server(() => {
+    var drill = Drill()
+    drill.order_closings()
+    _ = drill.expect_refusal("town", Orders { decline: ["town-1-1"] }, "decline[0]")
+    _ = drill.expect_refusal("hub", Orders { withdraw: ["town-1-1"] }, "withdraw[0]")
+    _ = drill.expect_refusal("hub", Orders { decline: ["town-1-1", "town-1-1"] }, "decline[1]")
+    anothers = drill.expect_refusal("camp", Orders { withdraw: ["town-1-1"] }, "withdraw[0]")
+    for id in ["town-1-9", "camp-01-1", "camp-2-1", ""] {
+      expect drill.expect_refusal("camp", Orders { withdraw: [id] }, "withdraw[0]") == anothers
+    }
+
+    drill.play_through(2)
+    _ = drill.expect_refusal("hub", Orders { decline: ["town-1-1"] }, "decline[0]")
+    expect ids_in(drill.get("camp", "/requests")) == ["camp-1-1"]
+  })
+}
+
+test "a month's orders close at most 60 requests in each way" with scenarios {
+  with_server(() => {
+    var drill = Drill()
+    for month in 1..=2 {
+      drill.ask_hub("town", List.filled(60, 1))
+      drill.play_through(month)
+    }
+
+    (depot, field) = each(("hub", "decline"), ("town", "withdraw"))
+    ids = numbered("town-1", 1, 60)
+    path = "{drill.exercise}/depots/{depot}/orders/3"
+    refusal = drill.keepers[depot].put(path, json.object().put(field, ids + ["town-2-1"]).finish())
+    expect refusal.status() == 400 and refusal.text_at("field") == field
+    expect drill.keepers[depot].put(path, json.object().put(field, ids).finish()).status() == 204
+    drill.play_through(3)
+    expect drill.totals("hub") == (60, 0)
+  })
+}
+
+test "closings that race each other and the month's end count just if they were accepted"
+    with scenarios {
+  with_server(() => {
+    var drill = Drill()
+    drill.ask_hub("town", [50])
+    drill.play_through(1)
+    statuses = simulate(only: [], () => tasks.map_index(3, i => {
+      reply = match i {
+        0 => drill.offer("town", Orders { withdraw: ["town-1-1"] })
+        1 => drill.offer("hub", Orders { send: [water_to("town", 30)], decline: ["town-1-1"] })
+        else => resolve(drill.ann, drill.exercise, 2)
+      }
+
+      reply.status()
+    }))
+
+    expect drill.counts("town-1-1") == match statuses {
+      [204, 204, 200] => "30 on_the_way, 20 withdrawn"
+      [204, 409, 200] => "50 withdrawn"
+      [409, 204, 200] => "30 on_the_way, 20 declined"
+      [409, 409, 200] => "50 owed"
+      else => panic("the statuses were {statuses}")
+    }
+  })
+}
+
 test "another depot's requests are hidden until the exercise is over" with scenarios {
   with_server(() => {
     var drill = Drill()
@@ -1023,10 +1125,16 @@ fn set_up_customer(name: Str) -> Customer {
     buy: [Purchase { item, quantity: 2 }, Purchase { item: "tarp", quantity: 1 }],
     send: List.filled(2, Shipment { to: "hill", item: "tarp", quantity: 1 }),
     request: List.filled(2, Appeal { to: "hill", item, quantity: 1 }),
+    decline: ["hill-1-1", "hill-1-2"],
+    withdraw: ["capital-1-1", "capital-1-2"],
   })
 
-  asking_hill = json.encode(Orders { request: [Appeal { to: "hill", item, quantity: 3 }] })
+  asking_hill =
+    json.encode(Orders { request: List.filled(2, Appeal { to: "hill", item, quantity: 3 }) })
   expect facilitator.put("{exercise}/depots/capital/orders/1", asking_hill).status() == 204
+  expect keeper.put("{exercise}/depots/hill/orders/1", asking_hill.replace("hill", "capital"))
+      .status()
+    == 204
   expect resolve(facilitator, exercise, 1).status() == 200
   expect facilitator.get("{exercise}/depots/capital/requests?from=capital-1-1").status() == 200
   expect facilitator.put("{exercise}/depots/capital/orders/2", orders).status() == 204

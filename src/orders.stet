@@ -1,8 +1,10 @@
 // What a keeper decides for one month.
 import json { Json }
+import ./dealings { Dealings }
 import ./dispatch { Budgets }
 import ./game { Game, Holdings }
 import ./kits { lasting_at, Stock }
+import ./requests { Closing }
 import ./shelf { count_usable, Month, usable_units }
 import ./world { check_input, Name, Quantity, World }
 
@@ -15,9 +17,23 @@ pub data Appeal is Json { to: Name, item: Name, quantity: Quantity }
 pub type Purchases = List<Purchase> where it.size <= 60, "must have at most 60 lines"
 pub type Shipments = List<Shipment> where it.size <= 60, "must have at most 60 lines"
 pub type Appeals = List<Appeal> where it.size <= 60, "must have at most 60 lines"
+pub type RequestIds = List<Text> where it.size <= 60, "must have at most 60 ids"
 
 // Shipments are loaded in the order that they're listed, so the first gets the oldest lots.
-pub data Orders is Json { buy: Purchases = [], send: Shipments = [], request: Appeals = [] }
+pub data Orders is Json {
+  buy: Purchases = [],
+  send: Shipments = [],
+  request: Appeals = [],
+  decline: RequestIds = [],
+  withdraw: RequestIds = [],
+}
+
+pub fn Orders.ids_to(self, closing: Closing) -> [Text] {
+  match closing {
+    :decline => @decline
+    :withdraw => @withdraw
+  }
+}
 
 pub spec fn shipped(shipments: [Shipment], item: Str) -> Int {
   claim result >= 0
@@ -70,6 +86,9 @@ pub fn Orders.validate(self, game: Game, depot: Str) {
   claim succeeds == @are_allowed(game, depot)
 
   @check(game.world, game.month, depot, game.holdings(depot))
+  dealings = game.dealings(depot)
+  check_closings(@decline, :decline, dealings)
+  check_closings(@withdraw, :withdraw, dealings)
 }
 
 // This is given only what the depot's keeper is shown, so a refusal can't give anything else away,
@@ -143,4 +162,15 @@ fn check_line(world: World, depot: Str, to: Str, item: Str, path: Str) {
   has_road = world.travel_time(depot, to) is not none
   check_input(has_road, "{path}.to", "no road leads there from this depot")
   world.check_item(item, "{path}.item")
+}
+
+// This too is given only what the keeper is shown, so another pair's request is like none at all.
+fn check_closings(ids: [Text], closing: Closing, dealings: Dealings) {
+  if ids.is_empty() { return }
+  closable = dealings.closable(closing)
+  for at, id in ids {
+    field = "{closing.name}[{at}]"
+    check_input(closable.has(id), field, "this depot has no such request with anything owed")
+    check_input(not ids[..at].has(id), field, "that request is listed twice")
+  }
 }

@@ -4,7 +4,7 @@ import ./kits { ItemLot, has_same_purchases, lasting_at, Stock }
 import ./ledger { Cargo, cleared, Route, unloaded, Waste }
 import ./orders { Appeal, Orders }
 import ./report { Delivery, DepotReport, IncomingRequest, Outcome, Report }
-import ./requests { Request }
+import ./requests { Closing, Request }
 import ./scenario { Need }
 import ./shelf { Lot, Month, Shelf }
 import ./shortages { are_about, is_all_discarded, lacking, Shortage, Unblamed, Unmet }
@@ -26,6 +26,16 @@ pub fn blank_report(world: World, emergency: Bool, orders: Map<Text, Orders>) ->
       world.depots.keys(),
       depot => (depot, DepotReport { orders: orders.get(depot) else Orders {} }),
     ),
+  }
+}
+
+// A request that both ends close is withdrawn, since nothing is then left to decline.
+pub fn close_requests(edit stock: Stock, orders: Map<Text, Orders>) {
+  for closing in [Closing.withdraw, Closing.decline] {
+    var ids = Set<Text>()
+    for _, given in orders { ids.extend(given.ids_to(closing)) }
+    if ids.is_empty() { continue }
+    for item in stock.keys() { stock[item].close_requests(ids, closing) }
   }
 }
 

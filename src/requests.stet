@@ -46,6 +46,18 @@ fn Tally.settle(edit self, quantity: Size, fate: Fate) {
   }
 }
 
+// The depot that was asked may decline, and the asker may withdraw.
+pub type Closing = decline | withdraw
+
+fn Tally.close(edit self, closing: Closing) {
+  match closing {
+    :decline => @declined += @owed
+    :withdraw => @withdrawn += @owed
+  }
+
+  @owed = 0
+}
+
 // `line` is its position in the asker's orders, from 1.
 pub data Request { id: Text, month: Month, line: Int, tally: Tally }
 
@@ -81,6 +93,15 @@ pub fn settle(edit requests: Requests, trucks: [Cargo], fate: Fate) {
   for cargo in trucks {
     for it in cargo.fills {
       requests[cargo.route][it.request].tally.settle(it.quantity, fate)
+    }
+  }
+}
+
+// Closes all that's still owed on the requests with these ids.
+pub fn close(edit requests: Requests, ids: Set<Text>, closing: Closing) {
+  for route in requests.keys() {
+    for edit request in requests[route] {
+      if ids.has(request.id) { request.tally.close(closing) }
     }
   }
 }
