@@ -3,7 +3,7 @@ import format
 import json { Json }
 import ./kits { Stock }
 import ./ledger { Route }
-import ./requests { Closing, Request, Requests, Tally }
+import ./requests { asked_on, Closing, Request, Requests, Tally }
 import ./world { bad_input }
 
 const page_size = 100
@@ -78,7 +78,7 @@ fn Entry.listed(self) -> Listed {
   Listed {
     id: @request.id,
     from: @route.to,
-    to: @route.from else panic("nobody asks the supplier"),
+    to: asked_on(@route),
     item: @item,
     month: @request.month,
     tally: format.Flat(@request.tally),

@@ -1,4 +1,5 @@
 // The debrief: how well needs were met, and what lay behind each shortage.
+import format
 import json { Json }
 import server/http { Request, SignedIn }
 import server/verbs { Verbs }
@@ -7,6 +8,7 @@ import ./blame { Cause, Gap }
 import ./demand { Demand }
 import ./ledger { Account }
 import ./report { Outcome, Report }
+import ./requests { Asked }
 import ./shelf { Month }
 import ./shortages { Shortage }
 import ./state { database }
@@ -27,7 +29,18 @@ data Missing is Json {
   never_bought: Int = 0,
 }
 
-data ShortMonth is Json { month: Int, emergency: Bool, shortages: List<Shortage> }
+// `asked` is left out of a month that was resolved before requests stayed open.
+data GapView is Json { gap: format.Flat<Gap>, asked: Asked? }
+
+data ShortageView is Json {
+  depot: Text,
+  supply: Text,
+  needed: Int,
+  short: Int,
+  gaps: List<GapView>,
+}
+
+data ShortMonth is Json { month: Int, emergency: Bool, shortages: List<ShortageView> }
 
 // `service` is by supply, and `missing`, `demand` and `accounts` are by item. Those four cover the
 // whole exercise on every page. `next` is the month that the next page starts from.
@@ -133,6 +146,14 @@ fn Debrief.add_to_page(edit self, month: Int, report: Report) {
   if @months.sum(listed => listed.shortages.size) >= page_size {
     @next = month
   } else {
-    @months.push(ShortMonth { month, emergency: report.emergency, shortages: report.shortages })
+    shortages = report.shortages.map(shortage => view(shortage, report))
+    @months.push(ShortMonth { month, emergency: report.emergency, shortages })
   }
+}
+
+fn view(shortage: Shortage, report: Report) -> ShortageView {
+  Shortage { depot, supply, needed, short, gaps } = shortage
+  views =
+    gaps.map(gap => GapView { gap: format.Flat(gap), asked: report.asked.get((depot, gap.item)) })
+  ShortageView { depot, supply, needed, short, gaps: views }
 }

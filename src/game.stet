@@ -204,6 +204,8 @@ pub fn Game.resolve(edit self, orders: Map<Text, Orders>) -> Report {
       == lasting_at(stocked, depot, item, @month)
   }
 
+  // This comes last, so that it counts what spoiled in this month.
+  report.asked = phases.tally_asked(@stock, report.shortages, @month)
   @month += 1
   report
 }

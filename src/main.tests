@@ -695,8 +695,7 @@ test "the oldest request is filled first, and a surplus fills nothing" with scen
 test "units that expire on the truck are spoiled, and aren't owed again" with scenarios {
   with_server(() => {
     var drill = Drill()
-    expect drill.ann.put("{drill.exercise}/script/3", `{"closed_roads":["hub-town"]}`).status()
-      == 204
+    drill.script(3, Events { closed_roads: ["hub-town"] })
     drill.ask_hub("town", [15, 25])
     drill.play_through(1)
     drill.ship("town", 50)
@@ -747,6 +746,63 @@ test "what's still owed once the trucks are loaded is withdrawn, or else decline
 
     drill.play_through(3)
     expect ids_in(drill.get("hub", "/requests?open=true")).is_empty()
+  })
+}
+
+fn Drill.script(self, month: Int, events: Events) {
+  expect @ann.put("{@exercise}/script/{month}", json.encode(events)).status() == 204
+}
+
+// The first gap of each month that has one.
+fn Drill.gaps(self) -> List<Text> {
+  debrief = @ann.get("{@exercise}/debrief")
+  List.filled_by(debrief.int_at("months.size"), at => {
+    debrief.json_at("months.{at}.shortages.0.gaps.0")
+  })
+}
+
+const town_needs_60 = Need { depot: "town", supply: "water", quantity: 60 }
+
+test "each gap says what had been asked for, as it stood when that month ended" with scenarios {
+  with_server(() => {
+    var drill = Drill()
+    for month in 1..=3 { drill.script(month, Events { needs: [town_needs_60] }) }
+    drill.order_closings()
+    drill.play_through(3)
+
+    gaps = drill.gaps()
+    expect gaps[0].ends_with(`"asked":{}}`)
+    expect gaps[1]
+      == `{"item":"water","missing":60,"causes":[{"cause":"late","quantity":30,"place":`
+        + `{"type":"truck","from":"hub","to":"town","road_closed":false}},`
+        + `{"cause":"elsewhere","quantity":30,"place":{"type":"shelf","depot":"hub"}}],`
+        + `"never_bought":0,"asked":{"hub":{"quantity":50,"owed":0,"on_the_way":30,"received":0,`
+        + `"spoiled":0,"declined":20,"withdrawn":0}}}`
+    expect gaps[2].contains(`"missing":30,`)
+      and gaps[2].ends_with(
+        `"asked":{"hub":{"quantity":50,"owed":0,"on_the_way":0,"received":30,`
+          + `"spoiled":0,"declined":20,"withdrawn":0}}}`
+      )
+
+    drill.play_through(6)
+    expect drill.gaps() == gaps
+  })
+}
+
+test "a gap adds up earlier requests, with what spoiled in its own month" with scenarios {
+  with_server(() => {
+    var drill = Drill()
+    drill.script(3, Events { needs: [town_needs_60], closed_roads: ["hub-town"] })
+    for month in 1..=3 {
+      drill.ask_hub("town", [15, 25])
+      if month == 2 { drill.ship("town", 30) }
+      drill.play_through(month)
+    }
+
+    expect counts_at(
+      drill.ann.get("{drill.exercise}/debrief"),
+      "months.0.shortages.0.gaps.0.asked.hub",
+    ) == "50 owed, 10 on_the_way, 20 spoiled"
   })
 }
 

@@ -4,7 +4,7 @@ import ./kits { ItemLot, has_same_purchases, lasting_at, Stock }
 import ./ledger { Cargo, cleared, Route, unloaded, Waste }
 import ./orders { Appeal, Orders }
 import ./report { Delivery, DepotReport, IncomingRequest, Outcome, Report }
-import ./requests { Closing, Request }
+import ./requests { Asked, Closing, Request }
 import ./scenario { Need }
 import ./shelf { Lot, Month, Shelf }
 import ./shortages { are_about, is_all_discarded, lacking, Shortage, Unblamed, Unmet }
@@ -280,4 +280,18 @@ fn report_waste(item: Str, wasted: [Waste], edit report: Report) {
       report.depots[waste.depot].discarded.push(ItemLot(item, waste.lot))
     }
   }
+}
+
+// Returns how the earlier requests stand for each item that a depot lacked.
+pub fn tally_asked(stock: Stock, shortages: [Shortage], month: Month) -> Map<(Text, Text), Asked> {
+  var tallies = Map<(Text, Text), Asked>()
+  for shortage in shortages {
+    for gap in shortage.gaps {
+      _ = tallies.get_or_insert_by((shortage.depot, gap.item), () => {
+        requests.asked_before(stock[gap.item].requests, shortage.depot, month)
+      })
+    }
+  }
+
+  tallies
 }

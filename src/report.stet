@@ -2,6 +2,7 @@
 import json { Json }
 import ./kits { ItemLot, lasting_among, units_of }
 import ./orders { Orders, Shipment }
+import ./requests { Asked }
 import ./shelf { Month }
 import ./shortages { Shortage }
 import ./world { World }
@@ -26,7 +27,14 @@ pub data DepotReport is Json {
   requests: List<IncomingRequest> = [],
 }
 
-pub data Report { emergency: Bool, depots: Map<Text, DepotReport>, shortages: List<Shortage> = [] }
+// `asked` is by the depot and the item of a gap, so shortages that lack the same item share an
+// entry. A month that was resolved before requests stayed open has no entries.
+pub data Report {
+  emergency: Bool,
+  depots: Map<Text, DepotReport>,
+  shortages: List<Shortage> = [],
+  asked: Map<(Text, Text), Asked> = Map(),
+}
 
 // The rest of this file is the terms that `Game.resolve` uses in its claims about a report.
 

@@ -25,6 +25,18 @@ pub fn Tally.new(quantity: Size) -> Tally { Tally { quantity, owed: quantity } }
 
 pub fn Tally.awaited(self) -> Int { @owed + @on_the_way }
 
+fn Tally.plus(self, other: Tally) -> Tally {
+  Tally {
+    quantity: @quantity + other.quantity,
+    owed: @owed + other.owed,
+    on_the_way: @on_the_way + other.on_the_way,
+    received: @received + other.received,
+    spoiled: @spoiled + other.spoiled,
+    declined: @declined + other.declined,
+    withdrawn: @withdrawn + other.withdrawn,
+  }
+}
+
 // Moves as many as `available` from `owed` to `on_the_way`, and returns how many.
 fn Tally.load(edit self, available: Size) -> Size {
   loaded = min(available, @owed)
@@ -72,6 +84,8 @@ pub fn Request.new(asker: Str, month: Month, line: Int, quantity: Size) -> Reque
 // first, and is only ever added to.
 pub type Requests = Map<Route, List<Request>>
 
+pub fn asked_on(route: Route) -> Text { route.from else panic("nobody asks the supplier") }
+
 // Units of a cargo that fill a request, which is given by its position in their route's list.
 pub data Fill { request: Size, quantity: Size }
 
@@ -104,4 +118,22 @@ pub fn close(edit requests: Requests, ids: Set<Text>, closing: Closing) {
       if ids.has(request.id) { request.tally.close(closing) }
     }
   }
+}
+
+// One depot's requests for an item, added up for each neighbor that it asked.
+pub type Asked = Map<Text, Tally>
+
+pub fn asked_before(requests: Requests, asker: Str, month: Month) -> Asked {
+  var asked: Asked = Map()
+  for route, made in requests {
+    if route.to != asker { continue }
+    var total = Tally {}
+    for request in made {
+      if request.month < month { total = total.plus(request.tally) }
+    }
+
+    if total.quantity > 0 { asked[asked_on(route)] = total }
+  }
+
+  asked
 }
