@@ -78,7 +78,7 @@ pub fn any_scenario(edit rng: Rng, world: World) -> Scenario {
 }
 
 // These may well be refused, and now and then they name a kit in place of an item.
-pub fn any_orders(edit rng: Rng, world: World) -> Orders {
+pub fn any_orders(edit rng: Rng, world: World, month: Int) -> Orders {
   depots = world.depots.keys()
   Orders {
     buy: List.filled_by(rng.below(3), _ => Purchase {
@@ -90,12 +90,23 @@ pub fn any_orders(edit rng: Rng, world: World) -> Orders {
       item: mostly_item(edit rng, world),
       quantity: few(edit rng),
     }),
-    request: List.filled_by(rng.below(2), _ => Appeal {
+    request: List.filled_by(rng.below(5), _ => Appeal {
       to: one_of(edit rng, depots),
       item: mostly_item(edit rng, world),
       quantity: few(edit rng),
     }),
+    decline: any_ids(edit rng, world, month),
+    withdraw: any_ids(edit rng, world, month),
   }
+}
+
+// Many of these were never opened, and now and then one is repeated.
+fn any_ids(edit rng: Rng, world: World, month: Int) -> List<Text> {
+  ids = List.filled_by(rng.below(4), _ => {
+    "{one_of(edit rng, world.depots.keys())}-{max(month - rng.below(4), 1)}-{1 + rng.below(3)}"
+  })
+
+  if rng.chance(0.1) { ids + ids } else { ids }
 }
 
 fn mostly_item(edit rng: Rng, world: World) -> Name {

@@ -971,11 +971,15 @@ fn offer(keeper: TestClient, path: Str, wished: Orders) -> List<Reply> {
   lines = wished.buy.map(it => Orders { buy: [it] })
     + wished.send.map(it => Orders { send: [it] })
     + wished.request.map(it => Orders { request: [it] })
+    + wished.decline.map(it => Orders { decline: [it] })
+    + wished.withdraw.map(it => Orders { withdraw: [it] })
   for line in lines {
     tried = Orders {
       buy: given.buy + line.buy,
       send: given.send + line.send,
       request: given.request + line.request,
+      decline: given.decline + line.decline,
+      withdraw: given.withdraw + line.withdraw,
     }
 
     reply = keeper.put(path, json.encode(tried))
@@ -989,10 +993,11 @@ fn offer(keeper: TestClient, path: Str, wished: Orders) -> List<Reply> {
 // Cy gives delta's orders, tries to give hill's, and reads all that there is to read.
 fn Twin.probe(edit self, month: Int) {
   Team { exercise, cy, .. } = copy @team
-  var replies = offer(cy, "{exercise}/depots/hill/orders/{month}", any_orders(edit @known, @world))
+  var replies =
+    offer(cy, "{exercise}/depots/hill/orders/{month}", any_orders(edit @known, @world, month))
   replies.push(cy.put("{exercise}/depots/delta/orders/{month + 1}", `{}`))
   for _ in 0..3 {
-    wished = any_orders(edit @known, @world)
+    wished = any_orders(edit @known, @world, month)
     replies.append(offer(cy, "{exercise}/depots/delta/orders/{month}", wished))
   }
 
@@ -1022,7 +1027,10 @@ fn Twin.play(edit self, month: Int) {
   hidden = any_events(edit @secret, @world)
   @set_events(month, Events { ..hidden, emergency: shown.emergency })
   others = @world.depots.keys().filter(depot => depot != "delta")
-  for depot in others { @give_orders(depot, month, any_orders(edit @secret, @world)) }
+  for depot in others {
+    @give_orders(depot, month, any_orders(edit @secret, @world, month))
+  }
+
   @probe(month)
   if month > twin_months { return }
 
@@ -1053,10 +1061,11 @@ fn Twin.owes_delta(self, depot: Str, item: Str) -> Bool {
 // A hidden depot may send trucks toward delta, as long as they fill none of its requests, and don't
 // arrive while Cy is watching.
 fn Twin.unseen_orders(edit self, depot: Str, month: Int) -> Orders {
-  if is_known(depot) { return any_orders(edit @known, @world) }
+  if is_known(depot) { return any_orders(edit @known, @world, month) }
 
-  var orders = any_orders(edit @secret, @world)
+  var orders = any_orders(edit @secret, @world, month)
   orders.request.retain(appeal => appeal.to != "delta")
+  orders.decline.retain(id => not id.starts_with("delta-"))
   orders.send.retain(shipment => shipment.to != "delta" or not @owes_delta(depot, shipment.item))
   orders.send.retain(shipment => {
     not is_known(shipment.to)

@@ -1,18 +1,20 @@
 // Plays drawn exercises in the game and in a slow model, which follows every unit by itself.
 // The model is written from the rules in README.md and NOTES.md, and calls none of the game's code.
 import error
+import json
 import random { Rng }
 import ./blame { Cause, Discarded, Finding, OnShelf, OnTruck, Place }
 import ./demand { Demand }
 import ./drawn { any_orders, any_scenario, any_world }
 import ./game { Game }
-import ./orders { Orders, Purchase, Shipment }
+import ./orders { Appeal, Orders, Purchase, Shipment }
 import ./report { DepotReport, Report }
 import ./samples { valley }
 import ./scenario { Events, Need, Scenario }
 import ./world { World }
 
-data Trip { from: Text?, to: Text, months_left: Int }
+// `fills` is the id of the request that the unit is for.
+data Trip { from: Text?, to: Text, months_left: Int, fills: Text? = none }
 
 // A unit expires at `depot`, or on a truck that's going there.
 data Dump { depot: Text, on_truck: Bool }
@@ -29,6 +31,21 @@ data Unit {
   is_blamed: Bool = false,
 }
 
+type Standing = owed | on_the_way | received | spoiled | declined | withdrawn
+
+// A request, with the standing of each unit that it asked for.
+data Ask {
+  id: Text,
+  from: Text,
+  to: Text,
+  item: Text,
+  month: Int,
+  line: Int,
+  units: List<Standing>,
+}
+
+fn oldest_first(asks: [Ask]) -> List<Ask> { asks.sorted_by(it => (it.month, it.from, it.line)) }
+
 // A month's report, with a line for each unit. Nothing says in which order lots are listed.
 type News = List<Text>
 
@@ -42,6 +59,7 @@ type Model {
   news: Map<Text, News> = Map(),
   blamed_waste: Map<Text, Int> = Map(),
   needed: Map<Text, Int> = Map(),
+  asks: Map<Text, Ask> = Map(),
 }
 
 fn Model.new(scenario: Scenario) -> Model {
@@ -125,15 +143,71 @@ fn Model.send(edit self, depot: Str, shipment: Shipment, delay: Int) -> Bool {
   if quantity > @shelved(depot, item) { return false }
 
   trip = Trip { from: depot, to, months_left: @world.roads[road].months + delay }
-  for _ in 0..quantity { _ = @move_oldest(depot, item, :on_truck(trip)) }
+  for _ in 0..quantity {
+    fills = oldest_first(@asks.values())
+      .first_where(
+        it => it.to == depot and it.from == to and it.item == item and it.units.has(:owed)
+      )
+      .map(it => copy it.id)
+    @mark_one(fills, :owed, :on_the_way)
+    _ = @move_oldest(depot, item, :on_truck(Trip { ..trip, fills }))
+  }
+
   true
 }
 
+fn Model.mark_one(edit self, id: Text?, was: Standing, now: Standing) {
+  edit units = @asks[id else return].units
+  units[units.find(was) else panic("the request has such a unit")] = now
+}
+
+// Once every truck is loaded, closes requests, and opens this month's.
+fn Model.update_asks(edit self, given: Map<Text, Orders>) {
+  for id, ask in copy @asks {
+    is_withdrawn = given.get(ask.from) is some(orders) and orders.withdraw.has(id)
+    is_declined = given.get(ask.to) is some(orders) and orders.decline.has(id)
+    if not is_withdrawn and not is_declined { continue }
+    for _ in 0..ask.units.count(it => it is :owed) {
+      @mark_one(id, :owed, if is_withdrawn { :withdrawn } else { :declined })
+    }
+  }
+
+  for from, orders in given {
+    for at, appeal in orders.request {
+      Appeal { to, item, quantity } = appeal
+      id = "{from}-{@month}-{at + 1}"
+      units = List.filled(quantity, Standing.owed)
+      @asks[id] = Ask { id, from, to, item, month: @month, line: at + 1, units }
+      @tell(to, "{id}: {from} asks for {quantity} {item}")
+    }
+  }
+}
+
 // Carries out the lines of `wished` that are allowed, and returns them. It expects the game to
-// accept those, and to refuse each of the rest.
-fn Model.give_orders(edit self, depot: Str, wished: Orders, events: Events, game: Game) -> Orders {
+// accept those, and to refuse each of the rest. `owing` has the ids of the requests that had
+// something owed when the month began.
+fn Model.give_orders(
+  edit self,
+  depot: Str,
+  wished: Orders,
+  owing: [Text],
+  events: Events,
+  game: Game,
+) -> Orders {
   delay = if events.emergency { @world.emergency_delay } else { 0 }
   var given = Orders {}
+  for id in wished.decline {
+    tried = Orders { ..given, decline: given.decline + [id] }
+    is_allowed = @asks.get(id)?.to == depot and owing.has(id) and not given.decline.has(id)
+    if is_allowed { given = tried } else { expect_refused(tried, game, depot) }
+  }
+
+  for id in wished.withdraw {
+    tried = Orders { ..given, withdraw: given.withdraw + [id] }
+    is_allowed = @asks.get(id)?.from == depot and owing.has(id) and not given.withdraw.has(id)
+    if is_allowed { given = tried } else { expect_refused(tried, game, depot) }
+  }
+
   for purchase in wished.buy {
     tried = Orders { ..given, buy: given.buy + [purchase] }
     if @buy(depot, purchase, delay) { given = tried } else { expect_refused(tried, game, depot) }
@@ -151,10 +225,6 @@ fn Model.give_orders(edit self, depot: Str, wished: Orders, events: Events, game
   }
 
   given.validate(game, depot)
-  for appeal in given.request {
-    @tell(appeal.to, "{depot} asks for {appeal.quantity} {appeal.item}")
-  }
-
   given
 }
 
@@ -175,6 +245,7 @@ fn Model.drive(edit self, events: Events) {
       @units[at].is_at = :on_truck(Trip { ..trip, months_left: trip.months_left - 1 })
     } else {
       @units[at].is_at = :on_shelf(trip.to)
+      @mark_one(trip.fills, :on_the_way, :received)
       @tell(trip.to, "{unit.item} {unit.good_through} came from {trip.from else "the supplier"}")
     }
   }
@@ -223,7 +294,10 @@ fn Model.discard_expired(edit self) {
         @units[at].is_at = :discarded(Dump { depot, on_truck: false })
         @tell(depot, "{unit.item} {unit.good_through} expired")
       }
-      :on_truck(trip) => @units[at].is_at = :discarded(Dump { depot: trip.to, on_truck: true })
+      :on_truck(trip) => {
+        @units[at].is_at = :discarded(Dump { depot: trip.to, on_truck: true })
+        @mark_one(trip.fills, :on_the_way, :spoiled)
+      }
       :used | :discarded(_) => {}
     }
   }
@@ -231,7 +305,10 @@ fn Model.discard_expired(edit self) {
 
 fn news_in(report: DepotReport) -> News {
   var news = report.closed_roads.map(road => "{road} is closed")
-  for it in report.requests { news.push("{it.from} asks for {it.quantity} {it.item}") }
+  for it in report.requests {
+    news.push("{it.id else "no id"}: {it.from} asks for {it.quantity} {it.item}")
+  }
+
   for it in report.delivered {
     news.grow_by(it.quantity, "{it.item} {it.good_through} came from {it.from else "the supplier"}")
   }
@@ -430,6 +507,52 @@ fn Model.expect_stock(self, item: Str, game: Game) {
   expect cargoes.sorted() == loads.sorted()
 }
 
+// A tally's fields, as they're sent.
+fn counts(units: [Standing]) -> Text {
+  fields = Standing.all.map(it => "\"{it.name}\":{units.count(unit => unit == it)}")
+  "\"quantity\":{units.size},{fields.join(",")}"
+}
+
+fn Ask.listed(self) -> Text {
+  "\{\"id\":\"{@id}\",\"from\":\"{@from}\",\"to\":\"{@to}\",\"item\":\"{@item}\","
+    + "\"month\":{@month},{counts(@units)}}"
+}
+
+fn is_awaited(unit: Standing) -> Bool { unit is :owed | :on_the_way }
+
+fn Model.expect_dealings(self, depot: Str, game: Game) {
+  dealings = game.dealings(depot)
+  asks = oldest_first(@asks.values()).filter(it => it.from == depot or it.to == depot)
+  for only_open in [false, true] {
+    var listed = List<Text>(), from: Text? = none
+    loop {
+      page = dealings.page(from, only_open)
+      listed.append(page.requests.map(it => json.encode(it)))
+      from = page.next else break
+    }
+
+    expect listed
+      == asks.filter(it => not only_open or it.units.any(is_awaited)).map(it => it.listed())
+  }
+
+  for item, _ in @world.items {
+    incoming = asks.filter(it => it.item == item and it.to == depot).flat_map(it => it.units)
+    own = asks.filter(it => it.item == item and it.from == depot).flat_map(it => it.units)
+    expect dealings.owes()[item] == incoming.count(unit => unit is :owed)
+    expect dealings.awaits()[item] == own.count(is_awaited)
+  }
+}
+
+fn Model.expect_asked(self, depot: Text, item: Text, report: Report) {
+  earlier = @asks.values().filter(it => it.from == depot and it.item == item and it.month < @month)
+  expected = Map.of(earlier, ask => {
+    (ask.to, "\{{counts(earlier.filter(it => it.to == ask.to).flat_map(it => it.units))}}")
+  })
+
+  found = report.asked[(depot, item)]
+  expect Map.of(found.keys(), neighbor => (neighbor, json.encode(found[neighbor]))) == expected
+}
+
 fn Model.demand(self) -> Map<Text, Demand> {
   Map.of(@world.items.keys(), item => {
     needed = @needed.get(item) else 0
@@ -448,12 +571,15 @@ fn expect_agreement(edit rng: Rng, world: World) {
   var game = Game(scenario), model = Model(scenario)
   for events in scenario.script {
     var given = Map<Text, Orders>()
+    owing = model.asks.filter((_, ask) => ask.units.has(:owed)).keys()
     for depot, _ in world.depots {
       if rng.chance(0.2) { continue }
-      given[depot] = model.give_orders(depot, any_orders(edit rng, world), events, game)
+      wished = any_orders(edit rng, world, model.month)
+      given[depot] = model.give_orders(depot, wished, owing, events, game)
     }
 
     report = game.resolve(given)
+    model.update_asks(given)
     model.drive(events)
     unmet = model.meet_all(events.needs)
     expect report.shortages.map(it => "{it.depot} {it.supply} {it.short} of {it.needed}")
@@ -466,6 +592,11 @@ fn expect_agreement(edit rng: Rng, world: World) {
     for depot, _ in world.depots {
       expect report.depots[depot].orders == (given.get(depot) else Orders {})
       expect news_in(report.depots[depot]).sorted() == (model.news.get(depot) else []).sorted()
+      model.expect_dealings(depot, game)
+    }
+
+    for shortage in report.shortages {
+      for gap in shortage.gaps { model.expect_asked(shortage.depot, gap.item, report) }
     }
 
     model.news.clear()
