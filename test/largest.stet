@@ -15,6 +15,8 @@ data Summary is Json { id: Text }
 data Account is Json { bought: Int, on_shelves: Int, on_trucks: Int, used: Int, discarded: Int }
 data Demand is Json { needed: Int }
 data Debrief is Json { demand: Map<Text, Demand>, accounts: Map<Text, Account>, next: Int? }
+data Request is Json { withdrawn: Int }
+data Requests is Json { requests: List<Request>, next: Text? }
 
 const count = 30  // of items, of kits and of depots
 const months = 36
@@ -81,7 +83,16 @@ fn largest_orders(from: Int, month: Int) -> Orders {
       item: item(i),
       quantity: 1_000_000_000,
     }),
+
+    // Requests stay open for as long as they can, and each closing is for one of the oldest.
+    decline: if month == months { asked_of(from) } else { [] },
+    withdraw: if month == months { range(lines).map(i => "{depot(from)}-1-{i + 1}") } else { [] },
   }
+}
+
+// The ids of the requests that a depot was sent in month 1.
+fn asked_of(number: Int) -> List<Text> {
+  range(lines).map(i => "{neighbor(number, i + 2)}-1-{i + 1}")
 }
 
 // Starts the server, and waits until it says that it's ready.
@@ -131,6 +142,17 @@ fn main() {
   _ = api.get("/exercises/{id}/script")
   _ = api.get("/exercises/{id}/depots/{depot(0)}")
   _ = api.get("/exercises/{id}/depots/{depot(0)}/reports/{months}")
+
+  var listed = List<Request>(), cursor: Text? = ""
+  while cursor is some(from) {
+    page = api.get_json<Requests>("/exercises/{id}/depots/{depot(0)}/requests?from={from}")
+    listed.extend(page.requests)
+    cursor = page.next
+  }
+
+  if listed.size != 2 * months * lines { panic("{listed.size} requests were listed") }
+  withdrawn = listed.count(request => request.withdrawn > 0)
+  if withdrawn != 2 * lines { panic("{withdrawn} requests were withdrawn") }
 
   var next: Int? = 1
   while next is some(from) {
