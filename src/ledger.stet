@@ -1,7 +1,7 @@
 // Where every unit of one item is, and who has asked for any. Units move only through this module.
 import json { Json }
 import server/store
-import ./requests { Closing, Fill, Request, Requests }
+import ./requests { Closing, Count, counted, Fill, filling, gain, made_on, Request, Requests }
 import ./shelf { Lot, Month, Shelf, units, usable_units }
 
 // The way that a truck goes. One from the supplier has no `from`.
@@ -35,11 +35,45 @@ pub type Ledger {
   claim every method except [add_opening_stock, buy] {
     every date: Int { @lasting(date) <= (old self).lasting(date) }
   }
+  // What's on the way is on trucks between the two depots, and no unit fills two requests.
+  claim every method {
+    every route: Route, at: Int { @off_trucks(route, at) == (old self).off_trucks(route, at) }
+  }
+  claim every method {
+    if hold_their_fills(old @trucks) { hold_their_fills(@trucks) }
+  }
+  // Only unloading a truck changes what was received, and no request changes its quantity.
+  claim every method except [drive] {
+    every route: Route, at: Int {
+      counted(@requests, route, at, :received) == counted(old @requests, route, at, :received)
+    }
+  }
+  claim every method except [open_request] {
+    every route: Route, at: Int {
+      counted(@requests, route, at, :quantity) == counted(old @requests, route, at, :quantity)
+    }
+  }
 
 pub Ledger is store.Row
 pub Ledger is Equal
 
-pub fn Ledger.new() -> Ledger { Ledger {} }
+pub fn Ledger.new() -> Ledger {
+  claim every route: Route, at: Int { result.off_trucks(route, at) == 0 }
+  claim hold_their_fills(result.trucks)
+
+  Ledger {}
+}
+
+// What a request has on the way, less what trucks carry for it. It starts at 0, and never changes.
+spec fn Ledger.off_trucks(self, route: Route, at: Int) -> Int {
+  counted(@requests, route, at, :on_the_way) - filling(@trucks, route, at)
+}
+
+spec fn hold_their_fills(trucks: [Cargo]) -> Bool {
+  every cargo in trucks {
+    cargo.fills.sum(it => Int(it.quantity)) <= cargo.lot.quantity
+  }
+}
 
 spec fn shelved(shelves: Map<Text, Shelf>) -> Int {
   shelves.values().sum(shelf => units(shelf.lots))
@@ -149,10 +183,20 @@ pub fn Ledger.buy(edit self, depot: Str, lot: Lot, arrives: Month) {
 
 // `route` leads from the depot that's asked to the one that asks.
 pub fn Ledger.open_request(edit self, route: Route, request: Request) {
+  require request.tally.owed == request.tally.quantity
+
+  claim identical(self, Ledger { ..old self, requests: @requests })
+  claim every other: Route {
+    made_on(@requests, other)
+      == made_on(old @requests, other) + if other == route { [request] } else { [] }
+  }
+
   @requests.get_or_insert(route, []).push(request)
 }
 
 pub fn Ledger.close_requests(edit self, ids: Set<Text>, closing: Closing) {
+  claim identical(self, Ledger { ..old self, requests: @requests })
+
   requests.close(edit @requests, ids, closing)
 }
 
@@ -180,6 +224,15 @@ pub fn Ledger.send(edit self, from: Str, to: Str, quantity: Int, month: Month, a
 }
 
 fn load(lots: [Lot], route: Route, arrives: Month, edit asked: Requests) -> List<Cargo> {
+  claim never panics
+  claim loaded(result) == units(lots) and hold_their_fills(result)
+  claim every date: Int { lasting_on_trucks(result, date) == usable_units(lots, date) }
+  claim every other: Route, at: Int, count: Count {
+    counted(asked, other, at, count)
+      == counted(old asked, other, at, count)
+        + gain(count, filling(result, other, at), :owed, :on_the_way)
+  }
+
   var trucks = List<Cargo>()
   for lot in lots {
     trucks.push(Cargo {
@@ -232,8 +285,20 @@ pub fn Ledger.drive(edit self, month: Month, closed: Set<Route>) -> List<Cargo> 
     @lasting_at(place, date) == (old self).lasting_at(place, date) + unloaded(result, place, date)
   }
 
+  // Each request receives just what was unloaded for it.
+  claim every route: Route, at: Int {
+    counted(@requests, route, at, :received)
+      == counted(old @requests, route, at, :received) + filling(result, route, at)
+  }
+
   var arrived = List<Cargo>(), driving = List<Cargo>()
   for at, cargo in @trucks {
+    invariant if hold_their_fills(@trucks) { hold_their_fills(driving) }
+    invariant every route: Route, request: Int {
+      filling(arrived, route, request) + filling(driving, route, request)
+        == filling(@trucks[..at], route, request)
+    }
+
     invariant shelved(@shelves) + loaded(driving) == shelved(old @shelves) + loaded(@trucks[..at])
     invariant every date: Int {
       lasting_on_shelves(@shelves, date) + lasting_on_trucks(driving, date)
@@ -294,9 +359,23 @@ fn clear_trucks(edit trucks: List<Cargo>, edit asked: Requests, month: Month) ->
   }
 
   claim every place: Text, date: Int { cleared(result, place, date) == 0 }
+  claim if hold_their_fills(old trucks) { hold_their_fills(trucks) }
+  claim every route: Route, at: Int, count: Count {
+    counted(asked, route, at, count)
+      == counted(old asked, route, at, count) + gain(
+        count,
+        filling(old trucks, route, at) - filling(trucks, route, at),
+        :on_the_way,
+        :spoiled,
+      )
+  }
 
   expired = trucks.filter(cargo => cargo.lot.good_through <= month)
   trucks.retain(cargo => cargo.lot.good_through > month)
+  prove every route: Route, at: Int {
+    filling(expired, route, at) + filling(trucks, route, at) == filling(old trucks, route, at)
+  }
+
   requests.settle(edit asked, expired, :spoiled)
   expired.map(cargo => Waste { depot: cargo.route.to, lot: cargo.lot, on_truck: true })
 }

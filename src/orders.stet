@@ -1,6 +1,6 @@
 // What a keeper decides for one month.
 import json { Json }
-import ./dealings { Dealings }
+import ./dealings { Dealings, may_close }
 import ./dispatch { Budgets }
 import ./game { Game, Holdings }
 import ./kits { lasting_at, Stock }
@@ -63,6 +63,18 @@ pub spec fn Orders.fit(self, world: World, depot: Str) -> Bool {
 // Whether `depot` may give these orders in the game's current month.
 pub spec fn Orders.are_allowed(self, game: Game, depot: Str) -> Bool {
   @can_be_met(game.world, game.stock, game.budgets, game.month, depot)
+    and may_close_all(game.stock, depot, @decline, :decline)
+    and may_close_all(game.stock, depot, @withdraw, :withdraw)
+}
+
+spec fn may_close_all(stock: Stock, depot: Str, ids: [Text], closing: Closing) -> Bool {
+  has_no_repeats(ids) and every id in ids { may_close(stock, depot, id, closing) }
+}
+
+spec fn has_no_repeats(ids: [Text]) -> Bool {
+  every later in 0..ids.size {
+    every earlier in 0..later { ids[earlier] != ids[later] }
+  }
 }
 
 pub spec fn Orders.can_be_met(
@@ -166,6 +178,8 @@ fn check_line(world: World, depot: Str, to: Str, item: Str, path: Str) {
 
 // This too is given only what the keeper is shown, so another pair's request is like none at all.
 fn check_closings(ids: [Text], closing: Closing, dealings: Dealings) {
+  claim succeeds == (has_no_repeats(ids) and every id in ids { dealings.allows(id, closing) })
+
   if ids.is_empty() { return }
   closable = dealings.closable(closing)
   for at, id in ids {

@@ -31,6 +31,11 @@ pub fn blank_report(world: World, emergency: Bool, orders: Map<Text, Orders>) ->
 
 // A request that both ends close is withdrawn, since nothing is then left to decline.
 pub fn close_requests(edit stock: Stock, orders: Map<Text, Orders>) {
+  claim has_same_purchases(stock, old stock)
+  claim every depot: Text, item: Text, date: Int {
+    lasting_at(stock, depot, item, date) == lasting_at(old stock, depot, item, date)
+  }
+
   for closing in [Closing.withdraw, Closing.decline] {
     var ids = Set<Text>()
     for _, given in orders { ids.extend(given.ids_to(closing)) }
@@ -47,6 +52,10 @@ pub fn open_requests(
   edit report: Report,
 ) {
   claim report.adds_only(:notices, to: old report)
+  claim has_same_purchases(stock, old stock)
+  claim every depot: Text, item: Text, date: Int {
+    lasting_at(stock, depot, item, date) == lasting_at(old stock, depot, item, date)
+  }
 
   for depot, _ in world.depots {
     for at, appeal in (orders.get(depot) else continue).request {

@@ -25,6 +25,21 @@ pub fn Tally.new(quantity: Size) -> Tally { Tally { quantity, owed: quantity } }
 
 pub fn Tally.awaited(self) -> Int { @owed + @on_the_way }
 
+// The claims name a tally's fields by these.
+pub type Count = quantity | owed | on_the_way | received | spoiled | declined | withdrawn
+
+spec fn Tally.at(self, count: Count) -> Int {
+  match count {
+    :quantity => @quantity
+    :owed => @owed
+    :on_the_way => @on_the_way
+    :received => @received
+    :spoiled => @spoiled
+    :declined => @declined
+    :withdrawn => @withdrawn
+  }
+}
+
 fn Tally.plus(self, other: Tally) -> Tally {
   Tally {
     quantity: @quantity + other.quantity,
@@ -38,7 +53,9 @@ fn Tally.plus(self, other: Tally) -> Tally {
 }
 
 // Moves as many as `available` from `owed` to `on_the_way`, and returns how many.
-fn Tally.load(edit self, available: Size) -> Size {
+fn Tally.load(edit self, available: Int) -> Size {
+  require available >= 0
+
   loaded = min(available, @owed)
   @owed -= loaded
   @on_the_way += loaded
@@ -46,7 +63,10 @@ fn Tally.load(edit self, available: Size) -> Size {
 }
 
 // How a truck's trip ends.
-pub type Fate = received | spoiled
+pub table Fate | count: Count {
+  received     | :received
+  spoiled      | :spoiled
+}
 
 fn Tally.settle(edit self, quantity: Size, fate: Fate) {
   require quantity <= @on_the_way
@@ -59,7 +79,10 @@ fn Tally.settle(edit self, quantity: Size, fate: Fate) {
 }
 
 // The depot that was asked may decline, and the asker may withdraw.
-pub type Closing = decline | withdraw
+pub table Closing | count: Count {
+  decline         | :declined
+  withdraw        | :withdrawn
+}
 
 fn Tally.close(edit self, closing: Closing) {
   match closing {
@@ -86,14 +109,83 @@ pub type Requests = Map<Route, List<Request>>
 
 pub fn asked_on(route: Route) -> Text { route.from else panic("nobody asks the supplier") }
 
+pub spec fn made_on(requests: Requests, route: Route) -> [Request] {
+  if requests.get(route) is some(made) { made } else { [] }
+}
+
+spec fn counted_in(made: [Request], at: Int, count: Count) -> Int {
+  if 0 <= at < made.size { made[at].tally.at(count) } else { 0 }
+}
+
+// One count of the request in position `at` of a route's list, or 0 if there's none.
+pub spec fn counted(requests: Requests, route: Route, at: Int, count: Count) -> Int {
+  counted_in(made_on(requests, route), at, count)
+}
+
+// What `count` gains when some units move between two counts.
+pub spec fn gain(count: Count, units: Int, from: Count, to: Count) -> Int {
+  if count == to { units } else if count == from { -units } else { 0 }
+}
+
 // Units of a cargo that fill a request, which is given by its position in their route's list.
 pub data Fill { request: Size, quantity: Size }
 
+pub spec fn filled(fills: [Fill], at: Int) -> Int {
+  fills.sum(it => if it.request == at { Int(it.quantity) } else { 0 })
+}
+
+// The units on these trucks that go by `route`, and fill the request in position `at` of its list.
+pub spec fn filling(trucks: [Cargo], route: Route, at: Int) -> Int {
+  trucks.sum(cargo => if cargo.route == route { filled(cargo.fills, at) } else { 0 })
+}
+
 // Puts units that are being loaded toward what's owed on their route, the oldest request first.
-pub fn fill(edit requests: Requests, route: Route, quantity: Size) -> List<Fill> {
+pub fn fill(edit requests: Requests, route: Route, quantity: Int) -> List<Fill> {
+  require quantity >= 0
+
+  claim never panics
+  claim result.sum(it => Int(it.quantity)) <= quantity
+  claim every other: Route, at: Int, count: Count {
+    counted(requests, other, at, count)
+      == counted(old requests, other, at, count)
+        + if other == route { gain(count, filled(result, at), :owed, :on_the_way) } else { 0 }
+  }
+
   edit made = requests.get(route) else return []
+  fill_in_order(edit made, quantity)
+}
+
+fn fill_in_order(edit made: List<Request>, quantity: Int) -> List<Fill> {
+  require quantity >= 0
+
+  claim never panics
+  claim result.sum(it => Int(it.quantity)) <= quantity
+  claim every at: Int, count: Count {
+    counted_in(made, at, count)
+      == counted_in(old made, at, count) + gain(count, filled(result, at), :owed, :on_the_way)
+  }
+
+  // A request is left with something owed only if every unit went to it or to an older one.
+  claim every at in 0..made.size {
+    made[at].tally.owed == 0
+      or (result.sum(it => Int(it.quantity)) == quantity
+        and every it in result { it.request <= at })
+  }
+
   var fills = List<Fill>(), left = quantity
   for at in 0..made.size {
+    invariant fills.sum(it => Int(it.quantity)) + left == quantity
+    invariant every it in fills { it.request < at }
+    invariant every older in 0..at {
+      made[older].tally.owed == 0 or (left == 0 and every it in fills { it.request <= older })
+    }
+
+    invariant every position: Int, count: Count {
+      counted_in(made, position, count)
+        == counted_in(old made, position, count)
+          + gain(count, filled(fills, position), :owed, :on_the_way)
+    }
+
     loaded = made[at].tally.load(left)
     if loaded > 0 { fills.push(Fill { request: at, quantity: loaded }) }
     left -= loaded
@@ -104,19 +196,92 @@ pub fn fill(edit requests: Requests, route: Route, quantity: Size) -> List<Fill>
 
 // Records what became of the units that were filling requests on these trucks.
 pub fn settle(edit requests: Requests, trucks: [Cargo], fate: Fate) {
-  for cargo in trucks {
-    for it in cargo.fills {
-      requests[cargo.route][it.request].tally.settle(it.quantity, fate)
+  claim every route: Route, at: Int, count: Count {
+    counted(requests, route, at, count)
+      == counted(old requests, route, at, count)
+        + gain(count, filling(trucks, route, at), :on_the_way, fate.count)
+  }
+
+  for done, cargo in trucks {
+    invariant every route: Route, at: Int, count: Count {
+      counted(requests, route, at, count)
+        == counted(old requests, route, at, count)
+          + gain(count, filling(trucks[..done], route, at), :on_the_way, fate.count)
     }
+
+    if not cargo.fills.is_empty() { settle_fills(edit requests[cargo.route], cargo.fills, fate) }
+  }
+}
+
+fn settle_fills(edit made: List<Request>, fills: [Fill], fate: Fate) {
+  claim every at: Int, count: Count {
+    counted_in(made, at, count)
+      == counted_in(old made, at, count) + gain(count, filled(fills, at), :on_the_way, fate.count)
+  }
+
+  for done, it in fills {
+    invariant every at: Int, count: Count {
+      counted_in(made, at, count)
+        == counted_in(old made, at, count)
+          + gain(count, filled(fills[..done], at), :on_the_way, fate.count)
+    }
+
+    made[it.request].tally.settle(it.quantity, fate)
   }
 }
 
 // Closes all that's still owed on the requests with these ids.
 pub fn close(edit requests: Requests, ids: Set<Text>, closing: Closing) {
-  for route in requests.keys() {
-    for edit request in requests[route] {
-      if ids.has(request.id) { request.tally.close(closing) }
+  claim every route: Route, at: Int, count: Count {
+    counted(requests, route, at, count)
+      == counted(old requests, route, at, count)
+        + gain(count, owed_if_named(made_on(old requests, route), at, ids), :owed, closing.count)
+  }
+
+  routes = requests.keys()
+  for done, route in routes {
+    invariant every other: Route {
+      routes[..done].has(other) or made_on(requests, other) == made_on(old requests, other)
     }
+
+    invariant every other: Route, at: Int, count: Count {
+      if routes[..done].has(other) {
+        counted(requests, other, at, count)
+          == counted(old requests, other, at, count) + gain(
+            count,
+            owed_if_named(made_on(old requests, other), at, ids),
+            :owed,
+            closing.count,
+          )
+      }
+    }
+
+    close_among(edit requests[route], ids, closing)
+  }
+}
+
+spec fn owed_if_named(made: [Request], at: Int, ids: Set<Text>) -> Int {
+  if 0 <= at < made.size and ids.has(made[at].id) { made[at].tally.owed } else { 0 }
+}
+
+fn close_among(edit made: List<Request>, ids: Set<Text>, closing: Closing) {
+  claim every at: Int, count: Count {
+    counted_in(made, at, count)
+      == counted_in(old made, at, count)
+        + gain(count, owed_if_named(old made, at, ids), :owed, closing.count)
+  }
+
+  for done in 0..made.size {
+    invariant every at in done..made.size { made[at] == (old made)[at] }
+    invariant every at in 0..done {
+      every count: Count {
+        counted_in(made, at, count)
+          == counted_in(old made, at, count)
+            + gain(count, owed_if_named(old made, at, ids), :owed, closing.count)
+      }
+    }
+
+    if ids.has(made[done].id) { made[done].tally.close(closing) }
   }
 }
 
