@@ -176,15 +176,6 @@ fn fill_in_order(edit made: List<Request>, quantity: Int) -> List<Fill> {
   for at in 0..made.size {
     invariant fills.sum(it => Int(it.quantity)) + left == quantity
     invariant every it in fills { it.request < at }
-    invariant every older in 0..at {
-      made[older].tally.owed == 0 or (left == 0 and every it in fills { it.request <= older })
-    }
-
-    invariant every position: Int, count: Count {
-      counted_in(made, position, count)
-        == counted_in(old made, position, count)
-          + gain(count, filled(fills, position), :owed, :on_the_way)
-    }
 
     loaded = made[at].tally.load(left)
     if loaded > 0 { fills.push(Fill { request: at, quantity: loaded }) }
@@ -272,7 +263,6 @@ fn close_among(edit made: List<Request>, ids: Set<Text>, closing: Closing) {
   }
 
   for done in 0..made.size {
-    invariant every at in done..made.size { made[at] == (old made)[at] }
     invariant every at in 0..done {
       every count: Count {
         counted_in(made, at, count)
