@@ -117,7 +117,7 @@ The proofs trust sign-in, the store and the server library. They're about a mont
 | Kits | For each need in the script, the depot's report lists exactly the catalog's parts for the kits that it says were issued, and none had expired. Assembly uses up those parts and nothing else, and a need falls short only if the depot has run out of one of them. | That earlier needs get the stock first is only tested. |
 | The balance | For each item, the units bought equal those on shelves, on trucks, used and discarded. | That a purchase adds the right amount is only tested. |
 | Reports | Date by date, what a depot had, less the oldest units that its orders sent, plus `delivered`, equals its needs' `lots`, plus `discarded`, plus what it has now. Nothing in `discarded` could have been used next month. | Where a truck goes and when it arrives, a delivery's `from`, closures and incoming requests are only tested. |
-| Requests | A request's six counts always add up to its `quantity`, which never changes. Its `on_the_way` is just what the trucks from the asked depot to the asker carry for it, and no truck carries more for requests than its load. Its `received` grows only when those trucks are unloaded, and by just their share. A lot that's loaded fills the earliest requests in its road's list first, and is surplus only once nothing there is owed. Closing moves all that's owed on the named requests, and nothing else. | Only tested: that each line opens its request, with the right `id` and in order; the order of loading, withdrawing, declining and opening; that the ids closed are those in the orders; the list, `owes` and `awaits`; and the debrief's `asked`. |
+| Requests | A request's six counts always add up to its `quantity`, which never changes. Its `on_the_way` is just what the trucks from the asked depot to the asker carry for it, and no truck carries more for requests than its load. Its `received` grows only when those trucks are unloaded, and by just their share. Units that are put toward a list of requests fill the earliest first, and are left over only once nothing in it is owed. Closing a set of ids moves all that's owed on those requests, and nothing else. | Only tested: that each line opens its request, with the right `id` and in order; that every shipped lot is put toward its road's list; the order of loading, withdrawing, declining and opening; that the ids closed are those in the orders; the list, `owes` and `awaits`; and the debrief's `asked`. |
 | Orders | The check of a month's orders passes just when they follow roads, name items, buy only for a national depot, fit the budget and the shelves, and close only requests that have something owed, once each and from the right end. No route or job can leave saved orders that wouldn't pass it, and loading the trucks for them can't fail. A month is played with just the orders that are saved. Each depot pays exactly for its own purchases, and no budget goes below 0. | That the orders a keeper sends are saved, and stay saved until then, is only tested. |
 | Shortages | There's one for each need that wasn't met in full, and its `short` is the difference. For each depot and item, `missing` adds up to what those would have taken, less what the depot had left. Each gap's causes and `never_bought` add up to its `missing`. | How `missing` is split among one depot's shortages is only tested. |
 | Blame | Each cause is true of the place that it names. In a month, no shelf or truck is blamed for more than it holds, counting a depot's spare and waiting units together. No more is blamed as `waiting` than that depot's unmet needs would have taken, and none for its own shortage. No unit is ever blamed twice as `out_of_date`. The debrief's sums count each outcome and finding that they're given once, under its own supply or cause. | Only tested: that the tracing is given the month's real stock, closures and waste; the order of causes, and which depot is nearest; that `never_bought` is the last resort; and that the debrief covers every month. |
