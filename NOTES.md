@@ -1,7 +1,7 @@
 # Notes
 
 ## Open questions
-- **May a request's `id` give away how many lines came before it?** The ticket numbers a request by its line in the asker's orders, and also says that I learn nothing of other depots' requests (rule 15). But if hub is sent only `town-3-2`, it can tell that town asked someone else for something in month 3, though not whom, for what or how many. The ids are as the ticket gives them. Hiding that would take another form of id, such as one that names both depots and counts only the lines between them.
+- **What should a cut do when the depot's saved orders cost more than the new budget?** The ticket lets a budget be set to any number at once, but rule 8 says that accepted orders are carried out and that no budget goes below 0. Both can't hold for such a cut, so it's refused, with 409 and `committed`, and the message says what the orders cost. The facilitator can cut to that cost, have the orders changed, or cut next month. So a keeper who orders early can hold off a cut for that month. Letting the cut win would mean dropping or trimming accepted orders, and changing rule 8.
 
 ## Rules that must always hold
 1. Expired stock is never issued or shipped.
@@ -18,7 +18,9 @@
 12. On a server with a join code, nobody gets an account without it.
 13. Every unit that I asked for is in exactly one of its request's six counts.
 14. What's `on_the_way` is really on a truck between those depots, and what's `received` was really delivered. No unit fills two requests.
-15. Until the exercise is over, I learn nothing of requests between depots that I don't keep, but for what an `id` shows (see above).
+15. Until the exercise is over, I learn nothing of requests between depots that I don't keep, but that an `id` may show how many lines came before it in the asker's orders.
+16. Only the facilitator can set a budget, and setting one changes no other depot's.
+17. Until the exercise is over, I learn nothing of a change to the budget of a depot that I don't keep.
 
 ## Other rules
 - Kits aren't stocked. Only items are bought and shipped, and a kit is assembled at the depot that needs it, in the month of the need.
@@ -28,7 +30,9 @@
 - Shipments are loaded before the depot's own needs are met, and in the order listed. They take the oldest lots even if those will expire on the way.
 - A shipment onto a closed road isn't refused: the truck waits. The depots at both ends learn of a closure in that month's report.
 - The supplier's trucks take the item's `lead_time`, plus `emergency_delay` in an emergency, and no closure stops them. A bought lot's `shelf_life` counts from the month in which it would arrive with no delay.
-- Left out of a scenario, `price`, `lead_time` and `emergency_delay` are 1, and a budget is 0. A budget is for the whole exercise. Opening stock counts as bought, and costs nothing.
+- Left out of a scenario, `price`, `lead_time` and `emergency_delay` are 1, and a budget is 0. A budget is for the rest of the exercise, unless the facilitator sets another. Opening stock counts as bought, and costs nothing.
+- A budget that's set is what the depot has left before this month's saved orders are paid for. No report or debrief records the change.
+- A change of budget is checked for its body, the caller, the depot, the month and then the saved orders. The 400 for a depot that isn't national has the field `depot`.
 - A tier decides only who may buy. Any two depots may have one road between them, and any depot may have needs and any amount of stock.
 - A unit is blamed as `out_of_date` only once in the whole exercise.
 - Other depots' shelves are blamed by the quickest way to the depot that was short, and of two as near, the fuller goes first. That's judged by what each had to spare before any of the month's shortages was blamed on it.
