@@ -1,18 +1,22 @@
-// The routes that show a facilitator the whole exercise, and let them rewrite what's to come.
+// The routes that show a facilitator the whole exercise, and let them rewrite what's to come
+// and change a budget.
+import error
 import json { Json }
 import server/http { Request, Response, SignedIn }
 import server/private_rows { Private }
 import server/verbs { Verbs }
-import ./access
-import ./game { Holdings }
+import ./access { Viewer }
+import ./game { Game, Holdings }
 import ./ledger { Account, Cargo }
-import ./scenario { Events }
+import ./scenario { Budget, Events }
 import ./shelf { Month }
-import ./state { database }
+import ./state { database, State }
+import ./world { bad_input }
 
 pub fn add_routes(edit router: http.Router<Text>) {
   router.read("GET /exercises/:id/overview", show_overview)
   router.read("GET /exercises/:id/script", show_script)
+  router.write("PUT /exercises/:id/depots/:depot/budget/:month", set_budget)
 
   // allow(mass-assignment): every field of Events is the facilitator's to set.
   router.write("PUT /exercises/:id/script/:month", rewrite_month)
@@ -64,4 +68,35 @@ fn rewrite_month(
     state.games.put(id, Private(id, game))
     http.empty(204)
   })
+}
+
+data NewBudget is Json { budget: Budget }
+
+// The path names the month, so that a change that comes too late isn't applied to the next one.
+fn set_budget(
+  caller: SignedIn<Text>,
+  request: Request,
+  id: Str,
+  depot: Str,
+  month: Int,
+  body: http.Later<NewBudget>,
+) -> Response {
+  // The library would name some other field, or none, for a body that has no `budget` at all.
+  new = body.read() catch error.Error { status: 400, .. } {
+    fail bad_input("budget", "must be the only field, and a whole number from 0 to 1000000000000")
+  }
+
+  database.write(request, caller, (state, tx) => {
+    game = game_with_budget(state, access.writer_for(state, tx, id), depot, month, new.budget)
+    state.games.put(id, Private(id, game))
+    http.empty(204)
+  })
+}
+
+fn game_with_budget(state: State, viewer: Viewer, depot: Str, month: Int, budget: Budget) -> Game {
+  viewer.must_facilitate()
+  viewer.must_find_depot(state, depot)
+  var game = viewer.whole_game(state, game => copy game)
+  game.set_budget(depot, month, budget, saved: viewer.orders(state, depot))
+  game
 }

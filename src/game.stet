@@ -13,7 +13,7 @@ import ./scenario { Budget, Events, Scenario, Script }
 import ./shelf { Lot, Month, Shelf }
 import ./shortages { blamed_on_shelf, is_all_discarded, missing, Unblamed }
 import ./ways
-import ./world { World }
+import ./world { check_input, World }
 
 // `month` is the one that's being planned. Once the script has run out, it's one past the last.
 pub type Game {
@@ -52,7 +52,7 @@ pub fn Game.is_over(self) -> Bool { @month > @script.size }
 
 pub fn Game.is_emergency(self) -> Bool { not @is_over() and @script[@month - 1].emergency }
 
-pub fn Game.must_be_in(self, month: Month) {
+pub fn Game.must_be_in(self, month: Int) {
   claim succeeds == (month == @month and month <= @script.size)
 
   if @is_over() { fail error.conflict("the exercise is over", code: "over") }
@@ -99,6 +99,20 @@ pub fn Game.rewrite(edit self, month: Month, events: Events) {
 
   events.validate(@world, "")
   @script[month - 1] = events
+}
+
+// Replaces what a depot has left to spend. `saved` is its orders for this month, if it has any.
+pub fn Game.set_budget(edit self, depot: Str, month: Int, budget: Budget, saved: Orders?) {
+  check_input(@world.depots.get(depot) == :national, "depot", "only a national depot has a budget")
+  @must_be_in(month)
+
+  // Orders that were accepted are carried out, so a cut has to leave enough to pay for them.
+  cost = if saved is some(orders) { orders.cost(@world) } else { 0 }
+  if budget < cost {
+    fail error.conflict("this month's saved orders cost {cost}", code: "committed")
+  }
+
+  @budgets[depot] = budget
 }
 
 // Plays the current month. `orders` has those that were given, by depot.

@@ -51,6 +51,11 @@ pub spec fn cost_of(purchases: [Purchase], world: World) -> Int {
   })
 }
 
+// The orders have to have passed `validate`.
+pub fn Orders.cost(self, world: World) -> Int {
+  @buy.sum(purchase => purchase.quantity * world.items[purchase.item].price)
+}
+
 // Whether only a national depot buys, every line is for an item, and every trip has a road.
 pub spec fn Orders.fit(self, world: World, depot: Str) -> Bool {
   (every it in @buy {

@@ -86,6 +86,18 @@ pub const hub_json = `
   }
   `
 
+// Four quiet months with no stock. Of the two national depots, only capital is given a budget.
+pub const ministry_json = `
+  {
+    "world": {
+      "items": {"water": {"shelf_life": 12, "price": 2, "lead_time": 1}},
+      "depots": {"capital": "national", "port": "national", "town": "district"}
+    },
+    "budgets": {"capital": 100},
+    "script": [{}, {}, {}, {}]
+  }
+  `
+
 // Resolves a month. `given` is JSON that has the orders by depot.
 pub fn play(edit game: Game, given: Str = `{}`) -> Report {
   orders = json.decode_strict<Map<Text, Orders>>(given)
