@@ -1,7 +1,7 @@
 // Draws scenarios and orders at random. Names and quantities are few, so that they often meet.
 import random { Rng }
 import ./orders { Appeal, Orders, Purchase, Shipment }
-import ./scenario { Events, Need, OpeningLot, Scenario }
+import ./scenario { Budget, Events, Need, OpeningLot, Scenario }
 import ./world { Delay, Item, Kit, Name, Road, Tier, World }
 
 const item_names: List<Name> = ["water", "tarp", "salts"]
@@ -75,6 +75,11 @@ pub fn any_scenario(edit rng: Rng, world: World) -> Scenario {
     }),
     script: List.filled_by(1 + rng.below(12), _ => any_events(edit rng, world)),
   }
+}
+
+// Half are close to what a month's orders cost.
+pub fn any_budget(edit rng: Rng) -> Budget {
+  rng.below(if rng.chance(0.5) { 12 } else { 120 })
 }
 
 // These may well be refused, and now and then they name a kit in place of an item.

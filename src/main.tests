@@ -9,7 +9,7 @@ import server/scenarios {
   Reply, TestClient, anonymous, as_user, checkpoint, count_writes_containing, day, kill, move_clock,
   set_disk_fault, start, wait,
 }
-import ./drawn { any_events, any_orders, any_scenario, any_world }
+import ./drawn { any_budget, any_events, any_orders, any_scenario, any_world }
 import ./orders { Appeal, Orders, Purchase, Shipment }
 import ./samples { hub_json, ministry_json, valley_json }
 import ./scenario { Events, Need, Scenario }
@@ -1057,6 +1057,39 @@ test "a budget is set only for the current month" with scenarios {
   })
 }
 
+test "of a cut and a purchase that race each other and the month's end, at most one is accepted"
+    with scenarios {
+  with_server(() => {
+    drill = Drill(ministry_json)
+    statuses = simulate(only: [], () => tasks.map_index(3, i => {
+      reply = match i {
+        0 => drill.offer_budget("capital", 30)
+        1 => drill.offer("capital", buying_water(20))
+        else => resolve(drill.ann, drill.exercise, 1)
+      }
+
+      reply.status()
+    }))
+
+    bought = drill.overview().int_at("accounts.water.bought")
+    expect (drill.budget("capital"), bought) == match statuses {
+      [204, 400 | 409, 200] => (30, 0)
+      [409, 204, 200] => (60, 20)
+      [409, 409, 200] => (100, 0)
+      else => panic("the statuses were {statuses}")
+    }
+  })
+}
+
+test "whatever fails, a budget that was accepted is saved" with scenarios {
+  with_server(() => {
+    drill = Drill(ministry_json)
+    reply = simulate(() => drill.offer_budget("capital", 30))
+    expect drill.budget("capital") is 30 | 100 and drill.budget("port") == 0
+    if reply.end is :status(204) { expect drill.budget("capital") == 30 }
+  })
+}
+
 // Plays the first month of an exercise, and returns all that delta's keeper is sent about it.
 fn seen_from_delta(team: Team, body: Str, hill_orders: Str) -> List<Text> {
   Team { ann, bo, cy, .. } = team
@@ -1150,7 +1183,8 @@ fn offer(keeper: TestClient, path: Str, wished: Orders) -> List<Reply> {
   replies
 }
 
-// Cy gives delta's orders, tries to give hill's, and reads all that there is to read.
+// Cy gives delta's orders, tries to give hill's and to set budgets, and reads all that there is to
+// read.
 fn Twin.probe(edit self, month: Int) {
   Team { exercise, cy, .. } = copy @team
   var replies =
@@ -1163,6 +1197,7 @@ fn Twin.probe(edit self, month: Int) {
 
   for path in ["", "/overview", "/script", "/debrief"] { replies.push(cy.get("{exercise}{path}")) }
   for depot in ["delta", "coast"] {
+    replies.push(cy.put("{exercise}/depots/{depot}/budget/{month}", budget_json(0)))
     for path in ["", "/requests", "/requests?open=true", "/requests?from=coast-1-1"] {
       replies.push(cy.get("{exercise}/depots/{depot}{path}"))
     }
@@ -1191,6 +1226,7 @@ fn Twin.play(edit self, month: Int) {
     @give_orders(depot, month, any_orders(edit @secret, @world, month))
   }
 
+  @change_hidden_budgets(month)
   @probe(month)
   if month > twin_months { return }
 
@@ -1204,6 +1240,15 @@ fn Twin.play(edit self, month: Int) {
 
   for depot in others { @give_orders(depot, month, @unseen_orders(depot, month)) }
   expect resolve(@team.ann, @team.exercise, month).status() == 200
+}
+
+// Some of these are refused, for the depot's tier or its saved orders.
+fn Twin.change_hidden_budgets(edit self, month: Int) {
+  for depot in @world.depots.keys().filter(depot => not is_known(depot)) {
+    if @secret.chance(0.5) { continue }
+    body = budget_json(any_budget(edit @secret))
+    _ = @team.ann.put("{@team.exercise}/depots/{depot}/budget/{month}", body)
+  }
 }
 
 fn Twin.give_orders(self, depot: Str, month: Int, wished: Orders) {

@@ -5,12 +5,12 @@ import json
 import random { Rng }
 import ./blame { Cause, Discarded, Finding, OnShelf, OnTruck, Place }
 import ./demand { Demand }
-import ./drawn { any_orders, any_scenario, any_world }
+import ./drawn { any_budget, any_orders, any_scenario, any_world }
 import ./game { Game }
 import ./orders { Appeal, Orders, Purchase, Shipment }
 import ./report { DepotReport, Report }
 import ./samples { valley }
-import ./scenario { Events, Need, Scenario }
+import ./scenario { Budget, Events, Need, Scenario }
 import ./world { World }
 
 // `fills` is the id of the request that the unit is for.
@@ -230,6 +230,20 @@ fn Model.give_orders(
 
 fn expect_refused(orders: Orders, game: Game, depot: Str) {
   expect orders.validate(game, depot) fails error.Error { status: 400, .. }
+}
+
+// The facilitator sets a budget, and the game is expected to refuse just when the model does.
+// `saved` is the depot's orders, which the model has paid for already.
+fn Model.set_budget(edit self, depot: Str, budget: Budget, saved: Orders?, edit game: Game) {
+  paid = (saved else Orders {}).buy.sum(it => it.quantity * @world.items[it.item].price)
+  if @world.depots[depot] is not :national {
+    expect game.set_budget(depot, @month, budget, saved) fails error.Error { status: 400, .. }
+  } else if paid > budget {
+    expect game.set_budget(depot, @month, budget, saved) fails error.Error { status: 409, .. }
+  } else {
+    game.set_budget(depot, @month, budget, saved)
+    @budgets[depot] = budget - paid
+  }
 }
 
 fn Model.drive(edit self, events: Events) {
@@ -573,9 +587,16 @@ fn expect_agreement(edit rng: Rng, world: World) {
     var given = Map<Text, Orders>()
     owing = model.asks.filter((_, ask) => ask.units.has(:owed)).keys()
     for depot, _ in world.depots {
+      if rng.chance(0.15) {
+        model.set_budget(depot, any_budget(edit rng), none, edit game)
+      }
+
       if rng.chance(0.2) { continue }
       wished = any_orders(edit rng, world, model.month)
       given[depot] = model.give_orders(depot, wished, owing, events, game)
+      if rng.chance(0.15) {
+        model.set_budget(depot, any_budget(edit rng), given[depot], edit game)
+      }
     }
 
     report = game.resolve(given)
