@@ -15,12 +15,14 @@ data Summary is Json { id: Text }
 data Account is Json { bought: Int, on_shelves: Int, on_trucks: Int, used: Int, discarded: Int }
 data Demand is Json { needed: Int }
 data Debrief is Json { demand: Map<Text, Demand>, accounts: Map<Text, Account>, next: Int? }
+data Depot is Json { budget: Int }
 data Request is Json { withdrawn: Int }
 data Requests is Json { requests: List<Request>, next: Text? }
 
 const count = 30  // of items, of kits and of depots
 const months = 36
 const lines = 60
+const budget = 1_000_000_000_000
 
 fn name(kind: Str, number: Int) -> Name { "{kind}{number}".pad_start(32, 'x') }
 fn item(number: Int) -> Name { name("item", number % count) }
@@ -131,7 +133,17 @@ fn main() {
       })
     }
 
-    if month == months { _ = api.get("/exercises/{id}/overview") }
+    if month == months {
+      _ = api.get("/exercises/{id}/overview")
+      sent = Clock.monotonic()
+      _ = api.request("/exercises/{id}/depots/{depot(0)}/budget/{month}", web.Request {
+        method: "PUT",
+        body: :json(json.encode(Depot { budget })),
+      })
+
+      Console.print("setting a budget took {Clock.monotonic() - sent}")
+    }
+
     began = Clock.monotonic()
     _ = api.post_json<Summary>("/exercises/{id}/months/{month}/resolve", "\{}")
     Console.print("month {month} took {Clock.monotonic() - began}")
@@ -140,7 +152,8 @@ fn main() {
   _ = exec.stop(server, :kill, 0s)
   server = start()
   _ = api.get("/exercises/{id}/script")
-  _ = api.get("/exercises/{id}/depots/{depot(0)}")
+  left = api.get_json<Depot>("/exercises/{id}/depots/{depot(0)}").budget
+  if left != budget { panic("the budget is {left}") }
   _ = api.get("/exercises/{id}/depots/{depot(0)}/reports/{months}")
 
   var listed = List<Request>(), cursor: Text? = ""
