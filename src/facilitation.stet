@@ -93,7 +93,17 @@ fn set_budget(
   })
 }
 
-fn game_with_budget(state: State, viewer: Viewer, depot: Str, month: Int, budget: Budget) -> Game {
+// secrecy.stet proves what this can't tell a keeper, so put any new logic here and not in the
+// handler.
+pub fn game_with_budget(
+  state: State,
+  viewer: Viewer,
+  depot: Str,
+  month: Int,
+  budget: Budget,
+) -> Game {
+  claim if succeeds { viewer.member == viewer.exercise.facilitator }
+
   viewer.must_facilitate()
   viewer.must_find_depot(state, depot)
   var game = viewer.whole_game(state, game => copy game)

@@ -73,9 +73,14 @@ pub fn Game.holdings(self, depot: Str) -> Holdings {
       and lots == ledger.lots_at(depot)
   }
 
+  Holdings { budget: @budgets[depot], shelves: @shelves_at(depot) }
+}
+
+// This reads no budget, which `budgets_are_hidden` relies on.
+fn Game.shelves_at(self, depot: Str) -> Map<Text, List<Lot>> {
   var shelves = Map<Text, List<Lot>>()
   for item, _ in @world.items { shelves[item] = @stock[item].lots_at(depot) }
-  Holdings { budget: @budgets[depot], shelves }
+  shelves
 }
 
 pub fn Game.dealings(self, depot: Str) -> Dealings { Dealings(@stock, depot) }
@@ -103,6 +108,20 @@ pub fn Game.rewrite(edit self, month: Month, events: Events) {
 
 // Replaces what a depot has left to spend. `saved` is its orders for this month, if it has any.
 pub fn Game.set_budget(edit self, depot: Str, month: Int, budget: Budget, saved: Orders?) {
+  claim succeeds
+    == (@world.depots.get(depot) == :national
+      and month == @month
+      and month <= @script.size
+      and if saved is some(orders) { cost_of(orders.buy, @world) <= budget })
+
+  // Nothing changes but that depot's budget, and not even that if it's refused.
+  claim if succeeds { @budgets.get(depot) == budget }
+  claim every other: Text {
+    if other != depot or fails { @budgets.get(other) == (old @budgets).get(other) }
+  }
+
+  claim identical(self, Game { ..old self, budgets: @budgets })
+
   check_input(@world.depots.get(depot) == :national, "depot", "only a national depot has a budget")
   @must_be_in(month)
 

@@ -37,6 +37,9 @@ claim never uses members.add_account except [members.sign_up_by_name]
 // There's one way to play a month, and its claims tie the month to what's saved.
 claim never uses game.Game.resolve except [turns.resolve_month]
 
+// The only way to set a budget is the one that checks for the facilitator.
+claim never uses game.Game.set_budget except [facilitation.game_with_budget]
+
 // Stock leaves a shelf only while a month is being resolved.
 claim never uses shelf.Shelf.pick except [game.Game.resolve]
 

@@ -53,6 +53,8 @@ pub spec fn cost_of(purchases: [Purchase], world: World) -> Int {
 
 // The orders have to have passed `validate`.
 pub fn Orders.cost(self, world: World) -> Int {
+  claim result == cost_of(@buy, world)
+
   @buy.sum(purchase => purchase.quantity * world.items[purchase.item].price)
 }
 

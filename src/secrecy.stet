@@ -5,9 +5,11 @@ import server/private_rows { Private }
 import ./access { Briefing, Viewer }
 import ./dealings { RequestPage }
 import ./depots { DepotView, Wanted }
+import ./facilitation
 import ./game { Game }
 import ./orders { Orders }
 import ./report { DepotReport, Report }
+import ./scenario { Budget }
 import ./shelf { Month }
 import ./state { State }
 
@@ -19,6 +21,7 @@ pub type Question =
   | report(Text, Month)
   | requests(Text, Wanted)
   | give_orders(Text, Month, Orders)
+  | set_budget(Text, Int, Budget)
   | whole_game
 
 type Answer =
@@ -40,6 +43,8 @@ fn answer(state: State, viewer: Viewer, question: Question) -> Answer {
       viewer.check_orders(state, depot, month, orders)
       Answer.accepted
     }
+    :set_budget(depot, month, budget) =>
+      Answer.revealed(facilitation.game_with_budget(state, viewer, depot, month, budget))
     :whole_game => Answer.revealed(viewer.whole_game(state, game => copy game))
   } catch refusal {
     :refused(refusal)
@@ -91,9 +96,47 @@ pub fn game_is_hidden(
   before = answer(state, viewer, question)
   state.games.put(id, Private(id, other))
   after = answer(state, viewer, question)
-  proof_only(
-    not (is_only_keeper(viewer) and look_alike(one, other, viewer)) or identical(before, after)
-  )
+  spec is_hidden = is_only_keeper(viewer) and look_alike(one, other, viewer)
+  prove if is_hidden
+      and question is :briefing | :whole_game | :set_budget(_, _, _) | :report(_, _) {
+    identical(before, after)
+  }
+
+  prove if is_hidden and question is :requests(_, _) { identical(before, after) }
+  prove if is_hidden and question is :depot(_) { identical(before, after) }
+  prove if is_hidden and question is :give_orders(_, _, _) { identical(before, after) }
+  proof_only(not is_hidden or identical(before, after))
+}
+
+// Setting the budget of a depot that the viewer doesn't keep leaves a game that looks alike, so
+// `game_is_hidden` covers it.
+pub fn budgets_are_hidden(
+  viewer: Viewer,
+  game: Game,
+  depot: Str,
+  month: Int,
+  budget: Budget,
+  saved: Orders?,
+) -> ProofOnly<Bool> fails nothing {
+  claim result
+
+  var changed = copy game
+  changed.set_budget(depot, month, budget, saved) catch _ { return proof_only(true) }
+  prove every kept: Text {
+    if game.dealings(kept) returns mine and changed.dealings(kept) returns theirs {
+      identical(mine, theirs)
+    }
+  }
+
+  prove every kept: Text {
+    if kept != depot
+        and game.holdings(kept) returns mine
+        and changed.holdings(kept) returns theirs {
+      identical(mine, theirs)
+    }
+  }
+
+  proof_only(keeps(viewer, depot) or look_alike(game, changed, viewer))
 }
 
 // Giving, changing or withdrawing the orders of a depot that the viewer doesn't keep.
@@ -154,7 +197,11 @@ pub fn reports_are_hidden(
   spec is_hidden =
     is_only_keeper(viewer) and game.month <= game.script.size and read_alike(one, other, viewer)
   prove if is_hidden
-      and question is :briefing | :whole_game | :requests(_, _) | :give_orders(_, _, _) {
+      and question is :briefing
+        | :whole_game
+        | :requests(_, _)
+        | :give_orders(_, _, _)
+        | :set_budget(_, _, _) {
     identical(before, after)
   }
 
