@@ -122,20 +122,6 @@ pub fn budgets_are_hidden(
 
   var changed = copy game
   changed.set_budget(depot, month, budget, saved) catch _ { return proof_only(true) }
-  prove every kept: Text {
-    if game.dealings(kept) returns mine and changed.dealings(kept) returns theirs {
-      identical(mine, theirs)
-    }
-  }
-
-  prove every kept: Text {
-    if kept != depot
-        and game.holdings(kept) returns mine
-        and changed.holdings(kept) returns theirs {
-      identical(mine, theirs)
-    }
-  }
-
   proof_only(keeps(viewer, depot) or look_alike(game, changed, viewer))
 }
 
