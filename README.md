@@ -1,6 +1,6 @@
 # The Stockpile Exercise
 
-An HTTP service for a turn-based exercise. Depot keepers rotate expiring supplies through quiet months, and then face an emergency with slow trucks, seeing only their own shelves and requests. A facilitator scripts demand and road closures. The debrief traces each shortage to stock that was late, out of date or sitting elsewhere.
+An HTTP service for a turn-based exercise. Depot keepers rotate expiring supplies through quiet months, and then face an emergency with slow trucks, seeing only their own shelves and requests. A facilitator scripts demand and road closures, and can change budgets. The debrief traces each shortage to stock that was late, out of date or sitting elsewhere.
 
 ## Run it
 
@@ -42,6 +42,11 @@ Keepers give orders, and may change them until the month is resolved. Then, in t
 4. **Stock expires.** A lot can be used in its `good_through` month, and is then discarded, even from a truck.
 
 While the clock runs, a month is resolved every 24 hours. If the clock finds a deadline more than an hour past, as after an outage, it resolves nothing: the saved orders stand, and the deadline is 24 hours from then. An outage that ends before the deadline, or up to an hour after it, earns no extra time, however long it lasted.
+
+## Budgets
+The facilitator can set what a national depot has left to spend, with a body such as `{"budget": 500}`. It's a whole number from 0 to 1,000,000,000,000, and it replaces the old one at once. Earlier months aren't charged again, and this month's saved orders are paid for from it when the month is resolved. The path names the current month. Any other gets 409 with `wrong_month`, or `over` once the exercise has finished.
+
+Orders that were accepted are always carried out, so **a cut below what the depot's saved orders cost gets 409 with `committed`,** and the message gives that cost. Cut to that cost, have the orders changed first, or cut next month. If the depot has no keeper, the facilitator can appoint themselves and change them.
 
 ## Requests
 Each `request` line opens a request to a neighbor when its month is resolved. Its `id` is the asker, the month and the line's position, as in `town-3-1`. It moves nothing, and never lapses. Both ends see its `from`, `to`, `item`, `month` and `quantity`, and each unit is in one of six counts, which change only when a month is resolved:
@@ -97,6 +102,7 @@ The totals add up each month's findings. Stock that stays late or elsewhere is c
 | `GET …/depots/:depot/requests` | facilitator, its keeper * | The requests made by or to it, oldest first and 100 to a page. Pass `next` as `?from=`. `?open=true` lists only those with something `owed` or `on_the_way` |
 | `PUT …/depots/:depot/orders/:month` | its keeper | Sets `buy` (`item`, `quantity`), `send` and `request` (`to`, `item`, `quantity`), and `decline` and `withdraw` (ids) |
 | `GET …/depots/:depot/reports/:month` | facilitator, its keeper * | What was delivered, issued and discarded there, and which of its roads were closed |
+| `PUT …/depots/:depot/budget/:month` | facilitator | Sets the `budget` that a national depot has left |
 | `PUT …/clock`, `DELETE …/clock` | facilitator | Starts or stops the clock, which resolves a month every 24 hours |
 | `POST …/months/:month/resolve` | facilitator | Resolves the current month now |
 | `GET …/overview` | facilitator * | Every shelf and truck, and the depots without orders |
@@ -119,16 +125,17 @@ The proofs trust sign-in, the store and the server library. They're about a mont
 | Reports | Date by date, what a depot had, less the oldest units that its orders sent, plus `delivered`, equals its needs' `lots`, plus `discarded`, plus what it has now. Nothing in `discarded` could have been used next month. | Where a truck goes and when it arrives, a delivery's `from`, closures and incoming requests are only tested. |
 | Requests | A request's six counts always add up to its `quantity`, which never changes. Its `on_the_way` is just what the trucks from the asked depot to the asker carry for it, and no truck carries more for requests than its load. Its `received` grows only when those trucks are unloaded, and by just their share. Units that are put toward a list of requests fill the earliest first, and are left over only once nothing in it is owed. Closing a set of ids moves all that's owed on those requests, and nothing else. | Only tested: that each line opens its request, with the right `id` and in order; that every shipped lot is put toward its road's list; the order of loading, withdrawing, declining and opening; that the ids closed are those in the orders; the list, `owes` and `awaits`; and the debrief's `asked`. |
 | Orders | The check of a month's orders passes just when they follow roads, name items, buy only for a national depot, fit the budget and the shelves, and close only requests that have something owed, once each and from the right end. No route or job can leave saved orders that wouldn't pass it, and loading the trucks for them can't fail. A month is played with just the orders that are saved. Each depot pays exactly for its own purchases, and no budget goes below 0. | That the orders a keeper sends are saved, and stay saved until then, is only tested. |
+| Budgets | Only the facilitator can set a budget. The game accepts one just when the depot is national, the month is the current one and the number covers the orders that it's given, and no route can leave a budget too small for its saved orders. That depot's budget becomes the number, and nothing else in the game changes, including other depots' budgets. A refusal changes nothing. | Only tested: that the route passes on the request's depot, month and number, and saves the result; each refusal's status and code; and that the deadline and saved orders stay as they were. |
 | Shortages | There's one for each need that wasn't met in full, and its `short` is the difference. For each depot and item, `missing` adds up to what those would have taken, less what the depot had left. Each gap's causes and `never_bought` add up to its `missing`. | How `missing` is split among one depot's shortages is only tested. |
 | Blame | Each cause is true of the place that it names. In a month, no shelf or truck is blamed for more than it holds, counting a depot's spare and waiting units together. No more is blamed as `waiting` than that depot's unmet needs would have taken, and none for its own shortage. No unit is ever blamed twice as `out_of_date`. The debrief's sums count each outcome and finding that they're given once, under its own supply or cause. | Only tested: that the tracing is given the month's real stock, closures and waste; the order of causes, and which depot is nearest; that `never_bought` is the last resort; and that the debrief covers every month. |
 | Demand | An item's `needed` counts each need in the script's resolved months once, with a kit as its parts, and `underbought` is what that exceeds `bought` by, if anything. Resolving a month or rewriting the script leaves the needs of earlier months as they were. | That every page of the debrief sends those numbers is only tested. |
-| Secrecy | Until the exercise is over, reading a depot's shelves, orders, requests or reports is refused to all but its keeper and the facilitator, and reading the whole game to all but the facilitator. What a keeper reads, and the answer to their orders, including a refusal's words, don't depend on other depots' stock, budgets, orders or reports, on requests between other depots, on trucks, or on the script, apart from whether this month is an emergency and what their own requests show. | It covers the questions listed in src/secrecy.stet, and not timing. That the handlers send only those answers, and that a depot's own reports and requests give nothing else away, is only tested. An `id` does show how many lines came before it in the asker's orders (see NOTES.md). |
+| Secrecy | Until the exercise is over, reading a depot's shelves, orders, requests or reports is refused to all but its keeper and the facilitator, and reading the whole game to all but the facilitator. What a keeper reads, and the answer to their orders or to their setting a budget, including a refusal's words, don't depend on other depots' stock, budgets, orders or reports, on requests between other depots, on trucks, or on the script, apart from whether this month is an emergency and what their own requests show. Setting the budget of a depot that they don't keep changes none of those answers. | It covers the questions listed in src/secrecy.stet, and not timing. That the handlers send only those answers, and that a depot's own reports and requests give nothing else away, is only tested. An `id` does show how many lines came before it in the asker's orders, which is allowed. |
 | Months | Whichever route or job changes it, a game has one report for each month that it has played. Resolving a month saves that month's own report. The clock never resolves a month whose deadline is more than an hour past. | That the clock does resolve the others, and the deadline that it then sets, are only tested. |
 | Joining | `POST /join` signs someone up only after checking the code, and nothing else signs up or adds a member by name and password. The check passes just when the server has no code, or the request's `code` is exactly that one. | Only tested: that the code comes from `JOIN_CODE`, that every refusal is the same 403, and that the code is in no reply or log. |
 
 Checked on every change, before it's saved: only a depot's keeper gives its orders, only the facilitator or their clock changes a game, months are reported in order and never rewritten, and no change is to more than one exercise. Saved orders are also checked again when their month is resolved.
 
 The tests:
-- A model that follows every unit plays drawn exercises, with any lead times, delays, shelf lives, prices, kits and roads among four depots. It checks which orders are refused, every shelf, truck, budget, report and request, each gap's `asked`, each finding's place and cause, the order in which shelves and waiting parts are blamed, and the demand.
-- A drawn exercise is played twice on the server, for four months, with different secrets. One keeper reads their exercise and gives orders, and has to get the same replies both times.
-- Others cover the daily clock and its outages; data saved before there was `demand`, and before requests stayed open; closings that race the month's end; races, crashes and disk faults while a month is resolved; crashes and disk faults while an account is deleted; and the largest exercise, on the built server.
+- A model that follows every unit plays drawn exercises, with any lead times, delays, shelf lives, prices, kits and roads among four depots. Budgets are set before and after orders are given. It checks which orders and budgets are refused, every shelf, truck, budget, report and request, each gap's `asked`, each finding's place and cause, the order in which shelves and waiting parts are blamed, and the demand.
+- A drawn exercise is played twice on the server, for four months, with different secrets, including changes to other depots' budgets. One keeper reads their exercise and gives orders, and has to get the same replies both times.
+- Others cover the daily clock and its outages; data saved before there was `demand`, and before requests stayed open; closings, cuts and purchases that race the month's end; crashes and disk faults while a budget is set; races, crashes and disk faults while a month is resolved; crashes and disk faults while an account is deleted; and the largest exercise, on the built server.
