@@ -115,23 +115,26 @@ The totals add up each month's findings. Stock that stays late or elsewhere is c
 A scenario may have 36 months of 120 needs each, 30 depots, 60 roads, 30 items, 30 kits of 10 parts, and 2,000 opening lots. A month's orders may have 60 lines of each kind, and a member may run 100 exercises. All are kept in memory, where one played at these limits takes up to about 210 MB.
 
 ## What's proved, and what's tested
-The proofs trust sign-in, the store and the server library. They're about a month that does resolve: only loading its trucks is proved never to fail.
+These limits apply to every rule below:
+- The proofs trust sign-in, the store and the server library.
+- They say what's true once a month has resolved. That resolving never fails is only tested, apart from loading the trucks.
+- Unless a row says otherwise, it's only tested that a route accepts what it should, passes on what they sent, saves the result and replies with it. The same goes for each refusal's status and code.
 
-| Rule | Proved | Where the proof stops |
+| Rule | Proved | Only tested |
 |-|-|-|
-| Expiry | A lot that leaves a shelf, for use or for a truck, hasn't expired in the month being resolved, and no usable lot with an earlier date stays on that shelf. Units keep their dates when they're loaded, driven, unloaded and shelved. | The date that a bought or opening lot starts with is only tested, and so is that expired stock gets discarded. |
-| Kits | For each need in the script, the depot's report lists exactly the catalog's parts for the kits that it says were issued, and none had expired. Assembly uses up those parts and nothing else, and a need falls short only if the depot has run out of one of them. | That earlier needs get the stock first is only tested. |
-| The balance | For each item, the units bought equal those on shelves, on trucks, used and discarded. | That a purchase adds the right amount is only tested. |
-| Reports | Date by date, what a depot had, less the oldest units that its orders sent, plus `delivered`, equals its needs' `lots`, plus `discarded`, plus what it has now. Nothing in `discarded` could have been used next month. | Where a truck goes and when it arrives, a delivery's `from`, closures and incoming requests are only tested. |
-| Requests | A request's six counts always add up to its `quantity`, which never changes. Its `on_the_way` is just what the trucks from the asked depot to the asker carry for it, and no truck carries more for requests than its load. Its `received` grows only when those trucks are unloaded, and by just their share. Units that are put toward a list of requests fill the earliest first, and are left over only once nothing in it is owed. Closing a set of ids moves all that's owed on those requests, and nothing else. | Only tested: that each line opens its request, with the right `id` and in order; that every shipped lot is put toward its road's list; the order of loading, withdrawing, declining and opening; that the ids closed are those in the orders; the list, `owes` and `awaits`; and the debrief's `asked`. |
-| Orders | The check of a month's orders passes just when they follow roads, name items, buy only for a national depot, fit the budget and the shelves, and close only requests that have something owed, once each and from the right end. No route or job can leave saved orders that wouldn't pass it, and loading the trucks for them can't fail. A month is played with just the orders that are saved. Each depot pays exactly for its own purchases, and no budget goes below 0. | That the orders a keeper sends are saved, and stay saved until then, is only tested. |
-| Budgets | Only the facilitator can set a budget. The game accepts one just when the depot is national, the month is the current one and the number covers the orders that it's given, and no route can leave a budget too small for its saved orders. That depot's budget becomes the number, and nothing else in the game changes, including other depots' budgets. A refusal changes nothing. | Only tested: that the route passes on the request's depot, month and number, and saves the result; each refusal's status and code; and that the deadline and saved orders stay as they were. |
-| Shortages | There's one for each need that wasn't met in full, and its `short` is the difference. For each depot and item, `missing` adds up to what those would have taken, less what the depot had left. Each gap's causes and `never_bought` add up to its `missing`. | How `missing` is split among one depot's shortages is only tested. |
-| Blame | Each cause is true of the place that it names. In a month, no shelf or truck is blamed for more than it holds, counting a depot's spare and waiting units together. No more is blamed as `waiting` than that depot's unmet needs would have taken, and none for its own shortage. No unit is ever blamed twice as `out_of_date`. The debrief's sums count each outcome and finding that they're given once, under its own supply or cause. | Only tested: that the tracing is given the month's real stock, closures and waste; the order of causes, and which depot is nearest; that `never_bought` is the last resort; and that the debrief covers every month. |
-| Demand | An item's `needed` counts each need in the script's resolved months once, with a kit as its parts, and `underbought` is what that exceeds `bought` by, if anything. Resolving a month or rewriting the script leaves the needs of earlier months as they were. | That every page of the debrief sends those numbers is only tested. |
-| Secrecy | Until the exercise is over, reading a depot's shelves, orders, requests or reports is refused to all but its keeper and the facilitator, and reading the whole game to all but the facilitator. What a keeper reads, and the answer to their orders or to their setting a budget, including a refusal's words, don't depend on other depots' stock, budgets, orders or reports, on requests between other depots, on trucks, or on the script, apart from whether this month is an emergency and what their own requests show. Setting the budget of a depot that they don't keep changes none of those answers. | It covers the questions listed in src/secrecy.stet, and not timing. That the handlers send only those answers, and that a depot's own reports and requests give nothing else away, is only tested. An `id` does show how many lines came before it in the asker's orders, which is allowed. |
-| Months | Whichever route or job changes it, a game has one report for each month that it has played. Resolving a month saves that month's own report. The clock never resolves a month whose deadline is more than an hour past. | That the clock does resolve the others, and the deadline that it then sets, are only tested. |
-| Joining | `POST /join` signs someone up only after checking the code, and nothing else signs up or adds a member by name and password. The check passes just when the server has no code, or the request's `code` is exactly that one. | Only tested: that the code comes from `JOIN_CODE`, that every refusal is the same 403, and that the code is in no reply or log. |
+| Expiry | Expired stock is never issued or shipped, and the oldest usable lots leave a shelf first. Units keep their dates wherever they go. | That a bought or opening lot starts with the right date, and that expired stock gets discarded. |
+| Kits | A kit that's reported as issued used up just the catalog's parts for it, and none had expired. A need falls short only if, after the month's needs, the depot has too little of some part for one more. | That earlier needs get the stock first. |
+| The balance | For each item, the units bought equal those on shelves, on trucks, used and discarded. | That purchases and opening lots add the right amounts, at the right depots. |
+| Reports | A depot's report explains its shelves, for each expiry date: what it had, plus `delivered`, less what it sent, issued and `discarded`, is what it has now. Nothing in `discarded` could have been used next month. | Where a truck goes and when it arrives, a delivery's `from`, closures and incoming requests. |
+| Requests | A request's six counts add up to its `quantity`, which never changes. What's `on_the_way` is on trucks between those two depots, what's `received` was unloaded from them, and no unit fills two requests. When units fill requests, the first that was opened is filled first. Closing a request moves all that it's owed, and nothing else. | That orders open and close the requests that they name, with the right ids and in the right order. That every shipment fills what's owed, and does so before closings. The list of requests, `owes`, `awaits` and the debrief's `asked`. |
+| Orders | Orders pass the check just when they follow roads, name known items, buy only for a national depot, and fit the budget and the shelves. Each request that they close has to be theirs to close, have something owed and be listed once. Saved orders always pass that check, and a month is played with just the saved orders. Each depot pays exactly for its own purchases, and no budget goes below 0. | That a keeper's orders stay saved until the month is resolved. |
+| Budgets | Only the facilitator can set a budget, and only for a national depot in the current month. A budget is never too small for its depot's saved orders. Setting one changes no other budget and no stock, and a refusal changes nothing. | That the deadline and the saved orders stay as they were. |
+| Shortages | There's one for each need that wasn't met in full, and its `short` is the difference. For each depot and item, `missing` adds up to what those shortages would have taken, less what the depot had left. Each gap's causes and `never_bought` add up to its `missing`. | How `missing` is split among one depot's shortages. |
+| Blame | Each cause suits its place, so `late` always names a truck to that depot. In a month, no shelf, truck or discarded lot is blamed for more than it holds. Parts are blamed as `waiting` only if their depot's unmet needs would have taken them, and never for its own shortage. The debrief's totals put each need and finding under its own supply or cause. | That blame starts from the month's real trucks, closures and waste. That a unit blamed as `out_of_date` isn't blamed again in a later month. The order of causes, which depot is nearest, and that `never_bought` is the last resort. That the debrief covers every month and depot, once. |
+| Demand | An item's `needed` counts each need of the resolved months once, with a kit as its parts. `underbought` is what that exceeds `bought` by, if anything. Resolving a month or rewriting the script never changes an earlier month's needs. | |
+| Secrecy | Until the exercise is over, only a depot's keeper and the facilitator can read its shelves, orders, requests or reports, and only the facilitator can read the whole game. A keeper's answers, even refusals, show nothing of the game but the map, the catalog, the month, whether it's an emergency, and their own depots' shelves, budgets, orders, requests and reports. So setting another depot's budget changes none of those answers. | That resolving a month puts no secret into a depot's own shelves, reports or requests. They do show its deliveries, past needs and closed roads, and an `id` shows how many lines came before it in the asker's orders. The proof covers the questions in src/secrecy.stet. Timing is neither proved nor tested. |
+| Months | A game has one report for each month that it has played, and resolving a month saves that month's own. The clock never resolves a month whose deadline is more than an hour past. | That the clock does resolve the others, and the deadline that it then sets. |
+| Joining | `POST /join` is the only way to sign up by name and password, and it checks the code first. The check passes just when the server has no code, or the request's `code` is exactly that one. | That the code comes from `JOIN_CODE`, and is in no reply or log. |
 
 Checked on every change, before it's saved: only a depot's keeper gives its orders, only the facilitator or their clock changes a game, months are reported in order and never rewritten, and no change is to more than one exercise. Saved orders are also checked again when their month is resolved.
 
