@@ -1,4 +1,4 @@
-// Draws scenarios and orders at random. Names and quantities are few, so that they often meet.
+// Draws scenarios, orders and members at random. Names and quantities are few, so they often meet.
 import random { Rng }
 import ./orders { Appeal, Orders, Purchase, Shipment }
 import ./scenario { Budget, Events, Need, OpeningLot, Scenario }
@@ -116,4 +116,15 @@ fn any_ids(edit rng: Rng, world: World, month: Int) -> List<Text> {
 
 fn mostly_item(edit rng: Rng, world: World) -> Name {
   one_of(edit rng, if rng.chance(0.05) { world.kits.keys() } else { world.items.keys() })
+}
+
+// Some of these can't be joined with, and some differ only in case or look alike.
+pub fn any_member_name(edit rng: Rng) -> Text {
+  letters: List<Text> = ["bo", "Bo", "b\u{43e}", "\u{e9}", "e\u{301}", "北", "7"]
+  marks: List<Text> = ["@", "@example.org", " ", ".", "+", "%40", "/", "\""]
+  List
+    .filled_by(1 + rng.below(4), _ => {
+      one_of(edit rng, if rng.chance(0.6) { letters } else { marks })
+    })
+    .join("")
 }

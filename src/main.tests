@@ -3,13 +3,14 @@ import json
 import random { Rng }
 import tasks
 import time
+import unicode
 import server/access_test { Customer }
 import server/request_search
 import server/scenarios {
   Reply, TestClient, anonymous, as_user, checkpoint, count_writes_containing, day, kill, move_clock,
   set_disk_fault, start, wait,
 }
-import ./drawn { any_budget, any_events, any_orders, any_scenario, any_world }
+import ./drawn { any_budget, any_events, any_member_name, any_orders, any_scenario, any_world }
 import ./orders { Appeal, Orders, Purchase, Shipment }
 import ./samples { hub_json, ministry_json, valley_json }
 import ./scenario { Events, Need, Scenario }
@@ -88,6 +89,50 @@ test "only the facilitator appoints keepers, and one who's replaced or leaves is
     for gone in [bo, cy] {
       expect gone.get(exercise).status() == 404
         and gone.get("/exercises").int_at("exercises.size") == 0
+    }
+  })
+}
+
+test "a member whose name is an email address can keep a depot" with scenarios {
+  with_server(() => {
+    (ann, bo) = (sign_up("ann"), sign_up("bo@example.org"))
+    exercise = create_flood(ann)
+    north = "{exercise}/depots/north"
+    expect bo.get(north).status() == 404
+
+    expect appoint(ann, exercise, "north", "BO@Example.org") == 204
+    expect ann.get(exercise).json_at("keepers") == `{"north":"bo@example.org"}`
+    expect bo.get(north).status() == 200 and bo.put("{north}/orders/1", `{}`).status() == 204
+
+    refusal = ann.put("{north}/keeper", `{"name":"nobody@example.org"}`)
+    expect refusal.status() == 400 and refusal.text_at("field") == "name"
+    expect bo.get(exercise).json_at("my_depots") == `["north"]`
+  })
+}
+
+test "whoever can join can be appointed by that name, in any case, and nobody else is" (seed: u64)
+    with scenarios {
+  with_server(() => {
+    ann = sign_up("ann")
+    exercise = create(ann)
+    var rng = random.new(seed), joined = List<TestClient>()
+    for _ in 0..8 {
+      name = any_member_name(edit rng)
+      login = json.object().put("name", name).put("password", "a long password").finish()
+      reply = anonymous().post("/join", login)
+      if reply.status() == 200 {
+        joined.push(as_user(name).with_login(reply))
+      } else {
+        expect reply.text_at("error") is "bad_name" | "taken"
+      }
+    }
+
+    for keeper in joined {
+      for spelling in [copy keeper.name, unicode.upper(keeper.name)] {
+        expect appoint(ann, exercise, "hill", spelling) == 204
+        expect keeper.get(exercise).json_at("my_depots") == `["hill"]`
+        expect keeper.delete("{exercise}/depots/hill/keeper").status() == 204
+      }
     }
   })
 }
@@ -502,6 +547,10 @@ test "a long debrief comes in pages, each with the totals of the whole" with sce
 
 const flood: [u8] = embed "../examples/flood.json"
 
+fn create_flood(facilitator: TestClient) -> Text {
+  "/exercises/{facilitator.post("/exercises", flood.utf8_lossy()).text_at("id")}"
+}
+
 // Returns `needed` and `underbought` for water, salts, tarp and blanket.
 fn flood_demand(debrief: Reply) -> List<(Int, Int)> {
   ["water", "salts", "tarp", "blanket"].map(item => {
@@ -513,7 +562,7 @@ test "the debrief says when too little was bought, though the same stock is blam
     with scenarios {
   with_server(() => {
     ann = sign_up("ann")
-    exercise = "/exercises/{ann.post("/exercises", flood.utf8_lossy()).text_at("id")}"
+    exercise = create_flood(ann)
     expect flood_demand(ann.get("{exercise}/debrief")) == [(0, 0), (0, 0), (0, 0), (0, 0)]
 
     for month in 1..=7 { expect resolve(ann, exercise, month).status() == 200 }
