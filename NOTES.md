@@ -21,6 +21,7 @@
 15. Until the exercise is over, I learn nothing of requests between depots that I don't keep, but that an `id` may show how many lines came before it in the asker's orders.
 16. Only the facilitator can set a budget, and setting one changes no other depot's.
 17. Until the exercise is over, I learn nothing of a change to the budget of a depot that I don't keep.
+18. Any member can be appointed, by the name that they joined with.
 
 ## Other rules
 - Kits aren't stocked. Only items are bought and shipped, and a kit is assembled at the depot that needs it, in the month of the need.

@@ -90,13 +90,15 @@ The totals add up each month's findings. Stock that stays late or elsewhere is c
 ## Routes
 `POST /join` and `POST /login` take a `name` and a `password`, and return the `token` that the rest need. If the server has a `JOIN_CODE` that isn't empty, joining also takes it as `code`, and gets 403 without it. There are also `POST /logout`, `DELETE /me` and `GET /healthz`. A refusal has an `error` code and a `message`, and names the `field` at fault if there is one.
 
+**A name is only a label.** It may be an email address, but nobody checks that an address belongs to whoever typed it, or that two names don't look alike. So ask people what name they joined with before you appoint them.
+
 | Route | Who | What |
 |-|-|-|
 | `POST /exercises` | any member | Creates one from a `title` and a `scenario`. The caller is its facilitator |
 | `GET /exercises` | any member | Lists the caller's. Pass a page's `next` as `?from=` |
 | `GET /exercises/:id` | all who take part | The month, deadline, keepers, catalog and map |
 | `DELETE /exercises/:id` | facilitator | Deletes it |
-| `PUT …/depots/:depot/keeper` | facilitator | Appoints a member by `name` |
+| `PUT …/depots/:depot/keeper` | facilitator | Appoints any member by the `name` that they joined with, ignoring case |
 | `DELETE …/depots/:depot/keeper` | facilitator, its keeper | Frees the depot |
 | `GET …/depots/:depot` | facilitator, its keeper * | Shelves, budget, last month's incoming requests, `owes`, `awaits` and this month's orders |
 | `GET …/depots/:depot/requests` | facilitator, its keeper * | The requests made by or to it, oldest first and 100 to a page. Pass `next` as `?from=`. `?open=true` lists only those with something `owed` or `on_the_way` |

@@ -25,7 +25,9 @@ fn appoint(
     viewer = access.writer_for(state, tx, id)
     viewer.must_facilitate()
     viewer.must_find_depot(state, depot)
-    member = tx.members.by_name(new.name)
+
+    // A name is only a label, so one that looks like an email address needn't be confirmed.
+    member = tx.members.any_by_name(new.name)
       else fail error.with_field(error.bad_request("nobody has that name", code: "invalid"), "name")
     _ = state.exercises.update(id, exercise => { exercise.keepers[depot] = member.id })
     http.empty(204)
