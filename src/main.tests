@@ -481,6 +481,67 @@ test "the facilitator can rewrite the months to come, and not the past" with sce
   })
 }
 
+fn script_of(facilitator: TestClient, exercise: Str) -> List<Events> {
+  json.decode<List<Events>>(facilitator.get("{exercise}/script").json_at("script"))
+}
+
+test "closing a road keeps the month's needs and emergency, until those are sent too"
+    with scenarios {
+  with_server(() => {
+    ann = sign_up("ann")
+    exercise = create_flood(ann)
+    var script = script_of(ann, exercise)
+    needs: List<Need> = [
+      Need { depot: "delta", supply: "cholera", quantity: 50 },
+      Need { depot: "riverside", supply: "cholera", quantity: 20 },
+    ]
+
+    rewrites: List<(Text, Events)> = [
+      (`{"closed_roads":["ferry"]}`, Events { needs, closed_roads: ["ferry"], emergency: true }),
+      (`{}`, Events { needs, closed_roads: ["ferry"], emergency: true }),
+      (`{"emergency":false}`, Events { needs, closed_roads: ["ferry"], emergency: false }),
+      (`{"needs":[]}`, Events { needs: [], closed_roads: ["ferry"], emergency: false }),
+    ]
+
+    for (body, events) in rewrites {
+      expect ann.put("{exercise}/script/9", body).status() == 204
+      script[8] = events
+      expect script_of(ann, exercise) == script
+    }
+
+    kill()
+    start([])
+    expect script_of(ann, exercise) == script
+  })
+}
+
+test "a month is played with the needs that it kept, and a refused rewrite changes nothing"
+    with scenarios {
+  with_server(() => {
+    ann = sign_up("ann")
+    exercise = create_flood(ann)
+    expect ann.put("{exercise}/script/1", `{"closed_roads":["ferry"]}`).status() == 204
+    expect resolve(ann, exercise, 1).status() == 200
+    report = ann.get("{exercise}/depots/riverside/reports/1")
+    expect report.json_at("closed_roads") == `["ferry"]` and report.int_at("needs.size") == 1
+    expect report.text_at("needs.0.supply") == "water" and report.int_at("needs.0.needed") == 30
+
+    script = script_of(ann, exercise)
+    too_late = ann.put("{exercise}/script/1", `{}`)
+    expect too_late.status() == 409 and too_late.text_at("error") == "wrong_month"
+
+    (body, field) = each(
+      (`{"needs":[],"closed_roads":["moon"]}`, "closed_roads[0]"),
+      (`{"emergency":null}`, "emergency"),
+      (`{"needs":null}`, "needs"),
+      (`{"closed_roads":null}`, "closed_roads"),
+    )
+    refusal = ann.put("{exercise}/script/9", body)
+    expect refusal.status() == 400 and refusal.text_at("field") == field
+    expect script_of(ann, exercise) == script
+  })
+}
+
 test "the debrief traces each shortage, and keepers get it once the exercise is over"
     with scenarios {
   with_server(() => {
