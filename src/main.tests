@@ -542,6 +542,55 @@ test "a month is played with the needs that it kept, and a refused rewrite chang
   })
 }
 
+test "a rewrite changes just the fields that it sends, in just its month" (seed: u64)
+    with scenarios {
+  with_server(() => {
+    var rng = random.new(seed)
+    world = any_world(edit rng)
+    scenario = any_scenario(edit rng, world)
+    var drill = Drill(json.encode(scenario)), script: List<Events> = copy scenario.script
+    for _ in 0..20 {
+      month = 1 + rng.below(script.size)
+      wished = any_events(edit rng, world)
+      var body = json.object(), rewritten = copy script[month - 1]
+      if rng.chance(0.5) {
+        body = body.put("needs", wished.needs)
+        rewritten.needs = wished.needs
+      }
+
+      if rng.chance(0.5) {
+        body = body.put("closed_roads", wished.closed_roads)
+        rewritten.closed_roads = wished.closed_roads
+      }
+
+      if rng.chance(0.5) {
+        body = body.put("emergency", wished.emergency)
+        rewritten.emergency = wished.emergency
+      }
+
+      status = drill.ann.put("{drill.exercise}/script/{month}", body.finish()).status()
+      expect status == if month < drill.month { 409 } else { 204 }
+      if status == 204 { script[month - 1] = rewritten }
+      expect script_of(drill.ann, drill.exercise) == script
+      if rng.chance(0.1) { drill.play_through(month) }
+    }
+  })
+}
+
+test "rewrites of a month's different fields that race each other all stand" with scenarios {
+  with_server(() => {
+    ann = sign_up("ann")
+    exercise = create_flood(ann)
+    bodies = [`{"needs":[]}`, `{"closed_roads":["ferry"]}`, `{"emergency":false}`]
+    statuses = simulate(only: [], () => tasks.map_index(3, i => {
+      ann.put("{exercise}/script/9", bodies[i]).status()
+    }))
+
+    expect statuses == [204, 204, 204]
+    expect script_of(ann, exercise)[8] == Events { closed_roads: ["ferry"] }
+  })
+}
+
 test "the debrief traces each shortage, and keepers get it once the exercise is over"
     with scenarios {
   with_server(() => {
