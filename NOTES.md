@@ -22,6 +22,7 @@
 16. Only the facilitator can set a budget, and setting one changes no other depot's.
 17. Until the exercise is over, I learn nothing of a change to the budget of a depot that I don't keep.
 18. Any member can be appointed, by the name that they joined with.
+19. Rewriting a month changes only the fields that I sent, and only in that month.
 
 ## Other rules
 - Kits aren't stocked. Only items are bought and shipped, and a kit is assembled at the depot that needs it, in the month of the need.

@@ -8,7 +8,7 @@ import server/verbs { Verbs }
 import ./access { Viewer }
 import ./game { Game, Holdings }
 import ./ledger { Account, Cargo }
-import ./scenario { Budget, Events }
+import ./scenario { Budget, Events, Revision }
 import ./shelf { Month }
 import ./state { database, State }
 import ./world { bad_input }
@@ -17,8 +17,6 @@ pub fn add_routes(edit router: http.Router<Text>) {
   router.read("GET /exercises/:id/overview", show_overview)
   router.read("GET /exercises/:id/script", show_script)
   router.write("PUT /exercises/:id/depots/:depot/budget/:month", set_budget)
-
-  // allow(mass-assignment): every field of Events is the facilitator's to set.
   router.write("PUT /exercises/:id/script/:month", rewrite_month)
 }
 
@@ -58,13 +56,13 @@ fn rewrite_month(
   request: Request,
   id: Str,
   month: Month,
-  events: Events,
+  sent: Revision,
 ) -> Response {
   database.write(request, caller, (state, tx) => {
     viewer = access.writer_for(state, tx, id)
     viewer.must_facilitate()
     var game = viewer.whole_game(state, game => copy game)
-    game.rewrite(month, events)
+    game.rewrite(month, sent)
     state.games.put(id, Private(id, game))
     http.empty(204)
   })

@@ -9,7 +9,7 @@ import ./ledger { Account, Ledger }
 import ./orders { cost_of, Orders }
 import ./phases { asked, fell_short, scripted, shortages_at, wanting }
 import ./report { Report }
-import ./scenario { Budget, Events, Scenario, Script }
+import ./scenario { Budget, Events, Revision, Scenario, Script }
 import ./shelf { Lot, Month, Shelf }
 import ./shortages { blamed_on_shelf, is_all_discarded, missing, Unblamed }
 import ./ways
@@ -89,10 +89,23 @@ pub fn Game.accounts(self) -> Map<Text, Account> {
   Map.of(@stock.keys(), item => (item, @stock[item].account()))
 }
 
-// Replaces a month of the script that hasn't been resolved yet.
-pub fn Game.rewrite(edit self, month: Month, events: Events) {
+// Changes a month of the script that hasn't been resolved yet.
+pub fn Game.rewrite(edit self, month: Month, sent: Revision) {
   claim @month == old @month and @script.size == (old @script).size
   claim every at in 0..min(@month - 1, @script.size) { @script[at] == (old @script)[at] }
+
+  // Each field that's sent replaces the old one whole, and the rest stay as they were.
+  claim if succeeds {
+    (was, now) = ((old @script)[month - 1], @script[month - 1])
+    now.needs == (sent.needs else was.needs)
+      and now.closed_roads == (sent.closed_roads else was.closed_roads)
+      and now.emergency == (sent.emergency else was.emergency)
+  }
+
+  // No other month changes, and not even that one if it's refused.
+  claim every at in 0..@script.size {
+    if at != month - 1 or fails { @script[at] == (old @script)[at] }
+  }
 
   // The orders that have been given stay allowed.
   claim identical(self, Game { ..old self, script: @script })
@@ -100,6 +113,13 @@ pub fn Game.rewrite(edit self, month: Month, events: Events) {
   if month > @script.size { fail error.not_found() }
   if month < @month {
     fail error.conflict("that month has been resolved", code: "wrong_month")
+  }
+
+  current = @script[month - 1]
+  events = Events {
+    needs: sent.needs else current.needs,
+    closed_roads: sent.closed_roads else current.closed_roads,
+    emergency: sent.emergency else current.emergency,
   }
 
   events.validate(@world, "")

@@ -15,6 +15,10 @@ pub type Closures = List<Name> where it.size <= 60, "must have at most 60 roads"
 // One month of the script. Its needs are met in the order that they're listed.
 pub data Events is Json { needs: Needs = [], closed_roads: Closures = [], emergency: Bool = false }
 
+// A change to one month of the script. A field that's none was left out, since null is refused.
+pub data Revision { needs: Needs?, closed_roads: Closures?, emergency: Bool? }
+pub Revision is Json { null_is_none = false }
+
 pub type OpeningStock = List<OpeningLot> where it.size <= 2_000, "must have at most 2,000 lots"
 pub const max_months = 36
 pub type Script = List<Events> where 1 <= it.size <= max_months, "must have 1 to 36 months"
