@@ -363,6 +363,60 @@ test "a stopped clock resolves nothing, and a month that's resolved early starts
   })
 }
 
+test "the clock isn't started by a request that has anything else to say" with scenarios {
+  with_server(() => {
+    ann = sign_up("ann")
+    exercise = create_flood(ann)
+    clock = "{exercise}/clock"
+    for (body, field) in [
+      (`{"running":false}`, "running"),
+      (`{"deadline":"2030-01-01T00:00:00Z"}`, "deadline"),
+    ] {
+      refusal = ann.put(clock, body)
+      expect refusal.status() == 400 and refusal.text_at("field") == field
+    }
+
+    expect ann.put(clock, "stop").status() == 400
+    expect ann.get(exercise).json_at("deadline") == "null"
+
+    started = ann.put(clock, "")
+    wait(1h)
+    again = ann.put(clock, `{}`)
+    expect started.status() == 200 and again.status() == 200
+    expect again.text_at("deadline") == started.text_at("deadline")
+  })
+}
+
+test "a dry run of resolving, stopping, freeing or deleting is refused, and not carried out"
+    with scenarios {
+  with_server(() => {
+    (ann, bo) = (sign_up("ann"), sign_up("bo"))
+    exercise = create_flood(ann)
+    expect appoint(ann, exercise, "north", "bo") == 204
+    deadline = ann.put("{exercise}/clock", "").text_at("deadline")
+    changes: List<(Text, Text)> = [
+      ("POST", "{exercise}/months/1/resolve"),
+      ("DELETE", "{exercise}/clock"),
+      ("DELETE", "{exercise}/depots/north/keeper"),
+      ("DELETE", exercise),
+    ]
+
+    for (method, path) in changes {
+      refusal = ann.call(method, path, `{"dry_run":true}`)
+      expect refusal.status() == 400 and refusal.text_at("field") == "dry_run"
+    }
+
+    shown = bo.get(exercise)
+    expect shown.int_at("month") == 1 and shown.text_at("deadline") == deadline
+    expect shown.json_at("my_depots") == `["north"]`
+
+    replies = changes.map(((method, path)) => ann.call(method, path, `{}`))
+    expect replies.map(reply => reply.status()) == [200, 200, 204, 204]
+    expect replies[0].int_at("month") == 2 and replies[1].json_at("deadline") == "null"
+    expect ann.get(exercise).status() == 404
+  })
+}
+
 test "after days of downtime nothing is resolved, and keepers get a day for the same month"
     with scenarios {
   with_server(() => {
