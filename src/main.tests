@@ -8,7 +8,7 @@ import server/access_test { Customer }
 import server/request_search
 import server/scenarios {
   Reply, TestClient, anonymous, as_user, checkpoint, count_writes_containing, day, kill, move_clock,
-  set_disk_fault, start, wait,
+  served_routes, set_disk_fault, start, stored_rows, wait,
 }
 import ./drawn { any_budget, any_events, any_member_name, any_orders, any_scenario, any_world }
 import ./orders { Appeal, Orders, Purchase, Shipment }
@@ -1582,6 +1582,94 @@ test "an old session needs the password to delete the account" with scenarios {
     wait(day)
     expect ann.delete("/me").status() == 403
     expect ann.call("DELETE", "/me", `{"password":"ann password"}`).status() == 204
+  })
+}
+
+// Tries to delete an account with these fields, in one of the ways that a body can be sent.
+fn leave_with(member: TestClient, fields: [(Str, Str)]) -> Reply {
+  match each("json", "form", "multipart") {
+    "json" =>
+      member.call("DELETE", "/me", json.encode(Map.of(fields, it => (copy it.0, copy it.1))))
+    "form" => member.call("DELETE", "/me", fields.map(it => "{it.0}={it.1}").join("&"), :form)
+    else => {
+      parts = fields.map(((name, value)) => {
+        "--cut\r\ncontent-disposition: form-data; name=\"{name}\"\r\n\r\n{value}\r\n"
+      })
+
+      member.with_header("content-type", "multipart/form-data; boundary=cut")
+        .call("DELETE", "/me", parts.join("") + "--cut--\r\n")
+    }
+  }
+}
+
+test "an account and its exercises are deleted by a request with the password and nothing else"
+    with scenarios {
+  with_server(() => {
+    Team { exercise, ann, bo, .. } = set_up_team()
+    wait(day)
+    refusal = leave_with(ann, [("password", "ann password"), ("dry_run", "true")])
+    expect refusal.status() == 400 and refusal.text_at("field") == "dry_run"
+    wait(1m)
+    expect bo.get(exercise).status() == 200
+
+    expect leave_with(ann, [("password", "ann password")]).status() == 204
+    wait(1m)
+    expect bo.get(exercise).status() == 404
+  })
+}
+
+// A body that a route accepts. Give a new route one here, unless it takes `{}`.
+fn usual_body(method: Str, pattern: Str) -> Text {
+  match "{method} {pattern}" {
+    "POST /exercises" => new_exercise("Flood")
+    "PUT /exercises/:id/depots/:depot/keeper" => `{"name":"bo"}`
+    "PUT /exercises/:id/depots/:depot/orders/:month" => json.encode(buying_water(1))
+    "PUT /exercises/:id/depots/:depot/budget/:month" => budget_json(5)
+    "PUT /exercises/:id/script/:month" =>
+      `{"needs":[{"depot":"hill","supply":"tarp","quantity":1}]}`
+    "DELETE /me" => `{"password":"ann password"}`
+    else => `{}`
+  }
+}
+
+// Returns the body with an unknown field added, once for each object in it.
+fn with_stray_field(body: Str) -> List<Text> {
+  var bodies = List<Text>()
+  for at, byte in body.bytes {
+    if byte != '{' { continue }
+    rest = body[at + 1..]
+    bodies.push(body[..at + 1] + `"dry_run":true` + (if rest[0] == '}' { "" } else { "," }) + rest)
+  }
+
+  bodies
+}
+
+// This finds the routes by itself, so it covers new ones. The three that it leaves out can't change
+// an exercise.
+test "no change to an exercise goes ahead while ignoring a part of its body" with scenarios {
+  with_server(() => {
+    Team { exercise, ann, .. } = set_up_team()
+    expect appoint(ann, exercise, "capital", "ann") == 204
+    (method, pattern) = each(served_routes().filter(((method, pattern)) => {
+      method != "GET" and pattern is not "/join" | "/login" | "/logout"
+    }))
+
+    path = pattern
+      .replace("/exercises/:id", exercise)
+      .replace(":depot", "capital")
+      .replace(":month", "1")
+    body = usual_body(method, pattern)
+    before = stored_rows()
+    for stray in with_stray_field(body) {
+      expect (pattern, ann.call(method, path, stray).status()) == (pattern, 400)
+    }
+
+    for other in ["dry_run=true", "null", "[]", "false", "\{", `{}{"dry_run":true}`] {
+      expect (pattern, ann.call(method, path, other, :form).status()) == (pattern, 400)
+    }
+
+    expect stored_rows() == before
+    expect ann.call(method, path, body).status() is 200 | 201 | 204
   })
 }
 
