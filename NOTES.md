@@ -1,6 +1,7 @@
 # Notes
 
 ## Open questions
+- **Should a change be refused for its query string too?** Rule 20 is kept for bodies. No route that changes anything reads a query, and one that's sent is ignored, so `DELETE /exercises/:id?dry_run=true` does delete the exercise. The owner asked that these routes work as before when there's no body, so that was left, and README.md warns of it.
 - **What should a cut do when the depot's saved orders cost more than the new budget?** The ticket lets a budget be set to any number at once, but rule 8 says that accepted orders are carried out and that no budget goes below 0. Both can't hold for such a cut, so it's refused, with 409 and `committed`, and the message says what the orders cost. The facilitator can cut to that cost, have the orders changed, or cut next month. So a keeper who orders early can hold off a cut for that month. Letting the cut win would mean dropping or trimming accepted orders, and changing rule 8.
 
 ## Rules that must always hold
@@ -23,6 +24,7 @@
 17. Until the exercise is over, I learn nothing of a change to the budget of a depot that I don't keep.
 18. Any member can be appointed, by the name that they joined with.
 19. Rewriting a month changes only the fields that I sent, and only in that month.
+20. A change to an exercise never goes ahead while ignoring a field that I sent in its body.
 
 ## Other rules
 - Kits aren't stocked. Only items are bought and shipped, and a kit is assembled at the depot that needs it, in the month of the need.
@@ -53,4 +55,5 @@
 - When the clock finds a deadline over an hour past, it resolves nothing, and the deadline is 24 hours from then. If it's up to an hour late, it resolves the month, and the next deadline is 24 hours from the one that it missed.
 - The join code has to match exactly, and is checked before the name and the password. So a request with no code that can be read gets the same 403, whatever else is wrong with it. The code is in no reply or log, and guesses at it aren't limited.
 - A facilitator may appoint any member, without asking them, and a keeper may leave. One member may keep several depots. The facilitator gives orders only for a depot that they've appointed themselves to.
+- A body that a route doesn't take gets its 400 before the caller's role, the exercise or the month is checked. One of only spaces isn't JSON, and is refused.
 - Deleting an account deletes the exercises that it ran, and frees the depots that it kept. That follows the reply, one exercise at a time.

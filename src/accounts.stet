@@ -4,6 +4,7 @@ import server/account
 import server/http { Anyone, NoLimit, Request, Response, SignedIn }
 import server/members
 import server/verbs { Verbs }
+import ./bodies
 import ./join_code { JoinCode }
 import ./state { database, State }
 
@@ -42,5 +43,6 @@ fn log_out(caller: SignedIn<Text>, request: Request) -> Response {
 // Ten minutes after logging in, a member has to send their password to do this.
 fn leave(caller: SignedIn<Text>, request: Request) -> Response {
   password = account.password_if_sent(request)
+  bodies.allow_only(request, "password")  // Leaving deletes the exercises that they ran.
   members.delete_account(request, caller, password, database, password_grace: 600s)
 }

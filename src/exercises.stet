@@ -5,6 +5,7 @@ import server/http { Created, Reply, Request, Response, SignedIn }
 import server/private_rows { Private }
 import server/verbs { Verbs }
 import ./access { Briefing, Viewer }
+import ./bodies { NoBody }
 import ./game { Game }
 import ./scenario { Scenario }
 import ./state { database, Exercise, State, Title }
@@ -95,7 +96,7 @@ fn show(caller: SignedIn<Text>, request: Request, id: Str) -> Details {
   })
 }
 
-fn delete(caller: SignedIn<Text>, request: Request, id: Str) -> Response {
+fn delete(caller: SignedIn<Text>, request: Request, id: Str, _: NoBody) -> Response {
   database.write(request, caller, (state, tx) => {
     access.writer_for(state, tx, id).must_facilitate()
     state.remove_exercise(id)

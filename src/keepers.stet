@@ -4,6 +4,7 @@ import json { Json }
 import server/http { Request, Response, SignedIn }
 import server/verbs { Verbs }
 import ./access
+import ./bodies { NoBody }
 import ./state { database }
 
 pub fn add_routes(edit router: http.Router<Text>) {
@@ -35,7 +36,7 @@ fn appoint(
 }
 
 // A keeper may also leave by themselves.
-fn dismiss(caller: SignedIn<Text>, request: Request, id: Str, depot: Str) -> Response {
+fn dismiss(caller: SignedIn<Text>, request: Request, id: Str, depot: Str, _: NoBody) -> Response {
   database.write(request, caller, (state, tx) => {
     viewer = access.writer_for(state, tx, id)
     viewer.must_find_depot(state, depot)

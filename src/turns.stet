@@ -5,6 +5,7 @@ import server/private_rows { Private, Reader }
 import server/saved_state { Tx }
 import server/verbs { Verbs }
 import ./access { Viewer }
+import ./bodies { NoBody }
 import ./exercises
 import ./game { Game }
 import ./orders { Orders }
@@ -33,7 +34,7 @@ pub fn add_routes(edit router: http.Router<Text>) {
 
 // The path names the month, so that a request that's sent twice, or races the clock, doesn't
 // resolve two.
-fn resolve(caller: SignedIn<Text>, request: Request, id: Str, month: Month) -> Response {
+fn resolve(caller: SignedIn<Text>, request: Request, id: Str, month: Month, _: NoBody) -> Response {
   database.write(request, caller, (state, tx) => {
     viewer = access.writer_for(state, tx, id)
     viewer.must_facilitate()
@@ -44,7 +45,7 @@ fn resolve(caller: SignedIn<Text>, request: Request, id: Str, month: Month) -> R
 }
 
 // A clock that's already running keeps its deadline.
-fn start_clock(caller: SignedIn<Text>, request: Request, id: Str) -> Response {
+fn start_clock(caller: SignedIn<Text>, request: Request, id: Str, _: NoBody) -> Response {
   database.write(request, caller, (state, tx) => {
     viewer = access.writer_for(state, tx, id)
     viewer.must_facilitate()
@@ -54,7 +55,7 @@ fn start_clock(caller: SignedIn<Text>, request: Request, id: Str) -> Response {
   })
 }
 
-fn stop_clock(caller: SignedIn<Text>, request: Request, id: Str) -> Response {
+fn stop_clock(caller: SignedIn<Text>, request: Request, id: Str, _: NoBody) -> Response {
   database.write(request, caller, (state, tx) => {
     viewer = access.writer_for(state, tx, id)
     viewer.must_facilitate()
