@@ -106,15 +106,22 @@ fn start() -> exec.Child {
   server
 }
 
+fn send_timed(api: web.Client, method: Str, path: Url, body: Str) {
+  began = Clock.monotonic()
+  _ = api.request(path, web.Request { method, body: :json(body) })
+  Console.print("{method} {Str(path)} took {Clock.monotonic() - began}")
+}
+
 fn main() {
   url = settings.url("URL") else panic("URL isn't set")
   var api = web.Client { site: web.site(url) }, server = start()
   token = api.post_json<Joined>("/join", `{"name":"ann","password":"a long password"}`).token
   api.auth = web.bearer_from_secret(copy token, url)
 
+  scenario = largest_scenario()
   id = api.post_json<Summary>("/exercises", json.encode(NewExercise {
     title: "Largest",
-    scenario: largest_scenario(),
+    scenario,
   })).id
 
   for i in 0..count {
@@ -142,6 +149,14 @@ fn main() {
       })
 
       Console.print("setting a budget took {Clock.monotonic() - sent}")
+
+      // The month's needs are kept by the second rewrite, as the debrief's demand will show.
+      for body in [json.encode(scenario.script[0]), `{"closed_roads":[]}`] {
+        send_timed(api, "PUT", "/exercises/{id}/script/{month}", body)
+      }
+
+      for method in ["PUT", "DELETE"] { send_timed(api, method, "/exercises/{id}/clock", `{}`) }
+      send_timed(api, "DELETE", "/exercises/{id}/depots/{depot(1)}/keeper", `{}`)
     }
 
     began = Clock.monotonic()
