@@ -2,7 +2,6 @@
 
 ## Open questions
 - **Should a change be refused for its query string too?** Rule 20 is kept for bodies. No route that changes anything reads a query, and one that's sent is ignored, so `DELETE /exercises/:id?dry_run=true` does delete the exercise. The owner asked that these routes work as before when there's no body, so that was left, and README.md warns of it.
-- **What should a cut do when the depot's saved orders cost more than the new budget?** The ticket lets a budget be set to any number at once, but rule 8 says that accepted orders are carried out and that no budget goes below 0. Both can't hold for such a cut, so it's refused, with 409 and `committed`, and the message says what the orders cost. The facilitator can cut to that cost, have the orders changed, or cut next month. So a keeper who orders early can hold off a cut for that month. Letting the cut win would mean dropping or trimming accepted orders, and changing rule 8.
 
 ## Rules that must always hold
 1. Expired stock is never issued or shipped.
@@ -38,6 +37,7 @@
 - A budget that's set is what the depot has left before this month's saved orders are paid for. No report or debrief records the change.
 - A change of budget is checked for its body, the caller, the depot, the month and then the saved orders. The 400 for a depot that isn't national has the field `depot`.
 - A tier decides only who may buy. Any two depots may have one road between them, and any depot may have needs and any amount of stock.
+- A load that's still good in the month of a shortage is `late`, even if it will expire before it arrives. Sent sooner, it would have met the need.
 - A unit is blamed as `out_of_date` only once in the whole exercise.
 - Other depots' shelves are blamed by the quickest way to the depot that was short, and of two as near, the fuller goes first. That's judged by what each had to spare before any of the month's shortages was blamed on it.
 - Parts that wait for an incomplete kit are blamed last, and never for their own depot's shortage. Of two depots as near, the one with more of that item waiting goes first.

@@ -9,6 +9,8 @@ An HTTP service for a turn-based exercise. Depot keepers rotate expiring supplie
 
 **If you open the server to a network, set `JOIN_CODE`,** and give it to those who take part. Without one anyone may join, and a single stranger can fill the server and stop everyone's orders. Guesses aren't limited, so make the code long and random, as `openssl rand -hex 16` does. Those who have already joined keep their accounts.
 
+**Members are trusted.** Anyone who has the join code can still fill the server, since they can make any number of accounts. And a facilitator who deletes their account deletes their exercises, with everyone's debrief.
+
 In another shell, Ann sets up [the example flood](examples/flood.json), and Bo keeps the north store for a month:
 
 ```sh
@@ -33,6 +35,22 @@ bo $flood/depots/north/requests        # north-1-1, with 40 owed
 ann -X POST $flood/months/2/resolve
 ann $flood/debrief                     # delta ran short of salts that were sitting elsewhere
 ```
+
+## Backups
+After a crash, **data that's been cut short, as by a failing disk, still opens, with its last months missing.** At most a `journal:` line in the log says that bytes were removed. So after a crash, check each exercise's month, and restore a backup if you need to.
+
+To take one, stop the server with Ctrl-C or SIGTERM, and wait for it to exit. Then copy the whole data folder to a new name, and start the server again:
+
+    cp -Rp data backup-2027-01-07
+    DATA_THERE=1 tmp/main    # With DATA_THERE, it refuses to start if the data is missing.
+
+Keep the copy on another machine, and keep it private, since it holds every exercise's secrets and the members' password hashes. To restore it, stop the server, and set the old folder aside under a new name:
+
+    mv data data.damaged
+    cp -Rp backup-2027-01-07 data
+    DATA_THERE=1 tmp/main
+
+Each time, start it with your usual settings too, such as `JOIN_CODE`. A restore undoes all that happened after the backup, so deleted accounts come back, and so do sessions that were logged out. A clock that was running goes on as after an outage.
 
 ## A month
 Keepers give orders, and may change them until the month is resolved. Then, in this order:
@@ -64,7 +82,7 @@ A shipment fills what its sender owes its receiver of that item, oldest request 
 
 A depot's view has two totals by item. `owes` is what it owes others, and `awaits` is what's `owed` or `on_the_way` on its own requests.
 
-Exercises that were saved before requests stayed open still work, but their resolved months open none. Back up before upgrading, since the earlier build can't read what this one saves.
+Exercises that were saved before requests stayed open still work, but their resolved months open none. [Back up](#backups) before upgrading, since the earlier build can't read what this one saves.
 
 ## The debrief
 For each item that a shortage lacked, the debrief blames these in turn, and names the place. Each is tried for all of the month's shortages before the next:
