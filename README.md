@@ -154,7 +154,7 @@ These limits apply to every rule below:
 | Shortages | There's one for each need that wasn't met in full, and its `short` is the difference. For each depot and item, `missing` adds up to what those shortages would have taken, less what the depot had left. Each gap's causes and `never_bought` add up to its `missing`. | How `missing` is split among one depot's shortages. |
 | Blame | Each cause suits its place, so `late` always names a truck to that depot. In a month, no shelf, truck or discarded lot is blamed for more than it holds. Parts are blamed as `waiting` only if their depot's unmet needs would have taken them, and never for its own shortage. The debrief's totals put each need and finding under its own supply or cause. | That blame starts from the month's real trucks, closures and waste. That a unit blamed as `out_of_date` isn't blamed again in a later month. The order of causes, which depot is nearest, and that `never_bought` is the last resort. That the debrief covers every month and depot, once. |
 | Demand | An item's `needed` counts each need of the resolved months once, with a kit as its parts. `underbought` is what that exceeds `bought` by, if anything. Resolving a month or rewriting the script never changes an earlier month's needs. | |
-| Rewrites | Rewriting a month replaces the fields that were sent, and keeps the others. It changes no other month and nothing else in the game, and a refusal changes nothing. | That a field that's left out is told from one that's empty or `null`. |
+| Rewrites | Rewriting a month replaces the fields that were sent, and keeps the others. It changes no other month and nothing else in the game, and a refusal changes nothing. | That a field that's left out is told from one that's empty or `null`, and which rewrites are refused. |
 | Secrecy | Until the exercise is over, only a depot's keeper and the facilitator can read its shelves, orders, requests or reports, and only the facilitator can read the whole game. A keeper's answers, even refusals, show nothing of the game but the map, the catalog, the month, whether it's an emergency, and their own depots' shelves, budgets, orders, requests and reports. So setting another depot's budget changes none of those answers. | That resolving a month puts no secret into a depot's own shelves, reports or requests. They do show its deliveries, past needs and closed roads, and an `id` shows how many lines came before it in the asker's orders. The proof covers the questions in src/secrecy.stet. Timing is neither proved nor tested. |
 | Months | A game has one report for each month that it has played, and resolving a month saves that month's own. The clock never resolves a month whose deadline is more than an hour past. | That the clock does resolve the others, and the deadline that it then sets. |
 | Joining | `POST /join` is the only way to sign up by name and password, and it checks the code first. The check passes just when the server has no code, or the request's `code` is exactly that one. | That the code comes from `JOIN_CODE`, and is in no reply or log. |
@@ -164,4 +164,5 @@ Checked on every change, before it's saved: only a depot's keeper gives its orde
 The tests:
 - A model that follows every unit plays drawn exercises, with any lead times, delays, shelf lives, prices, kits and roads among four depots. Budgets are set before and after orders are given. It checks which orders and budgets are refused, every shelf, truck, budget, report and request, each gap's `asked`, each finding's place and cause, the order in which shelves and waiting parts are blamed, and the demand.
 - A drawn exercise is played twice on the server, for four months, with different secrets, including changes to other depots' budgets. One keeper reads their exercise and gives orders, and has to get the same replies both times.
-- Others cover the daily clock and its outages; data saved before there was `demand`, and before requests stayed open; closings, cuts and purchases that race the month's end; crashes and disk faults while a budget is set; races, crashes and disk faults while a month is resolved; crashes and disk faults while an account is deleted; and the largest exercise, on the built server.
+- Members join with drawn names, and each has to be appointed by theirs. A drawn script is rewritten with any mix of fields. Every route that can change an exercise is sent unknown fields and bodies of the wrong kind, and has to refuse them and save nothing. That any member can be appointed, and that no field is ignored, are only tested.
+- Others cover the daily clock and its outages; data saved before there was `demand`, before requests stayed open, and before a name with an @ could be appointed; rewrites that race each other; closings, cuts and purchases that race the month's end; crashes and disk faults while a budget is set; races, crashes and disk faults while a month is resolved; crashes and disk faults while an account is deleted; and the largest exercise, on the built server.
