@@ -1,8 +1,5 @@
 # Notes
 
-## Open questions
-- **Should a change be refused for its query string too?** Rule 20 is kept for bodies. No route that changes anything reads a query, and one that's sent is ignored, so `DELETE /exercises/:id?dry_run=true` does delete the exercise. The owner asked that these routes work as before when there's no body, so that was left, and README.md warns of it.
-
 ## Rules that must always hold
 1. Expired stock is never issued or shipped.
 2. Usable lots leave a shelf in order of expiry.

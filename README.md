@@ -132,7 +132,9 @@ The totals add up each month's findings. Stock that stays late or elsewhere is c
 
 \* and every keeper, once the last month has been resolved.
 
-A change to an exercise gets 400 if its body has a field that the route doesn't know, and nothing changes. Starting and stopping the clock, resolving a month, freeing a depot and deleting an exercise take no body, or `{}`, and refuse any other. `DELETE /me` refuses any field but `password`, which it asks for from ten minutes after logging in. There are no dry runs, and **a change's query string is ignored.**
+A change to an exercise gets 400 if its body has a field that the route doesn't know, and nothing changes. Starting and stopping the clock, resolving a month, freeing a depot and deleting an exercise take no body, or `{}`, and refuse any other. There are no dry runs, and **a change's query string is ignored,** so `DELETE /exercises/:id?dry_run=true` does delete the exercise.
+
+`DELETE /me` refuses any field but `password`. **Within ten minutes of logging in, it checks no password, even one that's sent.** After that it needs the right one.
 
 A scenario may have 36 months of 120 needs each, 30 depots, 60 roads, 30 items, 30 kits of 10 parts, and 2,000 opening lots. A month's orders may have 60 lines of each kind, and a member may run 100 exercises. All are kept in memory, where one played at these limits takes up to about 210 MB.
 
