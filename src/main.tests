@@ -3,7 +3,6 @@ import json
 import random { Rng }
 import tasks
 import time
-import unicode
 import server/access_test { Customer }
 import server/request_search
 import server/scenarios {
@@ -14,13 +13,10 @@ import ./drawn { any_budget, any_events, any_member_name, any_orders, any_scenar
 import ./orders { Appeal, Orders, Purchase, Shipment }
 import ./samples { hub_json, ministry_json, valley_json }
 import ./scenario { Events, Need, Scenario }
+import ./scenes/drill { sign_up }
 import ./world { World }
 
-fn with_server(scenario: fn()) { scenarios.run(main, scenario) }
-
-fn sign_up(name: Str) -> TestClient {
-  as_user(name).with_login(anonymous().post("/join", "name={name}&password={name}+password", :form))
-}
+pub fn with_server(scenario: fn()) { scenarios.run(main, scenario) }
 
 fn new_exercise(title: Str) -> Text {
   "\{\"title\":{json.quote(title)},\"scenario\":{valley_json}}"
@@ -30,31 +26,6 @@ fn new_exercise(title: Str) -> Text {
 fn create(facilitator: TestClient) -> Text {
   id = facilitator.post("/exercises", new_exercise("{facilitator.name}'s flood")).text_at("id")
   "/exercises/{id}"
-}
-
-test "an exercise is created once for each idempotency key, even across a crash" with scenarios {
-  with_server(() => {
-    ann = sign_up("ann")
-    exercise = create(ann.with_header("idempotency-key", "k"))
-    kill()
-    start([])
-    expect create(ann.with_header("idempotency-key", "k")) == exercise
-    expect ann.get("/exercises").int_at("exercises.size") == 1
-
-    shown = ann.get(exercise)
-    expect shown.int_at("month") == 1 and shown.int_at("world.kits.family.water") == 2
-    expect ann.delete(exercise).status() == 204 and ann.get(exercise).status() == 404
-  })
-}
-
-test "a scenario that can't be played is refused, with the field at fault" with scenarios {
-  with_server(() => {
-    ann = sign_up("ann")
-    refused = ann.post("/exercises", new_exercise("Flood").replace(`["causeway"]`, `["ford"]`))
-    expect refused.status() == 400
-    expect refused.text_at("field") == "scenario.script[2].closed_roads[0]"
-    expect ann.get("/exercises").int_at("exercises.size") == 0
-  })
 }
 
 fn appoint(facilitator: TestClient, exercise: Str, depot: Str, name: Str) -> Int {
@@ -71,70 +42,6 @@ fn set_up_team() -> Team {
   expect appoint(ann, exercise, "hill", "bo") == 204
     and appoint(ann, exercise, "delta", "cy") == 204
   Team { exercise, ann, bo, cy }
-}
-
-test "only the facilitator appoints keepers, and one who's replaced or leaves is shut out"
-    with scenarios {
-  with_server(() => {
-    Team { exercise, ann, bo, cy } = set_up_team()
-    expect bo.get("/exercises").json_at("exercises.0.my_depots") == `["hill"]`
-    expect bo.get(exercise).json_at("keepers") == `{"hill":"bo","delta":"cy"}`
-    expect appoint(bo, exercise, "capital", "bo") == 403 and bo.delete(exercise).status() == 403
-    expect bo.delete("{exercise}/depots/delta/keeper").status() == 403
-    expect appoint(ann, exercise, "moon", "bo") == 404
-      and appoint(ann, exercise, "hill", "zed") == 400
-
-    expect appoint(ann, exercise, "hill", "ann") == 204
-    expect cy.delete("{exercise}/depots/delta/keeper").status() == 204
-    for gone in [bo, cy] {
-      expect gone.get(exercise).status() == 404
-        and gone.get("/exercises").int_at("exercises.size") == 0
-    }
-  })
-}
-
-test "a member whose name is an email address can keep a depot" with scenarios {
-  with_server(() => {
-    (ann, bo) = (sign_up("ann"), sign_up("bo@example.org"))
-    exercise = create_flood(ann)
-    north = "{exercise}/depots/north"
-    expect bo.get(north).status() == 404
-
-    expect appoint(ann, exercise, "north", "BO@Example.org") == 204
-    expect ann.get(exercise).json_at("keepers") == `{"north":"bo@example.org"}`
-    expect bo.get(north).status() == 200 and bo.put("{north}/orders/1", `{}`).status() == 204
-
-    refusal = ann.put("{north}/keeper", `{"name":"nobody@example.org"}`)
-    expect refusal.status() == 400 and refusal.text_at("field") == "name"
-    expect bo.get(exercise).json_at("my_depots") == `["north"]`
-  })
-}
-
-test "whoever can join can be appointed by that name, in any case, and nobody else is" (seed: u64)
-    with scenarios {
-  with_server(() => {
-    ann = sign_up("ann")
-    exercise = create(ann)
-    var rng = random.new(seed), joined = List<TestClient>()
-    for _ in 0..8 {
-      name = any_member_name(edit rng)
-      login = json.object().put("name", name).put("password", "a long password").finish()
-      reply = anonymous().post("/join", login)
-      if reply.status() == 200 {
-        joined.push(as_user(name).with_login(reply))
-      } else {
-        expect reply.text_at("error") is "bad_name" | "taken"
-      }
-    }
-
-    for keeper in joined {
-      for spelling in [copy keeper.name, unicode.upper(keeper.name)] {
-        expect appoint(ann, exercise, "hill", spelling) == 204
-        expect keeper.get(exercise).json_at("my_depots") == `["hill"]`
-        expect keeper.delete("{exercise}/depots/hill/keeper").status() == 204
-      }
-    }
-  })
 }
 
 test "deleting an account frees its depots, and deletes the exercises that it ran" with scenarios {

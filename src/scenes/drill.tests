@@ -1,0 +1,66 @@
+// The steps that the scenes in this folder share. A scene is a test that runs the real server on a
+// simulated network, disk and clock.
+import json
+import server/scenarios { Reply, TestClient, anonymous, as_user }
+import ../samples { valley_json }
+
+pub fn sign_up(name: Str) -> TestClient {
+  as_user(name).with_login(anonymous().post("/join", "name={name}&password={name}+password", :form))
+}
+
+// The body that creates an exercise.
+pub fn exercise_json(scenario: Str = valley_json, title: Str = "Flood") -> Text {
+  "\{\"title\":{json.quote(title)},\"scenario\":{scenario}}"
+}
+
+const flood: [u8] = embed "../../examples/flood.json"
+
+pub fn flood_json() -> Text { flood.utf8_lossy() }
+
+// An exercise, and those who take part in it. `exercise` is its path, and `keepers` has whoever was
+// last appointed to each depot.
+//
+// Each step has two forms. One such as `try_appoint` sends a request as any caller, and returns the
+// reply. One such as `appoint` sends it as the member whose job it is, and expects it to succeed.
+pub data Drill { exercise: Text, facilitator: TestClient, keepers: Map<Text, TestClient> = Map() }
+
+pub fn Drill.new(facilitator: TestClient, body: Str = exercise_json()) -> Drill {
+  id = facilitator.post("/exercises", body).text_at("id")
+  Drill { exercise: "/exercises/{id}", facilitator }
+}
+
+// Ann runs the valley sample, where Bo keeps hill and Cy keeps delta.
+pub fn valley_drill() -> Drill {
+  var drill = Drill(sign_up("ann"))
+  drill.appoint("hill", sign_up("bo"))
+  drill.appoint("delta", sign_up("cy"))
+  drill
+}
+
+// Ann runs the example flood, which has no keepers yet.
+pub fn flood_drill() -> Drill { Drill(sign_up("ann"), flood_json()) }
+
+// What the facilitator gets for a path under the exercise.
+pub fn Drill.view(self, path: Str = "") -> Reply { @facilitator.get("{@exercise}{path}") }
+
+// What a depot's own keeper gets for a path under it.
+pub fn Drill.depot_view(self, depot: Str, path: Str = "") -> Reply {
+  @keepers[depot].get("{@exercise}/depots/{depot}{path}")
+}
+
+pub fn Drill.try_appoint(self, caller: TestClient, depot: Str, name: Str) -> Reply {
+  caller.put("{@exercise}/depots/{depot}/keeper", json.object().put("name", name).finish())
+}
+
+pub fn Drill.appoint(edit self, depot: Str, keeper: TestClient) {
+  expect @try_appoint(@facilitator, depot, keeper.name).status() == 204
+  @keepers[depot] = keeper
+}
+
+pub fn Drill.try_free(self, caller: TestClient, depot: Str) -> Reply {
+  caller.delete("{@exercise}/depots/{depot}/keeper")
+}
+
+pub fn Drill.try_give(self, caller: TestClient, depot: Str, month: Int, orders: Str) -> Reply {
+  caller.put("{@exercise}/depots/{depot}/orders/{month}", orders)
+}
