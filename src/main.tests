@@ -94,34 +94,6 @@ fn sending_water(quantity: Int) -> Text {
   json.encode(Orders { send: [Shipment { to: "delta", item: "water", quantity }] })
 }
 
-test "a keeper sees and commands only their own depot" with scenarios {
-  with_server(() => {
-    Team { exercise, ann, bo, cy } = set_up_team()
-    hill = "{exercise}/depots/hill"
-    expect bo.get(hill).json_at("shelves")
-      == `{"water":[{"quantity":10,"good_through":6}],"tarp":[]}`
-    expect cy.get(hill).status() == 403 and ann.get(hill).body == bo.get(hill).body
-    for other in [ann, cy] {
-      expect other.put("{hill}/orders/1", sending_water(1)).status() == 403
-    }
-
-    expect bo.get(hill).json_at("orders") == "null"
-  })
-}
-
-test "new orders replace the month's earlier ones, unless they're refused" with scenarios {
-  with_server(() => {
-    Team { exercise, bo, .. } = set_up_team()
-    hill = "{exercise}/depots/hill"
-    expect bo.put("{hill}/orders/1", sending_water(10)).status() == 204
-    expect bo.put("{hill}/orders/1", sending_water(7)).status() == 204
-    expect bo.put("{hill}/orders/1", sending_water(11)).text_at("field") == "send[0].quantity"
-    expect bo.put("{hill}/orders/1", sending_water(1).replace("1", "-1")).status() == 400
-    expect bo.put("{hill}/orders/2", sending_water(1)).text_at("error") == "wrong_month"
-    expect bo.get(hill).json_at("orders") == sending_water(7)
-  })
-}
-
 fn resolve(facilitator: TestClient, exercise: Str, month: Int) -> Reply {
   facilitator.post("{exercise}/months/{month}/resolve", "")
 }
@@ -146,88 +118,6 @@ test "a request is seen the next month, and the shipment that answers it arrives
     expect cy.get("{delta}/reports/4").int_at("delivered.0.quantity") == 6
     expect cy.get("{delta}/reports/4").int_at("needs.0.issued") == 2
     expect cy.get("{delta}/reports/5").status() == 404
-  })
-}
-
-test "a purchase is paid for when it's resolved, and comes after its lead time" with scenarios {
-  with_server(() => {
-    Team { exercise, ann, bo, .. } = set_up_team()
-    capital = "{exercise}/depots/capital"
-    expect appoint(ann, exercise, "capital", "bo") == 204
-    expect bo.put("{capital}/orders/1", `{"buy":[{"item":"tarp","quantity":3}]}`).status() == 204
-    expect bo.get(capital).int_at("budget") == 100
-
-    expect resolve(ann, exercise, 1).status() == 200
-    expect bo.get(capital).int_at("budget") == 85
-    expect bo.get("{capital}/reports/1").json_at("delivered") == "[]"
-
-    expect resolve(ann, exercise, 2).status() == 200
-    expect bo.get("{capital}/reports/2").json_at("delivered")
-      == `[{"item":"tarp","quantity":3,"good_through":25}]`
-  })
-}
-
-test "orders stand when their keeper is replaced, or their month is rewritten" with scenarios {
-  with_server(() => {
-    Team { exercise, ann, bo, cy } = set_up_team()
-    hill = "{exercise}/depots/hill"
-    expect bo.put("{hill}/orders/1", sending_water(4)).status() == 204
-    expect bo.delete("{hill}/keeper").status() == 204
-      and appoint(ann, exercise, "hill", "cy") == 204
-    expect ann.put("{exercise}/script/1", `{"emergency":true}`).status() == 204
-    expect resolve(ann, exercise, 1).status() == 200
-    expect cy.get(hill).int_at("shelves.water.0.quantity") == 6
-  })
-}
-
-test "when the script runs out, play stops and every depot is open to view" with scenarios {
-  with_server(() => {
-    Team { exercise, ann, bo, cy } = set_up_team()
-    hill = "{exercise}/depots/hill"
-    for month in 1..=3 { expect resolve(ann, exercise, month).status() == 200 }
-    expect cy.get("{hill}/reports/1").status() == 403
-    expect resolve(ann, exercise, 4).json_at("month") == "null"
-    expect cy.get("{hill}/reports/1").status() == 200 and cy.get(hill).status() == 200
-    expect resolve(ann, exercise, 5).text_at("error") == "over"
-    expect bo.put("{hill}/orders/{each(4, 5)}", `{}`).text_at("error") == "over"
-  })
-}
-
-// With `only: []` there are no faults, and just the order of the server's tasks changes.
-test "a month is resolved once, and orders that race it are carried out or refused" with scenarios {
-  with_server(() => {
-    Team { exercise, ann, bo, .. } = set_up_team()
-    hill = "{exercise}/depots/hill"
-    statuses = simulate(only: [], () => tasks.map_index(3, i => {
-      reply = if i == 0 {
-        bo.put("{hill}/orders/1", sending_water(4))
-      } else {
-        resolve(ann, exercise, 1)
-      }
-
-      reply.status()
-    }))
-
-    expect statuses[0] is 204 | 409 and statuses[1..].sorted() == [200, 409]
-    view = bo.get(hill)
-    expect view.int_at("month") == 2 and view.json_at("orders") == "null"
-    expect view.int_at("shelves.water.0.quantity") == if statuses[0] == 204 { 6 } else { 10 }
-  })
-}
-
-// This runs many times, each with a different crash, power loss or disk fault inside `simulate`.
-test "whatever fails, a month is resolved whole or not at all" with scenarios {
-  with_server(() => {
-    Team { exercise, ann, bo, .. } = set_up_team()
-    hill = "{exercise}/depots/hill"
-    expect bo.put("{hill}/orders/1", sending_water(4)).status() == 204
-    reply = simulate(() => resolve(ann, exercise, 1))
-
-    was_saved = bo.get(hill).int_at("month") == 2
-    if reply.end is :status(200) { expect was_saved }
-    expect resolve(ann, exercise, 1).status() == if was_saved { 409 } else { 200 }
-    expect bo.get(hill).int_at("shelves.water.0.quantity") == 6
-    expect bo.get("{hill}/reports/1").json_at("orders") == sending_water(4)
   })
 }
 
@@ -403,22 +293,6 @@ test "a deadline that's missed because the disk was full is put off too" with sc
     wait(5m)
     (month, deadline) = team.standing()
     expect month == 3 and deadline.starts_with("2027-03-09T15:0")
-  })
-}
-
-test "the facilitator sees where every unit is, and who has yet to give orders" with scenarios {
-  with_server(() => {
-    Team { exercise, ann, bo, .. } = set_up_team()
-    expect resolve(ann, exercise, 1).status() == 200
-    expect bo.put("{exercise}/depots/hill/orders/2", sending_water(7)).status() == 204
-    expect ann.get("{exercise}/overview").json_at("without_orders") == `["capital","delta"]`
-    expect resolve(ann, exercise, 2).status() == 200
-
-    overview = ann.get("{exercise}/overview")
-    expect overview.json_at("accounts.water")
-      == `{"bought":18,"on_shelves":3,"on_trucks":7,"used":2,"discarded":6}`
-    expect overview.int_at("trucks.water.0.arrives") == 3
-    expect bo.get("{exercise}/overview").status() == 403
   })
 }
 

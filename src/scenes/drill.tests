@@ -2,6 +2,7 @@
 // simulated network, disk and clock.
 import json
 import server/scenarios { Reply, TestClient, anonymous, as_user }
+import ../orders { Orders, Shipment }
 import ../samples { valley_json }
 
 pub fn sign_up(name: Str) -> TestClient {
@@ -17,12 +18,17 @@ const flood: [u8] = embed "../../examples/flood.json"
 
 pub fn flood_json() -> Text { flood.utf8_lossy() }
 
-// An exercise, and those who take part in it. `exercise` is its path, and `keepers` has whoever was
-// last appointed to each depot.
+// An exercise, and those who take part in it. `exercise` is its path, `keepers` has whoever was
+// last appointed to each depot, and `month` is the one that `play_through` has reached.
 //
 // Each step has two forms. One such as `try_appoint` sends a request as any caller, and returns the
 // reply. One such as `appoint` sends it as the member whose job it is, and expects it to succeed.
-pub data Drill { exercise: Text, facilitator: TestClient, keepers: Map<Text, TestClient> = Map() }
+pub data Drill {
+  exercise: Text,
+  facilitator: TestClient,
+  keepers: Map<Text, TestClient> = Map(),
+  month: Int = 1,
+}
 
 pub fn Drill.new(facilitator: TestClient, body: Str = exercise_json()) -> Drill {
   id = facilitator.post("/exercises", body).text_at("id")
@@ -63,4 +69,27 @@ pub fn Drill.try_free(self, caller: TestClient, depot: Str) -> Reply {
 
 pub fn Drill.try_give(self, caller: TestClient, depot: Str, month: Int, orders: Str) -> Reply {
   caller.put("{@exercise}/depots/{depot}/orders/{month}", orders)
+}
+
+pub fn Drill.give(self, depot: Str, orders: Orders) {
+  expect @try_give(@keepers[depot], depot, @month, json.encode(orders)).status() == 204
+}
+
+pub fn Drill.try_resolve(self, caller: TestClient, month: Int) -> Reply {
+  caller.post("{@exercise}/months/{month}/resolve", "")
+}
+
+pub fn Drill.play_through(edit self, last: Int) {
+  while @month <= last {
+    expect @try_resolve(@facilitator, @month).status() == 200
+    @month += 1
+  }
+}
+
+pub fn Drill.try_rewrite(self, caller: TestClient, month: Int, revision: Str) -> Reply {
+  caller.put("{@exercise}/script/{month}", revision)
+}
+
+pub fn sending_water(to: Str, quantity: Int) -> Orders {
+  Orders { send: [Shipment { to, item: "water", quantity }] }
 }
