@@ -2,7 +2,6 @@
 import json
 import random { Rng }
 import tasks
-import time
 import server/access_test { Customer }
 import server/request_search
 import server/scenarios {
@@ -121,45 +120,6 @@ test "a request is seen the next month, and the shipment that answers it arrives
   })
 }
 
-test "while the clock runs, each day resolves a month, until the script runs out" with scenarios {
-  with_server(() => {
-    Team { exercise, ann, bo, .. } = set_up_team()
-    wait(2 * day)
-    expect bo.get(exercise).int_at("month") == 1 and bo.put("{exercise}/clock", "").status() == 403
-
-    deadline = ann.put("{exercise}/clock", "").text_at("deadline")
-    expect bo.put("{exercise}/depots/hill/orders/1", sending_water(4)).status() == 204
-    wait(day - 1m)
-    expect ann.put("{exercise}/clock", "").text_at("deadline") == deadline
-    expect bo.get(exercise).int_at("month") == 1
-    wait(2m)
-    expect bo.get(exercise).int_at("month") == 2
-    expect bo.get("{exercise}/depots/hill").int_at("shelves.water.0.quantity") == 6
-    expect time.parse(bo.get(exercise).text_at("deadline"))
-      == time.parse(deadline).map(it => it + day)
-
-    wait(4 * day)
-    expect bo.get(exercise).json_at("month") == "null"
-      and bo.get(exercise).json_at("deadline") == "null"
-    expect ann.put("{exercise}/clock", "").text_at("error") == "over"
-  })
-}
-
-test "a stopped clock resolves nothing, and a month that's resolved early starts a full day"
-    with scenarios {
-  with_server(() => {
-    Team { exercise, ann, bo, .. } = set_up_team()
-    expect ann.put("{exercise}/clock", "").status() == 200
-    wait(20h)
-    expect resolve(ann, exercise, 1).status() == 200
-    wait(23h)
-    expect bo.delete("{exercise}/clock").status() == 403
-    expect ann.delete("{exercise}/clock").json_at("deadline") == "null"
-    wait(3 * day)
-    expect bo.get(exercise).int_at("month") == 2
-  })
-}
-
 test "the clock isn't started by a request that has anything else to say" with scenarios {
   with_server(() => {
     ann = sign_up("ann")
@@ -211,88 +171,6 @@ test "a dry run of resolving, stopping, freeing or deleting is refused, and not 
     expect replies.map(reply => reply.status()) == [200, 200, 204, 204]
     expect replies[0].int_at("month") == 2 and replies[1].json_at("deadline") == "null"
     expect ann.get(exercise).status() == 404
-  })
-}
-
-test "after days of downtime nothing is resolved, and keepers get a day for the same month"
-    with scenarios {
-  with_server(() => {
-    Team { exercise, ann, .. } = set_up_team()
-    expect ann.put("{exercise}/clock", "").status() == 200
-    for _ in 0..each(1, 2) {
-      kill()
-      wait(3 * day)
-      start([])
-      wait(23h)
-      expect ann.get(exercise).int_at("month") == 1
-    }
-
-    wait(2h)
-    expect ann.get(exercise).int_at("month") == 2
-  })
-}
-
-// Leaves the server down at 09:00 on Monday, March 8. Month 3's deadline is 12:00 that day, and
-// hill has saved its orders.
-fn set_up_outage() -> Team {
-  team = set_up_team()
-  Team { exercise, ann, bo, .. } = team
-  for month in 1..=2 { expect resolve(ann, exercise, month).status() == 200 }
-  move_clock(6 * day + 3h)
-  expect ann.put("{exercise}/clock", "").text_at("deadline").starts_with("2027-03-08T12:00")
-  expect bo.put("{exercise}/depots/hill/orders/3", sending_water(4)).status() == 204
-  move_clock(21h)
-  kill()
-  team
-}
-
-// The current month, and its deadline to the minute.
-fn Team.standing(self) -> (Int, Text) {
-  shown = @ann.get(@exercise)
-  (shown.int_at("month"), copy shown.text_at("deadline").first_bytes(16))
-}
-
-test "a deadline that's over an hour past is put off for a day, and saved orders stand"
-    with scenarios {
-  with_server(() => {
-    team = set_up_outage()
-    hill = "{team.exercise}/depots/hill"
-    (downtime, deadline) = each((6h, "2027-03-09T15:00"), (4h + 1m, "2027-03-09T13:01"))
-    wait(downtime)
-    start([])
-    wait(1s)
-    expect team.standing() == (3, deadline)
-    expect team.bo.get(hill).json_at("orders") == sending_water(4)
-
-    wait(day - 1m)
-    expect team.standing() == (3, deadline)
-    wait(2m)
-    expect team.standing() == (4, deadline.replace("03-09", "03-10"))
-    expect team.bo.get("{hill}/reports/3").json_at("orders") == sending_water(4)
-  })
-}
-
-test "up to an hour late, the month is resolved, and the next ends at the usual time"
-    with scenarios {
-  with_server(() => {
-    team = set_up_outage()
-    wait(each(3h + 30m, 3h + 59m))
-    start([])
-    wait(1s)
-    expect team.standing() == (4, "2027-03-09T12:00")
-  })
-}
-
-test "a deadline that's missed because the disk was full is put off too" with scenarios {
-  with_server(() => {
-    team = set_up_outage()
-    start([])
-    set_disk_fault(:full)
-    wait(6h)
-    set_disk_fault(:ok)
-    wait(5m)
-    (month, deadline) = team.standing()
-    expect month == 3 and deadline.starts_with("2027-03-09T15:0")
   })
 }
 

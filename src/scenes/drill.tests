@@ -86,6 +86,21 @@ pub fn Drill.play_through(edit self, last: Int) {
   }
 }
 
+pub fn Drill.try_start_clock(self, caller: TestClient) -> Reply {
+  caller.put("{@exercise}/clock", "")
+}
+
+// Returns the deadline.
+pub fn Drill.start_clock(self) -> Text {
+  reply = @try_start_clock(@facilitator)
+  expect reply.status() == 200
+  reply.text_at("deadline")
+}
+
+pub fn Drill.try_stop_clock(self, caller: TestClient) -> Reply {
+  caller.delete("{@exercise}/clock")
+}
+
 pub fn Drill.try_rewrite(self, caller: TestClient, month: Int, revision: Str) -> Reply {
   caller.put("{@exercise}/script/{month}", revision)
 }
