@@ -174,136 +174,6 @@ test "a dry run of resolving, stopping, freeing or deleting is refused, and not 
   })
 }
 
-test "the facilitator can rewrite the months to come, and not the past" with scenarios {
-  with_server(() => {
-    Team { exercise, ann, bo, .. } = set_up_team()
-    storm = `{"emergency":true,"needs":[{"depot":"hill","supply":"water","quantity":3}]}`
-    expect resolve(ann, exercise, 1).status() == 200
-    expect ann.put("{exercise}/script/1", storm).status() == 409
-    expect ann.put("{exercise}/script/5", storm).status() == 404
-    expect ann.put("{exercise}/script/2", storm.replace("hill", "moon")).text_at("field")
-      == "needs[0].depot"
-    expect bo.put("{exercise}/script/2", storm).status() == 403
-    expect bo.get("{exercise}/script").status() == 403
-
-    expect ann.put("{exercise}/script/2", storm).status() == 204
-    expect ann.get("{exercise}/script").int_at("script.1.needs.0.quantity") == 3
-    expect bo.get(exercise).json_at("emergency") == "true"
-    expect resolve(ann, exercise, 2).status() == 200
-    expect bo.get("{exercise}/depots/hill/reports/2").int_at("needs.0.issued") == 3
-  })
-}
-
-fn script_of(facilitator: TestClient, exercise: Str) -> List<Events> {
-  json.decode<List<Events>>(facilitator.get("{exercise}/script").json_at("script"))
-}
-
-test "closing a road keeps the month's needs and emergency, until those are sent too"
-    with scenarios {
-  with_server(() => {
-    ann = sign_up("ann")
-    exercise = create_flood(ann)
-    var script = script_of(ann, exercise)
-    needs: List<Need> = [
-      Need { depot: "delta", supply: "cholera", quantity: 50 },
-      Need { depot: "riverside", supply: "cholera", quantity: 20 },
-    ]
-
-    rewrites: List<(Text, Events)> = [
-      (`{"closed_roads":["ferry"]}`, Events { needs, closed_roads: ["ferry"], emergency: true }),
-      (`{}`, Events { needs, closed_roads: ["ferry"], emergency: true }),
-      (`{"emergency":false}`, Events { needs, closed_roads: ["ferry"], emergency: false }),
-      (`{"needs":[]}`, Events { needs: [], closed_roads: ["ferry"], emergency: false }),
-    ]
-
-    for (body, events) in rewrites {
-      expect ann.put("{exercise}/script/9", body).status() == 204
-      script[8] = events
-      expect script_of(ann, exercise) == script
-    }
-
-    kill()
-    start([])
-    expect script_of(ann, exercise) == script
-  })
-}
-
-test "a month is played with the needs that it kept, and a refused rewrite changes nothing"
-    with scenarios {
-  with_server(() => {
-    ann = sign_up("ann")
-    exercise = create_flood(ann)
-    expect ann.put("{exercise}/script/1", `{"closed_roads":["ferry"]}`).status() == 204
-    expect resolve(ann, exercise, 1).status() == 200
-    report = ann.get("{exercise}/depots/riverside/reports/1")
-    expect report.json_at("closed_roads") == `["ferry"]` and report.int_at("needs.size") == 1
-    expect report.text_at("needs.0.supply") == "water" and report.int_at("needs.0.needed") == 30
-
-    script = script_of(ann, exercise)
-    too_late = ann.put("{exercise}/script/1", `{}`)
-    expect too_late.status() == 409 and too_late.text_at("error") == "wrong_month"
-
-    (body, field) = each(
-      (`{"needs":[],"closed_roads":["moon"]}`, "closed_roads[0]"),
-      (`{"emergency":null}`, "emergency"),
-      (`{"needs":null}`, "needs"),
-      (`{"closed_roads":null}`, "closed_roads"),
-    )
-    refusal = ann.put("{exercise}/script/9", body)
-    expect refusal.status() == 400 and refusal.text_at("field") == field
-    expect script_of(ann, exercise) == script
-  })
-}
-
-test "a rewrite changes just the fields that it sends, in just its month" (seed: u64)
-    with scenarios {
-  with_server(() => {
-    var rng = random.new(seed)
-    world = any_world(edit rng)
-    scenario = any_scenario(edit rng, world)
-    var drill = Drill(json.encode(scenario)), script: List<Events> = copy scenario.script
-    for _ in 0..20 {
-      month = 1 + rng.below(script.size)
-      wished = any_events(edit rng, world)
-      var body = json.object(), rewritten = copy script[month - 1]
-      if rng.chance(0.5) {
-        body = body.put("needs", wished.needs)
-        rewritten.needs = wished.needs
-      }
-
-      if rng.chance(0.5) {
-        body = body.put("closed_roads", wished.closed_roads)
-        rewritten.closed_roads = wished.closed_roads
-      }
-
-      if rng.chance(0.5) {
-        body = body.put("emergency", wished.emergency)
-        rewritten.emergency = wished.emergency
-      }
-
-      status = drill.ann.put("{drill.exercise}/script/{month}", body.finish()).status()
-      expect status == if month < drill.month { 409 } else { 204 }
-      if status == 204 { script[month - 1] = rewritten }
-      expect script_of(drill.ann, drill.exercise) == script
-      if rng.chance(0.1) { drill.play_through(month) }
-    }
-  })
-}
-
-test "rewrites of a month's different fields that race each other all stand" with scenarios {
-  with_server(() => {
-    ann = sign_up("ann")
-    exercise = create_flood(ann)
-    bodies = [`{"needs":[]}`, `{"closed_roads":["ferry"]}`, `{"emergency":false}`]
-    statuses = simulate(only: [], () => tasks.map_index(3, i => {
-      ann.put("{exercise}/script/9", bodies[i]).status()
-    }))
-
-    expect statuses == [204, 204, 204]
-    expect script_of(ann, exercise)[8] == Events { closed_roads: ["ferry"] }
-  })
-}
-
 test "the debrief traces each shortage, and keepers get it once the exercise is over"
     with scenarios {
   with_server(() => {

@@ -4,6 +4,7 @@ import json
 import server/scenarios { Reply, TestClient, anonymous, as_user }
 import ../orders { Orders, Shipment }
 import ../samples { valley_json }
+import ../scenario { Events, Scenario }
 
 pub fn sign_up(name: Str) -> TestClient {
   as_user(name).with_login(anonymous().post("/join", "name={name}&password={name}+password", :form))
@@ -45,6 +46,16 @@ pub fn valley_drill() -> Drill {
 
 // Ann runs the example flood, which has no keepers yet.
 pub fn flood_drill() -> Drill { Drill(sign_up("ann"), flood_json()) }
+
+// Ann runs this scenario, and each depot has a keeper who's named after it.
+pub fn staffed_drill(scenario: Str) -> Drill {
+  var drill = Drill(sign_up("ann"), exercise_json(scenario))
+  for depot, _ in json.decode<Scenario>(scenario).world.depots {
+    drill.appoint(depot, sign_up(depot))
+  }
+
+  drill
+}
 
 // What the facilitator gets for a path under the exercise.
 pub fn Drill.view(self, path: Str = "") -> Reply { @facilitator.get("{@exercise}{path}") }
@@ -103,6 +114,10 @@ pub fn Drill.try_stop_clock(self, caller: TestClient) -> Reply {
 
 pub fn Drill.try_rewrite(self, caller: TestClient, month: Int, revision: Str) -> Reply {
   caller.put("{@exercise}/script/{month}", revision)
+}
+
+pub fn Drill.rewrite(self, month: Int, events: Events) {
+  expect @try_rewrite(@facilitator, month, json.encode(events)).status() == 204
 }
 
 pub fn sending_water(to: Str, quantity: Int) -> Orders {
