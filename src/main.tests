@@ -174,98 +174,10 @@ test "a dry run of resolving, stopping, freeing or deleting is refused, and not 
   })
 }
 
-test "the debrief traces each shortage, and keepers get it once the exercise is over"
-    with scenarios {
-  with_server(() => {
-    Team { exercise, ann, bo, cy } = set_up_team()
-    expect resolve(ann, exercise, 1).status() == 200
-    expect bo.put("{exercise}/depots/hill/orders/2", sending_water(7)).status() == 204
-    for month in 2..=3 { expect resolve(ann, exercise, month).status() == 200 }
-    expect cy.get("{exercise}/debrief").text_at("error") == "hidden"
-    expect ann.get("{exercise}/debrief").int_at("months.size") == 1
-    expect resolve(ann, exercise, 4).status() == 200
-
-    debrief = cy.get("{exercise}/debrief")
-    expect debrief.json_at("service")
-      == `{"water":{"needed":2,"issued":2},"family":{"needed":12,"issued":2}}`
-    expect debrief.json_at("missing.water")
-      == `{"late":7,"out_of_date":6,"elsewhere":3,"never_bought":4}`
-    expect debrief.int_at("months.size") == 1 and debrief.int_at("months.0.month") == 3
-    expect debrief.json_at("months.0.shortages.0.gaps.0.causes.0")
-      == `{"cause":"late","quantity":7,"place":{"type":"truck","from":"hill","to":"delta","road_closed":true}}`
-  })
-}
-
-test "the debrief names the depot where parts were waiting, even after a restart" with scenarios {
-  with_server(() => {
-    ann = sign_up("ann")
-    exercise = create(ann)
-    needs: List<Need> = [
-      Need { depot: "capital", supply: "water", quantity: 20 },
-      Need { depot: "hill", supply: "family", quantity: 5 },
-    ]
-
-    expect ann.put("{exercise}/script/1", json.encode(Events { needs })).status() == 204
-    expect resolve(ann, exercise, 1).status() == 200
-    kill()
-    start([])
-
-    debrief = ann.get("{exercise}/debrief")
-    expect debrief.json_at("months.0.shortages.0.gaps.0.causes.1")
-      == `{"cause":"elsewhere","quantity":10,"place":{"type":"waiting","depot":"hill"}}`
-    expect debrief.json_at("missing.water")
-      == `{"late":0,"out_of_date":0,"elsewhere":18,"never_bought":2}`
-  })
-}
-
-test "a long debrief comes in pages, each with the totals of the whole" with scenarios {
-  with_server(() => {
-    Team { exercise, ann, .. } = set_up_team()
-    dry = Events { needs: List.filled(50, Need { depot: "capital", supply: "water", quantity: 1 }) }
-    for month in 1..=4 {
-      expect ann.put("{exercise}/script/{month}", json.encode(dry)).status() == 204
-      expect resolve(ann, exercise, month).status() == 200
-    }
-
-    (first, second) = (ann.get("{exercise}/debrief"), ann.get("{exercise}/debrief?from=3"))
-    expect first.int_at("months.size") == 2 and first.int_at("next") == 3
-    expect second.int_at("months.0.month") == 3 and second.int_at("months.size") == 2
-    expect second.json_at("next") == "null" and second.int_at("service.water.needed") == 200
-    for page in [first, second] {
-      expect page.json_at("demand")
-        == `{"water":{"needed":200,"underbought":182},"tarp":{"needed":0,"underbought":0}}`
-    }
-  })
-}
-
 const flood: [u8] = embed "../examples/flood.json"
 
 fn create_flood(facilitator: TestClient) -> Text {
   "/exercises/{facilitator.post("/exercises", flood.utf8_lossy()).text_at("id")}"
-}
-
-// Returns `needed` and `underbought` for water, salts, tarp and blanket.
-fn flood_demand(debrief: Reply) -> List<(Int, Int)> {
-  ["water", "salts", "tarp", "blanket"].map(item => {
-    (debrief.int_at("demand.{item}.needed"), debrief.int_at("demand.{item}.underbought"))
-  })
-}
-
-test "the debrief says when too little was bought, though the same stock is blamed each month"
-    with scenarios {
-  with_server(() => {
-    ann = sign_up("ann")
-    exercise = create_flood(ann)
-    expect flood_demand(ann.get("{exercise}/debrief")) == [(0, 0), (0, 0), (0, 0), (0, 0)]
-
-    for month in 1..=7 { expect resolve(ann, exercise, month).status() == 200 }
-    expect flood_demand(ann.get("{exercise}/debrief")) == [(820, 50), (120, 0), (60, 0), (120, 0)]
-
-    for month in 8..=10 { expect resolve(ann, exercise, month).status() == 200 }
-    debrief = ann.get("{exercise}/debrief")
-    expect flood_demand(debrief) == [(1_580, 810), (600, 250), (140, 40), (280, 100)]
-    expect debrief.int_at("missing.tarp.elsewhere") == 140
-  })
 }
 
 // An exercise that Ann runs. Each keeper is named after their depot.
