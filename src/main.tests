@@ -12,7 +12,7 @@ import ./drawn { any_budget, any_events, any_member_name, any_orders, any_scenar
 import ./orders { Appeal, Orders, Purchase, Shipment }
 import ./samples { hub_json, ministry_json, valley_json }
 import ./scenario { Events, Need, Scenario }
-import ./scenes/drill { sign_up }
+import ./scenes/drill { budget_json, buying_water, sign_up }
 import ./world { World }
 
 pub fn with_server(scenario: fn()) { scenarios.run(main, scenario) }
@@ -548,199 +548,6 @@ test "another depot's requests are hidden until the exercise is over" with scena
 
     drill.play_through(6)
     expect ids_in(drill.keepers["camp"].get(towns)) == ["town-1-1"]
-  })
-}
-
-fn budget_json(budget: Int) -> Text { json.object().put("budget", budget).finish() }
-
-fn Drill.budget_path(self, depot: Str, month: Int) -> Text {
-  "{@exercise}/depots/{depot}/budget/{month}"
-}
-
-fn Drill.offer_budget(self, depot: Str, budget: Int) -> Reply {
-  @ann.put(@budget_path(depot, @month), budget_json(budget))
-}
-
-fn Drill.set_budget(self, depot: Str, budget: Int) {
-  expect @offer_budget(depot, budget).status() == 204
-}
-
-fn Drill.overview(self) -> Reply { @ann.get("{@exercise}/overview") }
-
-// Expects a depot's view and the overview to agree on its budget, and returns it.
-fn Drill.budget(self, depot: Str) -> Int {
-  budget = @get(depot).int_at("budget")
-  expect @overview().int_at("depots.{depot}.budget") == budget
-  budget
-}
-
-fn buying_water(quantity: Int) -> Orders { Orders { buy: [Purchase { item: "water", quantity }] } }
-
-test "a budget that's raised can be spent in the same month" with scenarios {
-  with_server(() => {
-    var drill = Drill(ministry_json)
-    _ = drill.expect_refusal("capital", buying_water(80), "buy")
-    drill.set_budget("capital", 200)
-    expect drill.budget("capital") == 200
-
-    drill.give("capital", buying_water(80))
-    drill.play_through(1)
-    expect drill.budget("capital") == 40
-    drill.play_through(2)
-    expect drill.get("capital", "/reports/2").int_at("delivered.0.quantity") == 80
-  })
-}
-
-test "a budget replaces the old one, lasts, and isn't charged for earlier months" with scenarios {
-  with_server(() => {
-    var drill = Drill(ministry_json)
-    drill.set_budget("capital", 30)
-    _ = drill.expect_refusal("capital", buying_water(16), "buy")
-    drill.give("capital", buying_water(15))
-    drill.play_through(1)
-    expect drill.budget("capital") == 0
-
-    for _ in 0..2 { drill.set_budget("capital", 50) }
-    expect drill.budget("capital") == 50
-    drill.play_through(4)
-    expect drill.budget("capital") == 50 and drill.overview().int_at("accounts.water.bought") == 15
-  })
-}
-
-test "saved orders stand when a budget is set, and are paid for from the new one" with scenarios {
-  with_server(() => {
-    var drill = Drill(ministry_json)
-    (budget, left) = each((500, 460), (40, 0))
-    drill.give("capital", buying_water(20))
-    drill.set_budget("capital", budget)
-    expect drill.budget("capital") == budget
-    expect drill.get("capital").json_at("orders") == json.encode(buying_water(20))
-    drill.play_through(1)
-    expect drill.budget("capital") == left
-  })
-}
-
-test "a cut is refused while the depot's saved orders cost more" with scenarios {
-  with_server(() => {
-    var drill = Drill(ministry_json)
-    drill.give("capital", Orders { buy: buying_water(15).buy + buying_water(5).buy })
-    before = drill.get("capital").body
-    refusal = drill.offer_budget("capital", each(0, 39))
-    expect refusal.status() == 409 and refusal.text_at("error") == "committed"
-    expect refusal.text_at("message").contains("cost 40") and drill.get("capital").body == before
-
-    // Orders hold back only their own depot's budget, and only until they're changed or paid for.
-    drill.set_budget("port", 0)
-    drill.give("capital", buying_water(5))
-    drill.set_budget("capital", 39)
-    drill.play_through(1)
-    expect drill.budget("capital") == 29
-    drill.set_budget("capital", 0)
-  })
-}
-
-// All that a depot's keeper can read, with their refusals.
-fn Drill.seen_by(self, keeper: Str) -> List<Text> {
-  var paths: List<Text> = ["", "/overview", "/script", "/debrief"]
-  for depot, _ in @keepers {
-    paths.append(["", "/requests", "/reports/1"].map(path => "/depots/{depot}{path}"))
-  }
-
-  (paths.map(path => "{@exercise}{path}") + ["/exercises"]).map(path => {
-    reply = @keepers[keeper].get(path)
-    "{reply.status()} {reply.body}"
-  })
-}
-
-test "a depot with no keeper gets its budget, which is saved, and no other keeper can tell"
-    with scenarios {
-  with_server(() => {
-    drill = Drill(ministry_json)
-    deadline = drill.ann.put("{drill.exercise}/clock", "").text_at("deadline")
-    expect drill.keepers["port"].delete("{drill.exercise}/depots/port/keeper").status() == 204
-    seen = ["capital", "town"].map(it => drill.seen_by(it))
-    wait(1h)
-
-    drill.set_budget("port", 10)
-    expect drill.ann.get(drill.exercise).text_at("deadline") == deadline
-    expect ["capital", "town"].map(it => drill.seen_by(it)) == seen
-
-    kill()
-    start([])
-    expect drill.overview().int_at("depots.port.budget") == 10 and drill.budget("capital") == 100
-  })
-}
-
-test "only the facilitator sets a budget, for a national depot and within the limits"
-    with scenarios {
-  with_server(() => {
-    drill = Drill(ministry_json)
-    capital = drill.budget_path("capital", 1)
-    before = drill.overview().body
-    for _, keeper in drill.keepers { expect keeper.put(capital, budget_json(5)).status() == 403 }
-    expect sign_up("zed").put(capital, budget_json(5)).status() == 404
-    district = drill.offer_budget("town", 5)
-    expect district.status() == 400 and district.text_at("field") == "depot"
-    expect drill.offer_budget("nowhere", 5).status() == 404
-
-    values = ["-1", "1.5", "1000000000001", "99999999999999999999", `"5"`, "null", "[5]"]
-    for body in values.map(it => "\{\"budget\":{it}}") + [`{}`, `{"amount":5}`, "5", ""] {
-      refusal = drill.ann.put(capital, body)
-      expect refusal.status() == 400 and refusal.text_at("field") == "budget"
-    }
-
-    expect drill.budget("capital") == 100 and drill.overview().body == before
-    for budget in [0, 1_000_000_000_000] {
-      drill.set_budget("capital", budget)
-      expect drill.budget("capital") == budget
-    }
-  })
-}
-
-test "a budget is set only for the current month" with scenarios {
-  with_server(() => {
-    var drill = Drill(ministry_json)
-    (played, code) = each((1, "wrong_month"), (4, "over"))
-    drill.play_through(played)
-    for month in [0, 1, 3, 4, 5, 1_000] {
-      refusal = drill.ann.put(drill.budget_path("capital", month), budget_json(5))
-      expect refusal.status() == 409 and refusal.text_at("error") == code
-    }
-
-    expect drill.budget("capital") == 100
-  })
-}
-
-test "of a cut and a purchase that race each other and the month's end, at most one is accepted"
-    with scenarios {
-  with_server(() => {
-    drill = Drill(ministry_json)
-    statuses = simulate(only: [], () => tasks.map_index(3, i => {
-      reply = match i {
-        0 => drill.offer_budget("capital", 30)
-        1 => drill.offer("capital", buying_water(20))
-        else => resolve(drill.ann, drill.exercise, 1)
-      }
-
-      reply.status()
-    }))
-
-    bought = drill.overview().int_at("accounts.water.bought")
-    expect (drill.budget("capital"), bought) == match statuses {
-      [204, 400 | 409, 200] => (30, 0)
-      [409, 204, 200] => (60, 20)
-      [409, 409, 200] => (100, 0)
-      else => panic("the statuses were {statuses}")
-    }
-  })
-}
-
-test "whatever fails, a budget that was accepted is saved" with scenarios {
-  with_server(() => {
-    drill = Drill(ministry_json)
-    reply = simulate(() => drill.offer_budget("capital", 30))
-    expect drill.budget("capital") is 30 | 100 and drill.budget("port") == 0
-    if reply.end is :status(204) { expect drill.budget("capital") == 30 }
   })
 }
 

@@ -2,7 +2,7 @@
 // simulated network, disk and clock.
 import json
 import server/scenarios { Reply, TestClient, anonymous, as_user }
-import ../orders { Orders, Shipment }
+import ../orders { Orders, Purchase, Shipment }
 import ../samples { valley_json }
 import ../scenario { Events, Scenario }
 
@@ -86,6 +86,15 @@ pub fn Drill.give(self, depot: Str, orders: Orders) {
   expect @try_give(@keepers[depot], depot, @month, json.encode(orders)).status() == 204
 }
 
+// Expects a 400 for this field that leaves the saved orders as they were, and returns its body.
+pub fn Drill.expect_refusal(self, depot: Str, orders: Orders, field: Str) -> Text {
+  saved = @depot_view(depot).json_at("orders")
+  reply = @try_give(@keepers[depot], depot, @month, json.encode(orders))
+  expect reply.status() == 400 and reply.text_at("field") == field
+  expect @depot_view(depot).json_at("orders") == saved
+  reply.body
+}
+
 pub fn Drill.try_resolve(self, caller: TestClient, month: Int) -> Reply {
   caller.post("{@exercise}/months/{month}/resolve", "")
 }
@@ -118,6 +127,20 @@ pub fn Drill.try_rewrite(self, caller: TestClient, month: Int, revision: Str) ->
 
 pub fn Drill.rewrite(self, month: Int, events: Events) {
   expect @try_rewrite(@facilitator, month, json.encode(events)).status() == 204
+}
+
+pub fn budget_json(budget: Int) -> Text { json.object().put("budget", budget).finish() }
+
+pub fn Drill.try_set_budget(self, caller: TestClient, depot: Str, month: Int, body: Str) -> Reply {
+  caller.put("{@exercise}/depots/{depot}/budget/{month}", body)
+}
+
+pub fn Drill.set_budget(self, depot: Str, budget: Int) {
+  expect @try_set_budget(@facilitator, depot, @month, budget_json(budget)).status() == 204
+}
+
+pub fn buying_water(quantity: Int) -> Orders {
+  Orders { buy: [Purchase { item: "water", quantity }] }
 }
 
 pub fn sending_water(to: Str, quantity: Int) -> Orders {
