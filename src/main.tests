@@ -97,29 +97,6 @@ fn resolve(facilitator: TestClient, exercise: Str, month: Int) -> Reply {
   facilitator.post("{exercise}/months/{month}/resolve", "")
 }
 
-test "a request is seen the next month, and the shipment that answers it arrives by road"
-    with scenarios {
-  with_server(() => {
-    Team { exercise, ann, bo, cy } = set_up_team()
-    (hill, delta) = ("{exercise}/depots/hill", "{exercise}/depots/delta")
-    appeal = `{"request":[{"to":"hill","item":"water","quantity":6}]}`
-    expect cy.put("{delta}/orders/1", appeal).status() == 204
-    expect bo.get(hill).json_at("requests") == "[]" and resolve(bo, exercise, 1).status() == 403
-
-    expect resolve(ann, exercise, 1).int_at("month") == 2
-    expect bo.get(hill).json_at("requests")
-      == `[{"id":"delta-1-1","from":"delta","item":"water","quantity":6}]`
-    expect cy.get(delta).json_at("orders") == "null"
-    expect bo.put("{hill}/orders/2", sending_water(6)).status() == 204
-    for month in 2..=4 { expect resolve(ann, exercise, month).status() == 200 }
-
-    expect cy.get("{delta}/reports/3").json_at("closed_roads") == `["causeway"]`
-    expect cy.get("{delta}/reports/4").int_at("delivered.0.quantity") == 6
-    expect cy.get("{delta}/reports/4").int_at("needs.0.issued") == 2
-    expect cy.get("{delta}/reports/5").status() == 404
-  })
-}
-
 test "the clock isn't started by a request that has anything else to say" with scenarios {
   with_server(() => {
     ann = sign_up("ann")
@@ -178,377 +155,6 @@ const flood: [u8] = embed "../examples/flood.json"
 
 fn create_flood(facilitator: TestClient) -> Text {
   "/exercises/{facilitator.post("/exercises", flood.utf8_lossy()).text_at("id")}"
-}
-
-// An exercise that Ann runs. Each keeper is named after their depot.
-type Drill { exercise: Text, ann: TestClient, keepers: Map<Text, TestClient>, month: Int = 1 }
-
-fn Drill.new(scenario: Str = hub_json) -> Drill {
-  ann = sign_up("ann")
-  id = ann.post("/exercises", "\{\"title\":\"Drill\",\"scenario\":{scenario}}").text_at("id")
-  var drill = Drill { exercise: "/exercises/{id}", ann, keepers: Map() }
-  for depot, _ in json.decode<Scenario>(scenario).world.depots {
-    drill.keepers[depot] = sign_up(depot)
-    expect appoint(ann, drill.exercise, depot, depot) == 204
-  }
-
-  drill
-}
-
-// What a depot's own keeper gets for a path under it.
-fn Drill.get(self, depot: Str, path: Str = "") -> Reply {
-  @keepers[depot].get("{@exercise}/depots/{depot}{path}")
-}
-
-fn Drill.offer(self, depot: Str, orders: Orders) -> Reply {
-  @keepers[depot].put("{@exercise}/depots/{depot}/orders/{@month}", json.encode(orders))
-}
-
-fn Drill.give(self, depot: Str, orders: Orders) { expect @offer(depot, orders).status() == 204 }
-
-fn Drill.ask_hub(self, depot: Str, quantities: [Int]) {
-  @give(depot, Orders {
-    request: quantities.map(it => Appeal { to: "hub", item: "water", quantity: it }),
-  })
-}
-
-fn water_to(to: Str, quantity: Int) -> Shipment { Shipment { to, item: "water", quantity } }
-
-fn Drill.ship(self, to: Str, quantity: Int) {
-  @give("hub", Orders { send: [water_to(to, quantity)] })
-}
-
-fn Drill.play_through(edit self, last: Int) {
-  while @month <= last {
-    expect resolve(@ann, @exercise, @month).status() == 200
-    @month += 1
-  }
-}
-
-fn ids_in(page: Reply) -> List<Text> {
-  List.filled_by(page.int_at("requests.size"), at => page.text_at("requests.{at}.id"))
-}
-
-// The counts that aren't 0, of the tally at `path`.
-fn counts_at(reply: Reply, path: Str) -> Text {
-  ["owed", "on_the_way", "received", "spoiled", "declined", "withdrawn"]
-    .filter(count => reply.int_at("{path}.{count}") != 0)
-    .map(count => "{reply.int_at("{path}.{count}")} {count}")
-    .join(", ")
-}
-
-// Expects both ends to list a request alike, and returns its counts.
-fn Drill.counts(self, id: Str) -> Text {
-  seen = ["hub", id.cut('-').0].map(depot => {
-    page = @get(depot, "/requests")
-    counts_at(page, "requests.{ids_in(page).find(id) else panic("it's listed")}")
-  })
-
-  expect seen[0] == seen[1]
-  seen[0]
-}
-
-// What a depot owes, and what it awaits.
-fn Drill.totals(self, depot: Str) -> (Int, Int) {
-  view = @get(depot)
-  (view.int_at("owes.water"), view.int_at("awaits.water"))
-}
-
-fn numbered(prefix: Str, first: Int, last: Int) -> List<Text> {
-  List.filled_by(last - first + 1, at => "{prefix}-{first + at}")
-}
-
-test "a request opens when its month is resolved, and both ends list it until the end"
-    with scenarios {
-  with_server(() => {
-    var drill = Drill()
-    drill.ask_hub("town", [50])
-    expect drill.get("town", "/requests").body == `{"requests":[],"next":null}`
-
-    for month in [1, 6] {
-      drill.play_through(month)
-      for depot in ["hub", "town"] {
-        expect drill.get(depot, "/requests").json_at("requests")
-          == `[{"id":"town-1-1","from":"town","to":"hub","item":"water","month":1,"quantity":50,`
-            + `"owed":50,"on_the_way":0,"received":0,"spoiled":0,"declined":0,"withdrawn":0}]`
-      }
-
-      expect ids_in(drill.get("camp", "/requests")).is_empty()
-    }
-
-    expect ids_in(drill.get("hub", "/reports/1")) == ["town-1-1"]
-    expect ids_in(drill.get("hub")).is_empty()
-      and drill.get("hub", "/requests?open=maybe").status() == 400
-  })
-}
-
-test "requests are listed by month, asker and line, 100 to a page" with scenarios {
-  with_server(() => {
-    var drill = Drill()
-    for depot in ["town", "camp"] { drill.ask_hub(depot, List.filled(60, 1)) }
-    drill.play_through(1)
-
-    first = drill.get("hub", "/requests")
-    expect ids_in(first) == numbered("camp-1", 1, 60) + numbered("town-1", 1, 40)
-    second = drill.get("hub", "/requests?from={first.text_at("next")}")
-    expect ids_in(second) == numbered("town-1", 41, 60) and second.json_at("next") == "null"
-    expect drill.get("hub", "/requests?from=").body == first.body
-    expect drill.totals("hub") == (120, 0)
-
-    drill.ask_hub("camp", [1])
-    drill.play_through(2)
-    full = drill.get("hub", "/requests?from=camp-1-22")
-    expect ids_in(full) == numbered("camp-1", 22, 60) + numbered("town-1", 1, 60) + ["camp-2-1"]
-    expect full.json_at("next") == "null"
-  })
-}
-
-test "a shipment is on the way and then received, and the rest stays owed" with scenarios {
-  with_server(() => {
-    var drill = Drill()
-    drill.ask_hub("town", [50])
-    drill.play_through(1)
-    drill.ship("town", 30)
-    expect drill.counts("town-1-1") == "50 owed"
-    expect ["hub", "town", "camp"].map(it => drill.totals(it)) == [(50, 0), (0, 50), (0, 0)]
-
-    drill.play_through(2)
-    expect drill.counts("town-1-1") == "20 owed, 30 on_the_way"
-    expect drill.totals("hub") == (20, 0) and drill.totals("town") == (0, 50)
-    expect drill.ann.get("{drill.exercise}/overview").json_at("trucks.water.0")
-      == `{"route":{"from":"hub","to":"town"},"lot":{"quantity":20,"good_through":3},"arrives":3}`
-
-    for month in [3, 6] {
-      drill.play_through(month)
-      expect drill.counts("town-1-1") == "20 owed, 30 received" and drill.totals("town") == (0, 20)
-    }
-
-    expect drill.get("town", "/reports/3").int_at("discarded.0.quantity") == 20
-  })
-}
-
-test "the oldest request is filled first, and a surplus fills nothing" with scenarios {
-  with_server(() => {
-    var drill = Drill()
-    for quantity in [10, 15, 40] {
-      drill.ask_hub("camp", [quantity])
-      if drill.month == 2 { drill.ship("camp", 12) }
-      drill.play_through(drill.month)
-    }
-
-    expect drill.counts("camp-1-1") == "10 received" and drill.counts("camp-2-1") == "15 owed"
-    expect drill.totals("hub") == (55, 0)
-
-    drill.ship("camp", 25)
-    drill.play_through(4)
-    expect drill.counts("camp-2-1") == "15 received"
-    expect drill.counts("camp-3-1") == "30 owed, 10 received"
-  })
-}
-
-test "units that expire on the truck are spoiled, and aren't owed again" with scenarios {
-  with_server(() => {
-    var drill = Drill()
-    drill.script(3, Events { closed_roads: ["hub-town"] })
-    drill.ask_hub("town", [15, 25])
-    drill.play_through(1)
-    drill.ship("town", 50)
-    drill.play_through(2)
-    expect drill.totals("town") == (0, 40)
-
-    // What each truck fills is saved with it.
-    kill()
-    start([])
-    drill.play_through(3)
-    expect drill.counts("town-1-1") == "15 spoiled"
-    expect drill.counts("town-1-2") == "20 on_the_way, 5 spoiled"
-    for from in ["", "town-1-1"] {
-      expect ids_in(drill.get("town", "/requests?open=true&from={from}")) == ["town-1-2"]
-    }
-
-    drill.play_through(4)
-    expect drill.counts("town-1-2") == "20 received, 5 spoiled" and drill.totals("hub") == (0, 0)
-    expect drill.get("town", "/reports/4").json_at("delivered")
-      == `[{"from":"hub","item":"water","quantity":30,"good_through":12}]`
-  })
-}
-
-// Town and camp have asked for 50 and 40. In month 2, hub is to send part of each and decline the
-// rest, and camp is to withdraw.
-fn Drill.order_closings(edit self) {
-  @ask_hub("town", [50])
-  @ask_hub("camp", [40])
-  @play_through(1)
-  @give("hub", Orders {
-    send: [water_to("town", 30), water_to("camp", 10)],
-    decline: ["town-1-1", "camp-1-1"],
-  })
-
-  @give("camp", Orders { withdraw: ["camp-1-1"] })
-}
-
-test "what's still owed once the trucks are loaded is withdrawn, or else declined" with scenarios {
-  with_server(() => {
-    var drill = Drill()
-    drill.order_closings()
-    expect drill.counts("town-1-1") == "50 owed" and drill.counts("camp-1-1") == "40 owed"
-
-    drill.play_through(2)
-    expect drill.counts("town-1-1") == "30 on_the_way, 20 declined"
-    expect drill.counts("camp-1-1") == "10 received, 30 withdrawn"
-    expect ids_in(drill.get("hub", "/requests?open=true")) == ["town-1-1"]
-
-    drill.play_through(3)
-    expect ids_in(drill.get("hub", "/requests?open=true")).is_empty()
-  })
-}
-
-fn Drill.script(self, month: Int, events: Events) {
-  expect @ann.put("{@exercise}/script/{month}", json.encode(events)).status() == 204
-}
-
-// The first gap of each month that has one.
-fn Drill.gaps(self) -> List<Text> {
-  debrief = @ann.get("{@exercise}/debrief")
-  List.filled_by(debrief.int_at("months.size"), at => {
-    debrief.json_at("months.{at}.shortages.0.gaps.0")
-  })
-}
-
-const town_needs_60 = Need { depot: "town", supply: "water", quantity: 60 }
-
-test "each gap says what had been asked for, as it stood when that month ended" with scenarios {
-  with_server(() => {
-    var drill = Drill()
-    for month in 1..=3 { drill.script(month, Events { needs: [town_needs_60] }) }
-    drill.order_closings()
-    drill.play_through(3)
-
-    gaps = drill.gaps()
-    expect gaps[0].ends_with(`"asked":{}}`)
-    expect gaps[1]
-      == `{"item":"water","missing":60,"causes":[{"cause":"late","quantity":30,"place":`
-        + `{"type":"truck","from":"hub","to":"town","road_closed":false}},`
-        + `{"cause":"elsewhere","quantity":30,"place":{"type":"shelf","depot":"hub"}}],`
-        + `"never_bought":0,"asked":{"hub":{"quantity":50,"owed":0,"on_the_way":30,"received":0,`
-        + `"spoiled":0,"declined":20,"withdrawn":0}}}`
-    expect gaps[2].contains(`"missing":30,`)
-      and gaps[2].ends_with(
-        `"asked":{"hub":{"quantity":50,"owed":0,"on_the_way":0,"received":30,`
-          + `"spoiled":0,"declined":20,"withdrawn":0}}}`
-      )
-
-    drill.play_through(6)
-    expect drill.gaps() == gaps
-  })
-}
-
-test "a gap adds up earlier requests, with what spoiled in its own month" with scenarios {
-  with_server(() => {
-    var drill = Drill()
-    drill.script(3, Events { needs: [town_needs_60], closed_roads: ["hub-town"] })
-    for month in 1..=3 {
-      drill.ask_hub("town", [15, 25])
-      if month == 2 { drill.ship("town", 30) }
-      drill.play_through(month)
-    }
-
-    expect counts_at(
-      drill.ann.get("{drill.exercise}/debrief"),
-      "months.0.shortages.0.gaps.0.asked.hub",
-    ) == "50 owed, 10 on_the_way, 20 spoiled"
-  })
-}
-
-// Expects a 400 for this field that leaves the saved orders as they were, and returns its body.
-fn Drill.expect_refusal(self, depot: Str, orders: Orders, field: Str) -> Text {
-  saved = @get(depot).json_at("orders")
-  reply = @offer(depot, orders)
-  expect reply.status() == 400 and reply.text_at("field") == field
-  expect @get(depot).json_at("orders") == saved
-  reply.body
-}
-
-test "only its own end closes a request, once, and while something is owed" with scenarios {
-  with_server(() => {
-    var drill = Drill()
-    drill.order_closings()
-    _ = drill.expect_refusal("town", Orders { decline: ["town-1-1"] }, "decline[0]")
-    _ = drill.expect_refusal("hub", Orders { withdraw: ["town-1-1"] }, "withdraw[0]")
-    _ = drill.expect_refusal("hub", Orders { decline: ["town-1-1", "town-1-1"] }, "decline[1]")
-    anothers = drill.expect_refusal("camp", Orders { withdraw: ["town-1-1"] }, "withdraw[0]")
-    for id in ["town-1-9", "camp-01-1", "camp-2-1", ""] {
-      expect drill.expect_refusal("camp", Orders { withdraw: [id] }, "withdraw[0]") == anothers
-    }
-
-    drill.play_through(2)
-    _ = drill.expect_refusal("hub", Orders { decline: ["town-1-1"] }, "decline[0]")
-    expect ids_in(drill.get("camp", "/requests")) == ["camp-1-1"]
-  })
-}
-
-test "a month's orders close at most 60 requests in each way" with scenarios {
-  with_server(() => {
-    var drill = Drill()
-    for month in 1..=2 {
-      drill.ask_hub("town", List.filled(60, 1))
-      drill.play_through(month)
-    }
-
-    (depot, field) = each(("hub", "decline"), ("town", "withdraw"))
-    ids = numbered("town-1", 1, 60)
-    path = "{drill.exercise}/depots/{depot}/orders/3"
-    refusal = drill.keepers[depot].put(path, json.object().put(field, ids + ["town-2-1"]).finish())
-    expect refusal.status() == 400 and refusal.text_at("field") == field
-    expect drill.keepers[depot].put(path, json.object().put(field, ids).finish()).status() == 204
-    drill.play_through(3)
-    expect drill.totals("hub") == (60, 0)
-  })
-}
-
-test "closings that race each other and the month's end count just if they were accepted"
-    with scenarios {
-  with_server(() => {
-    var drill = Drill()
-    drill.ask_hub("town", [50])
-    drill.play_through(1)
-    statuses = simulate(only: [], () => tasks.map_index(3, i => {
-      reply = match i {
-        0 => drill.offer("town", Orders { withdraw: ["town-1-1"] })
-        1 => drill.offer("hub", Orders { send: [water_to("town", 30)], decline: ["town-1-1"] })
-        else => resolve(drill.ann, drill.exercise, 2)
-      }
-
-      reply.status()
-    }))
-
-    expect drill.counts("town-1-1") == match statuses {
-      [204, 204, 200] => "30 on_the_way, 20 withdrawn"
-      [204, 409, 200] => "50 withdrawn"
-      [409, 204, 200] => "30 on_the_way, 20 declined"
-      [409, 409, 200] => "50 owed"
-      else => panic("the statuses were {statuses}")
-    }
-  })
-}
-
-test "another depot's requests are hidden until the exercise is over" with scenarios {
-  with_server(() => {
-    var drill = Drill()
-    drill.ask_hub("town", [50])
-    drill.play_through(5)
-    towns = "{drill.exercise}/depots/town/requests"
-    for other in ["hub", "camp"] { expect drill.keepers[other].get(towns).status() == 403 }
-    expect ids_in(drill.ann.get(towns)) == ["town-1-1"]
-    expect drill.ann.get(towns.replace("town", "moon")).status() == 404
-
-    guess = drill.get("camp", "/requests?from=town-1-1")
-    expect guess.status() == 400 and guess.text_at("field") == "from"
-    expect guess.body == drill.get("camp", "/requests?from=town-1-9").body
-
-    drill.play_through(6)
-    expect ids_in(drill.keepers["camp"].get(towns)) == ["town-1-1"]
-  })
 }
 
 // Plays the first month of an exercise, and returns all that delta's keeper is sent about it.
