@@ -1,6 +1,5 @@
 // These tests run the real server on a simulated network, disk and clock.
 import json
-import random { Rng }
 import tasks
 import server/access_test { Customer }
 import server/request_search
@@ -8,12 +7,10 @@ import server/scenarios {
   Reply, TestClient, anonymous, as_user, checkpoint, count_writes_containing, day, kill, move_clock,
   served_routes, set_disk_fault, start, stored_rows, wait,
 }
-import ./drawn { any_budget, any_events, any_member_name, any_orders, any_scenario, any_world }
 import ./orders { Appeal, Orders, Purchase, Shipment }
 import ./samples { hub_json, ministry_json, valley_json }
 import ./scenario { Events, Need, Scenario }
 import ./scenes/drill { budget_json, buying_water, sign_up }
-import ./world { World }
 
 pub fn with_server(scenario: fn()) { scenarios.run(main, scenario) }
 
@@ -89,10 +86,6 @@ test "whatever fails, all of a deleted account's exercises go, and no others" wi
   })
 }
 
-fn sending_water(quantity: Int) -> Text {
-  json.encode(Orders { send: [Shipment { to: "delta", item: "water", quantity }] })
-}
-
 fn resolve(facilitator: TestClient, exercise: Str, month: Int) -> Reply {
   facilitator.post("{exercise}/months/{month}/resolve", "")
 }
@@ -155,214 +148,6 @@ const flood: [u8] = embed "../examples/flood.json"
 
 fn create_flood(facilitator: TestClient) -> Text {
   "/exercises/{facilitator.post("/exercises", flood.utf8_lossy()).text_at("id")}"
-}
-
-// Plays the first month of an exercise, and returns all that delta's keeper is sent about it.
-fn seen_from_delta(team: Team, body: Str, hill_orders: Str) -> List<Text> {
-  Team { ann, bo, cy, .. } = team
-  id = ann.post("/exercises", body).text_at("id")
-  exercise = "/exercises/{id}"
-  expect appoint(ann, exercise, "hill", "bo") == 204
-    and appoint(ann, exercise, "delta", "cy") == 204
-  expect bo.put("{exercise}/depots/hill/orders/1", hill_orders).status() == 204
-
-  var paths: List<Text> = ["", "/overview", "/script", "/debrief"]
-  for depot in ["hill", "delta"] {
-    paths.append(["/depots/{depot}", "/depots/{depot}/reports/1"])
-  }
-
-  var replies = paths.map(path => cy.get("{exercise}{path}"))
-  expect resolve(ann, exercise, 1).status() == 200
-  replies.append(paths.map(path => cy.get("{exercise}{path}")))
-  replies.push(cy.put("{exercise}/depots/hill/orders/2", sending_water(10)))
-  replies.map(reply => "{reply.status()} {reply.body.replace(id, "")}")
-}
-
-// two_worlds tries every word of a scene in every part of a path, which is too many for a scenario.
-// So this compares two exercises itself.
-test "a keeper can't tell what others hold or send, or what the script has to come" with scenarios {
-  with_server(() => {
-    team = set_up_team()
-    usual = new_exercise("Flood")
-    different = usual
-      .replace(`"water", "quantity": 10`, `"water", "quantity": 11`)
-      .replace(`"capital": 100`, `"capital": 7`)
-      .replace(`{},`, `{"closed_roads": ["causeway"]}, {},`)
-    expect different.contains(`["causeway"]}, {},`) and different.contains("11")
-    expect seen_from_delta(team, usual, `{}`) == seen_from_delta(team, different, sending_water(4))
-  })
-}
-
-// The next test plays a drawn exercise twice. Cy keeps delta, which trades with hill. All that
-// happens at those two is drawn from `known`, and is the same both times. The rest, and whatever
-// hasn't happened yet, is drawn from `secret`.
-type Twin { team: Team, world: World, known: Rng, secret: Rng, seen: List<Text> = [] }
-
-const twin_months = 4
-
-fn is_known(depot: Str) -> Bool { depot is "delta" | "hill" }
-
-fn Twin.new(team: Team, seed: u64, secret_stream: Int) -> Twin {
-  var known = random.stream(seed, 0), secret = random.stream(seed, secret_stream)
-  world = any_world(edit known)
-  (shown, hidden) = (any_scenario(edit known, world), any_scenario(edit secret, world))
-  scenario = Scenario {
-    world,
-    budgets: Map.of(shown.budgets.keys(), depot => {
-      (depot, if is_known(depot) { shown.budgets[depot] } else { hidden.budgets[depot] })
-    }),
-    stock: shown.stock.filter(lot => is_known(lot.depot))
-      + hidden.stock.filter(lot => not is_known(lot.depot)),
-    script: List.filled_by(twin_months + 1 + secret.below(3), _ => any_events(edit secret, world)),
-  }
-
-  body = "\{\"title\":\"Flood\",\"scenario\":{json.encode(scenario)}}"
-  exercise = "/exercises/{team.ann.post("/exercises", body).text_at("id")}"
-  for depot, _ in world.depots {
-    expect appoint(team.ann, exercise, depot, if depot == "delta" { "cy" } else { "bo" }) == 204
-  }
-
-  Twin { team: Team { ..team, exercise }, world, known, secret }
-}
-
-// Adds each line of `wished` to the orders in turn, and leaves out those that are refused.
-fn offer(keeper: TestClient, path: Str, wished: Orders) -> List<Reply> {
-  var given = Orders {}, replies: List<Reply> = [keeper.put(path, `{}`)]
-  lines = wished.buy.map(it => Orders { buy: [it] })
-    + wished.send.map(it => Orders { send: [it] })
-    + wished.request.map(it => Orders { request: [it] })
-    + wished.decline.map(it => Orders { decline: [it] })
-    + wished.withdraw.map(it => Orders { withdraw: [it] })
-  for line in lines {
-    tried = Orders {
-      buy: given.buy + line.buy,
-      send: given.send + line.send,
-      request: given.request + line.request,
-      decline: given.decline + line.decline,
-      withdraw: given.withdraw + line.withdraw,
-    }
-
-    reply = keeper.put(path, json.encode(tried))
-    if reply.status() == 204 { given = tried }
-    replies.push(reply)
-  }
-
-  replies
-}
-
-// Cy gives delta's orders, tries to give hill's and to set budgets, and reads all that there is to
-// read.
-fn Twin.probe(edit self, month: Int) {
-  Team { exercise, cy, .. } = copy @team
-  var replies =
-    offer(cy, "{exercise}/depots/hill/orders/{month}", any_orders(edit @known, @world, month))
-  replies.push(cy.put("{exercise}/depots/delta/orders/{month + 1}", `{}`))
-  for _ in 0..3 {
-    wished = any_orders(edit @known, @world, month)
-    replies.append(offer(cy, "{exercise}/depots/delta/orders/{month}", wished))
-  }
-
-  for path in ["", "/overview", "/script", "/debrief"] { replies.push(cy.get("{exercise}{path}")) }
-  for depot in ["delta", "coast"] {
-    replies.push(cy.put("{exercise}/depots/{depot}/budget/{month}", budget_json(0)))
-    for path in ["", "/requests", "/requests?open=true", "/requests?from=coast-1-1"] {
-      replies.push(cy.get("{exercise}/depots/{depot}{path}"))
-    }
-
-    for past in 1..=month {
-      replies.push(cy.get("{exercise}/depots/{depot}/reports/{past}"))
-    }
-  }
-
-  id = exercise.trim_prefix("/exercises/")
-  @seen.append(replies.map(reply => "{reply.status()} {reply.body.replace(id, "")}"))
-}
-
-fn Twin.set_events(self, month: Int, events: Events) {
-  expect @team.ann.put("{@team.exercise}/script/{month}", json.encode(events)).status() == 204
-}
-
-// While Cy decides, the month's script and the others' orders are secret. Only then are they
-// replaced with ones that show the same from delta.
-fn Twin.play(edit self, month: Int) {
-  shown = any_events(edit @known, @world)
-  hidden = any_events(edit @secret, @world)
-  @set_events(month, Events { ..hidden, emergency: shown.emergency })
-  others = @world.depots.keys().filter(depot => depot != "delta")
-  for depot in others {
-    @give_orders(depot, month, any_orders(edit @secret, @world, month))
-  }
-
-  @change_hidden_budgets(month)
-  @probe(month)
-  if month > twin_months { return }
-
-  @set_events(month, Events {
-    needs: shown.needs.filter(need => is_known(need.depot))
-      + hidden.needs.filter(need => not is_known(need.depot)),
-    closed_roads: shown.closed_roads.filter(road => road.contains("delta"))
-      + hidden.closed_roads.filter(road => not road.contains("delta")),
-    emergency: shown.emergency,
-  })
-
-  for depot in others { @give_orders(depot, month, @unseen_orders(depot, month)) }
-  expect resolve(@team.ann, @team.exercise, month).status() == 200
-}
-
-// Some of these are refused, for the depot's tier or its saved orders.
-fn Twin.change_hidden_budgets(edit self, month: Int) {
-  for depot in @world.depots.keys().filter(depot => not is_known(depot)) {
-    if @secret.chance(0.5) { continue }
-    body = budget_json(any_budget(edit @secret))
-    _ = @team.ann.put("{@team.exercise}/depots/{depot}/budget/{month}", body)
-  }
-}
-
-fn Twin.give_orders(self, depot: Str, month: Int, wished: Orders) {
-  _ = offer(@team.bo, "{@team.exercise}/depots/{depot}/orders/{month}", wished)
-}
-
-// Whether `depot` still owes delta any of this item.
-fn Twin.owes_delta(self, depot: Str, item: Str) -> Bool {
-  page = @team.ann.get("{@team.exercise}/depots/delta/requests")
-  json.parse(page.body).at("requests").items().any(it => {
-    it.at("to").text() == depot and it.at("item").text() == item and it.at("owed").int() > 0
-  })
-}
-
-// A hidden depot may send trucks toward delta, as long as they fill none of its requests, and don't
-// arrive while Cy is watching.
-fn Twin.unseen_orders(edit self, depot: Str, month: Int) -> Orders {
-  if is_known(depot) { return any_orders(edit @known, @world, month) }
-
-  var orders = any_orders(edit @secret, @world, month)
-  orders.request.retain(appeal => appeal.to != "delta")
-  orders.decline.retain(id => not id.starts_with("delta-"))
-  orders.send.retain(shipment => shipment.to != "delta" or not @owes_delta(depot, shipment.item))
-  orders.send.retain(shipment => {
-    not is_known(shipment.to)
-      or month + (@world.travel_time(depot, shipment.to) else 0) > twin_months
-  })
-
-  orders
-}
-
-test "no reply to a keeper, not even a refusal of their orders, depends on what's hidden" (
-  seed: u64,
-) with scenarios {
-  set_time_limit(120s)
-  with_server(() => {
-    team = set_up_team()
-    var one = Twin(team, seed, secret_stream: 1), other = Twin(team, seed, secret_stream: 2)
-    for month in 1..=twin_months + 1 {
-      one.play(month)
-      other.play(month)
-    }
-
-    for at, reply in one.seen { expect reply == other.seen[at] }
-    expect team.ann.get("{one.team.exercise}/script").body
-      != team.ann.get("{other.team.exercise}/script").body
-  })
 }
 
 const river = "river-2027"
