@@ -10,6 +10,10 @@ pub fn sign_up(name: Str) -> TestClient {
   as_user(name).with_login(anonymous().post("/join", "name={name}&password={name}+password", :form))
 }
 
+pub fn try_log_in(name: Str) -> Reply {
+  anonymous().post("/login", "name={name}&password={name}+password", :form)
+}
+
 // The body that creates an exercise.
 pub fn exercise_json(scenario: Str = valley_json, title: Str = "Flood") -> Text {
   "\{\"title\":{json.quote(title)},\"scenario\":{scenario}}"
