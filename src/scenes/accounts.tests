@@ -2,10 +2,11 @@
 import json
 import tasks
 import server/scenarios {
-  Reply, TestClient, anonymous, checkpoint, count_writes_containing, day, kill, start, wait,
+  Reply, TestClient, anonymous, as_user, checkpoint, count_writes_containing, day, kill, start,
+  wait,
 }
 import ../main { with_server, with_settings }
-import ./drill { Drill, sign_up, try_log_in, valley_drill }
+import ./drill { column, Drill, flood_drill, sign_up, try_log_in, valley_drill }
 
 const river = "river-2027"
 
@@ -68,6 +69,29 @@ test "of those who join at the same time, just the ones with the code get in" wi
   })
 }
 
+test "logging out ends just that session, even after a restart" with scenarios {
+  with_server(() => {
+    drill = flood_drill()
+    (first, second) = (drill.facilitator, as_user("ann").with_login(try_log_in("ann")))
+    expect first.post("/logout", "").status() == 204
+    expect [first, second].map(it => it.get(drill.exercise).status()) == [401, 200]
+
+    kill()
+    start([])
+    expect [first, second].map(it => it.get(drill.exercise).status()) == [401, 200]
+    expect anonymous().get("/healthz").status() == 200
+  })
+}
+
+test "for ten minutes after logging in, deleting the account checks no password" with scenarios {
+  with_server(() => {
+    ann = sign_up("ann")
+    (age, status) = each((9m, 204), (11m, 403))
+    wait(age)
+    expect ann.call("DELETE", "/me", `{"password":"a wrong password"}`).status() == status
+  })
+}
+
 test "an old session needs the password to delete the account" with scenarios {
   with_server(() => {
     ann = sign_up("ann")
@@ -103,10 +127,7 @@ fn set_up_pair() -> (TestClient, TestClient) {
   (ann, bo)
 }
 
-fn roles(member: TestClient) -> List<Text> {
-  listed = member.get("/exercises")
-  List.filled_by(listed.int_at("exercises.size"), at => listed.text_at("exercises.{at}.role"))
-}
+fn roles(member: TestClient) -> List<Text> { column(member.get("/exercises"), "exercises", "role") }
 
 test "whatever fails, all of a deleted account's exercises go, and no others" with scenarios {
   set_time_limit(120s)

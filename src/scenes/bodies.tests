@@ -1,6 +1,6 @@
 // A change refuses a body that it would otherwise ignore, in whole or in part.
 import json
-import server/scenarios { Reply, TestClient, day, served_routes, stored_rows, wait }
+import server/scenarios { Reply, TestClient, anonymous, day, served_routes, stored_rows, wait }
 import ../main { with_server }
 import ./drill { budget_json, buying_water, exercise_json, flood_drill, sign_up, valley_drill }
 
@@ -143,5 +143,27 @@ test "no change to an exercise goes ahead while ignoring a part of its body" wit
 
     expect stored_rows() == before
     expect ann.call(method, path, body).status() is 200 | 201 | 204
+  })
+}
+
+test "a body is checked after signing in, and before the caller's part in the exercise"
+    with scenarios {
+  with_server(() => {
+    drill = flood_drill()
+    (resolve, zed) = ("{drill.exercise}/months/1/resolve", sign_up("zed"))
+    expect anonymous().post(resolve, `{"dry_run":true}`).status() == 401
+    expect zed.post(resolve, `{"dry_run":true}`).status() == 400
+    expect zed.post(resolve, `{}`).status() == 404
+    expect drill.facilitator.post(resolve, "  ").status() == 400
+    expect drill.view().int_at("month") == 1
+  })
+}
+
+test "a change's query string is ignored" with scenarios {
+  with_server(() => {
+    drill = flood_drill()
+    expect drill.facilitator.post("{drill.exercise}/months/1/resolve?dry_run=true", "").status()
+      == 200
+    expect drill.view().int_at("month") == 2
   })
 }

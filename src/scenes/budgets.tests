@@ -5,7 +5,7 @@ import server/scenarios { kill, start, wait }
 import ../main { with_server }
 import ../orders { Orders }
 import ../samples { ministry_json }
-import ./drill { budget_json, buying_water, Drill, sign_up, staffed_drill }
+import ./drill { budget_json, buying_water, Drill, flood_drill, sign_up, staffed_drill }
 
 // Expects a depot's view and the overview to agree on its budget, and returns it.
 fn Drill.budget(self, depot: Str) -> Int {
@@ -152,6 +152,28 @@ test "a budget is set only for the current month" with scenarios {
     }
 
     expect drill.budget("capital") == 100
+  })
+}
+
+test "a budget is checked for its body, the caller, the depot and then the month" with scenarios {
+  with_server(() => {
+    var drill = flood_drill()
+    (ann, bo, five) = (drill.facilitator, sign_up("bo"), budget_json(5))
+    drill.appoint("north", bo)
+    negative = drill.try_set_budget(bo, "moon", 2, budget_json(-1))
+    expect negative.status() == 400 and negative.text_at("field") == "budget"
+    expect negative.text_at("message")
+      == "budget: must be the only field, and a whole number from 0 to 1000000000000"
+    expect drill.try_set_budget(bo, "moon", 2, five).status() == 403
+    expect drill.try_set_budget(ann, "moon", 2, five).status() == 404
+
+    regional = drill.try_set_budget(ann, "north", 2, five)
+    expect regional.status() == 400 and regional.text_at("field") == "depot"
+    early = drill.try_set_budget(ann, "capital", 2, five)
+    expect early.status() == 409 and early.text_at("error") == "wrong_month"
+
+    capital = drill.view("/depots/capital")
+    expect capital.int_at("month") == 1 and capital.int_at("budget") == 3_000
   })
 }
 

@@ -14,6 +14,11 @@ pub fn try_log_in(name: Str) -> Reply {
   anonymous().post("/login", "name={name}&password={name}+password", :form)
 }
 
+// One field of each entry in a reply's list.
+pub fn column(reply: Reply, list: Str, field: Str) -> List<Text> {
+  List.filled_by(reply.int_at("{list}.size"), at => reply.text_at("{list}.{at}.{field}"))
+}
+
 // The body that creates an exercise.
 pub fn exercise_json(scenario: Str = valley_json, title: Str = "Flood") -> Text {
   "\{\"title\":{json.quote(title)},\"scenario\":{scenario}}"

@@ -71,3 +71,23 @@ test "whoever can join can be appointed by that name, in any case, and nobody el
     }
   })
 }
+
+test "a keeper of two depots may free one and keep the other, but not free an empty one"
+    with scenarios {
+  with_server(() => {
+    var drill = flood_drill()
+    bo = sign_up("bo")
+    for depot in ["north", "upland"] { drill.appoint(depot, bo) }
+    expect bo.get(drill.exercise).json_at("my_depots") == `["north","upland"]`
+
+    expect drill.try_free(bo, "north").status() == 204
+    expect bo.get(drill.exercise).json_at("my_depots") == `["upland"]`
+    north = bo.get("{drill.exercise}/depots/north")
+    expect north.status() == 403 and north.text_at("error") == "not_keeper"
+    expect drill.depot_view("upland").status() == 200
+
+    refusal = drill.try_free(bo, "south")
+    expect refusal.status() == 403 and refusal.text_at("error") == "not_facilitator"
+    expect drill.try_free(drill.facilitator, "south").status() == 204
+  })
+}

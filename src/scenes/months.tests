@@ -3,7 +3,7 @@ import json
 import tasks
 import server/scenarios
 import ../main { with_server }
-import ./drill { sending_water, valley_drill }
+import ./drill { flood_drill, sending_water, sign_up, valley_drill }
 
 test "the facilitator sees where every unit is, and who has yet to give orders" with scenarios {
   with_server(() => {
@@ -69,5 +69,25 @@ test "whatever fails, a month is resolved whole or not at all" with scenarios {
     expect drill.try_resolve(drill.facilitator, 1).status() == if was_saved { 409 } else { 200 }
     expect drill.depot_view("hill").int_at("shelves.water.0.quantity") == 6
     expect drill.depot_view("hill", "/reports/1").json_at("orders") == json.encode(orders)
+  })
+}
+
+test "after the last month the clock is stopped, the script is fixed and a keeper may be appointed"
+    with scenarios {
+  with_server(() => {
+    var drill = flood_drill()
+    (ann, cy) = (drill.facilitator, sign_up("cy"))
+    _ = drill.start_clock()
+    drill.play_through(9)
+    last = drill.try_resolve(ann, 10)
+    expect last.json_at("month") == "null" and last.json_at("deadline") == "null"
+    expect drill.try_stop_clock(ann).status() == 200
+
+    refusal = drill.try_rewrite(ann, 10, `{}`)
+    expect refusal.status() == 409 and refusal.text_at("error") == "wrong_month"
+
+    expect cy.get("{drill.exercise}/debrief").status() == 404
+    drill.appoint("delta", cy)
+    expect cy.get("{drill.exercise}/debrief").status() == 200
   })
 }

@@ -2,7 +2,7 @@
 import json
 import server/scenarios
 import ../main { with_server }
-import ./drill { sending_water, valley_drill }
+import ./drill { flood_drill, sending_water, sign_up, valley_drill }
 
 test "a keeper sees and commands only their own depot" with scenarios {
   with_server(() => {
@@ -66,5 +66,26 @@ test "orders stand when their keeper is replaced, or their month is rewritten" w
     expect drill.try_rewrite(ann, 1, `{"emergency":true}`).status() == 204
     drill.play_through(1)
     expect drill.depot_view("hill").int_at("shelves.water.0.quantity") == 6
+  })
+}
+
+test "a road that's closed twice holds a truck up for one month, and its older lot is issued first"
+    with scenarios {
+  with_server(() => {
+    var drill = flood_drill()
+    drill.appoint("north", sign_up("bo"))
+    twice = `{"closed_roads":["hill-track","hill-track"]}`
+    expect drill.try_rewrite(drill.facilitator, 1, twice).status() == 204
+    drill.give("north", sending_water("upland", 60))
+    drill.play_through(2)
+
+    (first, second) =
+      (drill.view("/depots/upland/reports/1"), drill.view("/depots/upland/reports/2"))
+    expect first.json_at("closed_roads") == `["hill-track"]` and first.json_at("delivered") == "[]"
+    expect second.json_at("delivered")
+      == `[{"from":"north","item":"water","quantity":60,"good_through":3}]`
+    expect second.json_at("needs.0.lots") == `[{"item":"water","quantity":40,"good_through":3}]`
+    expect drill.view("/depots/upland").json_at("shelves.water")
+      == `[{"quantity":20,"good_through":3},{"quantity":20,"good_through":4}]`
   })
 }

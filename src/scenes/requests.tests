@@ -6,7 +6,7 @@ import ../main { with_server }
 import ../orders { Appeal, Orders }
 import ../samples { hub_json }
 import ../scenario { Events, Need }
-import ./drill { Drill, sending_water, staffed_drill, valley_drill }
+import ./drill { column, Drill, sending_water, staffed_drill, valley_drill }
 
 test "a request is seen the next month, and the shipment that answers it arrives by road"
     with scenarios {
@@ -38,9 +38,7 @@ fn Drill.ask_hub(self, depot: Str, quantities: [Int]) {
   })
 }
 
-fn ids_in(page: Reply) -> List<Text> {
-  List.filled_by(page.int_at("requests.size"), at => page.text_at("requests.{at}.id"))
-}
+fn ids_in(page: Reply) -> List<Text> { column(page, "requests", "id") }
 
 // The counts that aren't 0, of the tally at `path`.
 fn counts_at(reply: Reply, path: Str) -> Text {
