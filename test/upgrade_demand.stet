@@ -1,5 +1,5 @@
 // Opens data that was saved before the debrief had `demand`, when the fullest shelf was blamed
-// first. In old-data/, Ann has played one month of two exercises with the `crossroads` sample.
+// first. In before-demand/, Ann has played one month of two exercises with the `crossroads` sample.
 // "Finished" ends there, and "Under way" has a second month with the same need.
 import exec
 import io
@@ -11,7 +11,7 @@ data Joined is Json { token: Text }
 data Summary is Json { id: Text, title: Text }
 data Listing is Json { exercises: List<Summary> }
 
-const old_data = embed "old-data/"
+const old_data = embed "before-demand/"
 
 // Starts the server, and waits until it says that it's ready.
 fn start() -> exec.Child {
