@@ -1,40 +1,19 @@
-// A short check of the built server, on real sockets and files. It runs in an empty folder, with
-// the program's path in PROGRAM, a free port in PORT, and its address in URL.
+// A short check that the built server saves a month, and stops cleanly.
 import exec
-import json { Json }
-import settings
 import unix
-import web
-
-data Login is Json { name: Text, password: Text }
-data Joined is Json { token: Text }
-data Summary is Json { id: Text, month: Int? }
-
-const flood: [u8] = embed "../examples/flood.json"
-
-// Starts the server, and waits until it says that it's ready.
-fn start() -> exec.Child {
-  program = settings.program("PROGRAM") else panic("PROGRAM isn't set")
-  options = exec.Start { output: :pipe, error: :inherit, overrides: exec.any_environment() }
-  :started(server) = exec.start(program, options) else panic("the server didn't start")
-  if Exec.stream(server, :output)?.next() is none { panic("the server didn't start") }
-  server
-}
+import ./built { Summary }
 
 fn main() {
-  url = settings.url("URL") else panic("URL isn't set")
-  var api = web.Client { site: web.site(url) }, server = start()
-  login = Login { name: "ann", password: "a long password" }
-  token = api.post_json<Joined>("/join", json.encode(login)).token
-  api.auth = web.bearer_from_secret(copy token, url)
-  id = api.post_json<Summary>("/exercises", flood.utf8() else panic("the example is text")).id
-  resolved = api.post_json<Summary>("/exercises/{id}/months/1/resolve", `{}`)
+  var server = built.start()
+  ann = built.join("ann")
+  exercise = built.create_flood(ann)
+  resolved = built.resolve(ann, exercise, 1)
   if resolved.month != 2 { panic("the month wasn't resolved") }
 
   // The month is really on the disk.
   _ = exec.stop(server, :kill, 0s)
-  server = start()
-  if api.get_json<Summary>("/exercises/{id}") != resolved { panic("the month is lost") }
+  server = built.start()
+  if ann.get_json<Summary>(exercise) != resolved { panic("the month is lost") }
 
   // On Windows, :term is a kill.
   stopped = exec.stop(server, :term, 10s)

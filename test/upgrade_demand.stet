@@ -2,29 +2,15 @@
 // first. In before-demand/, Ann has played one month of two exercises with the `crossroads` sample.
 // "Finished" ends there, and "Under way" has a second month with the same need.
 import exec
-import io
-import json { Json }
-import settings
+import json
 import web
+import ./built
 
-data Joined is Json { token: Text }
-data Summary is Json { id: Text, title: Text }
-data Listing is Json { exercises: List<Summary> }
-
-const old_data = embed "before-demand/"
-
-// Starts the server, and waits until it says that it's ready.
-fn start() -> exec.Child {
-  program = settings.program("PROGRAM") else panic("PROGRAM isn't set")
-  options = exec.Start { output: :pipe, error: :inherit, overrides: exec.any_environment() }
-  :started(server) = exec.start(program, options) else panic("the server didn't start")
-  if Exec.stream(server, :output)?.next() is none { panic("the server didn't start") }
-  server
-}
+const saved = embed "before-demand/"
 
 // Returns water's demand, and then the shelves that each month blames.
-fn summarize_debrief(api: web.Client, id: Str) -> List<Text> {
-  debrief = json.parse(api.get_json<json.RawJson>("/exercises/{id}/debrief").text())
+fn summarize_debrief(api: web.Client, exercise: Url) -> List<Text> {
+  debrief = json.parse(api.get_json<json.RawJson>("{exercise}/debrief").text())
   water = debrief.at("demand").at("water")
   var lines: List<Text> = [
     "{water.at("needed").int()} needed, {water.at("underbought").int()} underbought",
@@ -44,20 +30,15 @@ fn must_equal(found: [Text], expected: [Text]) {
 }
 
 fn main() {
-  io.make_folders("data")
-  for (name, bytes) in old_data { io.save("data/{name}", bytes) }
-
-  url = settings.url("URL") else panic("URL isn't set")
-  var api = web.Client { site: web.site(url) }, server = start()
-  token = api.post_json<Joined>("/login", `{"name":"ann","password":"a long password"}`).token
-  api.auth = web.bearer_from_secret(copy token, url)
-  ids = Map.of(api.get_json<Listing>("/exercises").exercises, it => (it.title, it.id))
-
+  server = built.start_on(saved)
+  ann = built.log_in("ann")
+  finished = built.find_exercise(ann, "Finished")
   as_saved = "island 40, ridge 25"
-  must_equal(summarize_debrief(api, ids["Finished"]), ["65 needed, 0 underbought", as_saved])
+  must_equal(summarize_debrief(ann, finished), ["65 needed, 0 underbought", as_saved])
 
-  _ = api.post_json<Summary>("/exercises/{ids["Under way"]}/months/2/resolve", `{}`)
-  must_equal(summarize_debrief(api, ids["Under way"]), [
+  under_way = built.find_exercise(ann, "Under way")
+  _ = built.resolve(ann, under_way, 2)
+  must_equal(summarize_debrief(ann, under_way), [
     "130 needed, 30 underbought",
     as_saved,
     "hill 20, port 10, ridge 30, island 5",
