@@ -3,15 +3,13 @@
 // nearly every need falls short. A request that takes too much time or memory fails the script.
 import exec
 import json { Json }
-import settings
 import web
 import /src/orders { Appeal, Orders, Purchase, Shipment }
 import /src/scenario { Events, Need, OpeningLot, Scenario }
 import /src/world { Item, Kit, Name, Road, World }
+import ./built
 
-data Joined is Json { token: Text }
 data NewExercise is Json { title: Text, scenario: Scenario }
-data Summary is Json { id: Text }
 data Account is Json { bought: Int, on_shelves: Int, on_trucks: Int, used: Int, discarded: Int }
 data Demand is Json { needed: Int }
 data Debrief is Json { demand: Map<Text, Demand>, accounts: Map<Text, Account>, next: Int? }
@@ -97,83 +95,59 @@ fn asked_of(number: Int) -> List<Text> {
   range(lines).map(i => "{neighbor(number, i + 2)}-1-{i + 1}")
 }
 
-// Starts the server, and waits until it says that it's ready.
-fn start() -> exec.Child {
-  program = settings.program("PROGRAM") else panic("PROGRAM isn't set")
-  options = exec.Start { output: :pipe, error: :inherit, overrides: exec.any_environment() }
-  :started(server) = exec.start(program, options) else panic("the server didn't start")
-  if Exec.stream(server, :output)?.next() is none { panic("the server didn't start") }
-  server
-}
-
-fn send_timed(api: web.Client, method: Str, path: Url, body: Str) {
+fn timed<E>(what: Str, step: fn() fails E) {
   began = Clock.monotonic()
-  _ = api.request(path, web.Request { method, body: :json(body) })
-  Console.print("{method} {Str(path)} took {Clock.monotonic() - began}")
+  step()
+  Console.print("{what} took {Clock.monotonic() - began}")
 }
 
-fn main() {
-  url = settings.url("URL") else panic("URL isn't set")
-  var api = web.Client { site: web.site(url) }, server = start()
-  token = api.post_json<Joined>("/join", `{"name":"ann","password":"a long password"}`).token
-  api.auth = web.bearer_from_secret(copy token, url)
+fn set_up(ann: web.Client, scenario: Scenario) -> Url {
+  exercise = built.create(ann, json.encode(NewExercise { title: "Largest", scenario }))
+  for i in 0..count { built.appoint(ann, exercise, depot(i), "ann") }
+  exercise
+}
 
-  scenario = largest_scenario()
-  id = api.post_json<Summary>("/exercises", json.encode(NewExercise {
-    title: "Largest",
-    scenario,
-  })).id
-
-  for i in 0..count {
-    _ = api.request("/exercises/{id}/depots/{depot(i)}/keeper", web.Request {
-      method: "PUT",
-      body: :json(`{"name":"ann"}`),
-    })
-  }
-
+fn play(ann: web.Client, exercise: Url, scenario: Scenario) {
   for month in 1..=months {
     for i in 0..count {
       orders = json.encode(largest_orders(i, month))
-      _ = api.request("/exercises/{id}/depots/{depot(i)}/orders/{month}", web.Request {
-        method: "PUT",
-        body: :json(orders),
-      })
+      _ = built.send(ann, "PUT", "{exercise}/depots/{depot(i)}/orders/{month}", orders)
     }
 
-    if month == months {
-      _ = api.get("/exercises/{id}/overview")
-      sent = Clock.monotonic()
-      _ = api.request("/exercises/{id}/depots/{depot(0)}/budget/{month}", web.Request {
-        method: "PUT",
-        body: :json(json.encode(Depot { budget })),
-      })
-
-      Console.print("setting a budget took {Clock.monotonic() - sent}")
-
-      // The month's needs are kept by the second rewrite, as the debrief's demand will show.
-      for body in [json.encode(scenario.script[0]), `{"closed_roads":[]}`] {
-        send_timed(api, "PUT", "/exercises/{id}/script/{month}", body)
-      }
-
-      for method in ["PUT", "DELETE"] { send_timed(api, method, "/exercises/{id}/clock", `{}`) }
-      send_timed(api, "DELETE", "/exercises/{id}/depots/{depot(1)}/keeper", `{}`)
-    }
-
-    began = Clock.monotonic()
-    _ = api.post_json<Summary>("/exercises/{id}/months/{month}/resolve", "\{}")
-    Console.print("month {month} took {Clock.monotonic() - began}")
+    if month == months { facilitate_last_month(ann, exercise, scenario) }
+    timed("month {month}", () => _ = built.resolve(ann, exercise, month))
   }
+}
 
-  _ = exec.stop(server, :kill, 0s)
-  server = start()
-  _ = api.get("/exercises/{id}/script")
-  left = api.get_json<Depot>("/exercises/{id}/depots/{depot(0)}").budget
+// Makes each of the facilitator's other changes while the exercise is at its largest.
+fn facilitate_last_month(ann: web.Client, exercise: Url, scenario: Scenario) {
+  _ = ann.get("{exercise}/overview")
+  changes: List<(Text, Url, Text)> = [
+    ("PUT", "{exercise}/depots/{depot(0)}/budget/{months}", json.encode(Depot { budget })),
+    ("PUT", "{exercise}/script/{months}", json.encode(scenario.script[0])),
+
+    // This second rewrite keeps the month's needs, as the debrief's demand will show.
+    ("PUT", "{exercise}/script/{months}", `{"closed_roads":[]}`),
+    ("PUT", "{exercise}/clock", `{}`),
+    ("DELETE", "{exercise}/clock", `{}`),
+    ("DELETE", "{exercise}/depots/{depot(1)}/keeper", `{}`),
+  ]
+
+  for (method, path, body) in changes {
+    timed("{method} {Str(path)}", () => _ = built.send(ann, method, path, body))
+  }
+}
+
+fn check_depot(ann: web.Client, exercise: Url) {
+  left = ann.get_json<Depot>("{exercise}/depots/{depot(0)}").budget
   if left != budget { panic("the budget is {left}") }
-  _ = api.get("/exercises/{id}/depots/{depot(0)}/reports/{months}")
+  _ = ann.get("{exercise}/depots/{depot(0)}/reports/{months}")
+}
 
+fn check_requests(ann: web.Client, exercise: Url) {
   var listed = List<Request>(), cursor: Text? = ""
   while cursor is some(from) {
-    page = api.get_json<Requests>("/exercises/{id}/depots/{depot(0)}/requests?from={from}")
+    page = ann.get_json<Requests>("{exercise}/depots/{depot(0)}/requests?from={from}")
     listed.extend(page.requests)
     cursor = page.next
   }
@@ -181,17 +155,35 @@ fn main() {
   if listed.size != 2 * months * lines { panic("{listed.size} requests were listed") }
   withdrawn = listed.count(request => request.withdrawn > 0)
   if withdrawn != 2 * lines { panic("{withdrawn} requests were withdrawn") }
+}
 
+fn check_debrief(ann: web.Client, exercise: Url) {
   var next: Int? = 1
   while next is some(from) {
-    debrief = api.get_json<Debrief>("/exercises/{id}/debrief?from={from}")
+    debrief = ann.get_json<Debrief>("{exercise}/debrief?from={from}")
     bought = debrief.accounts.values().sum(account => account.bought)
     if bought != 2_000 * 300 + months * count * lines { panic("{bought} units were bought") }
     needed = debrief.demand.values().sum(demand => demand.needed)
     if needed != months * 120 * 1_000_000_000 * 10 * 1_000 { panic("{needed} units were needed") }
     next = debrief.next
   }
+}
 
-  _ = api.request("/exercises/{id}", web.Request { method: "DELETE" })
+fn main() {
+  var server = built.start()
+  ann = built.join("ann")
+  scenario = largest_scenario()
+  exercise = set_up(ann, scenario)
+  play(ann, exercise, scenario)
+
+  // What's checked has been read back from the disk.
+  _ = exec.stop(server, :kill, 0s)
+  server = built.start()
+  _ = ann.get("{exercise}/script")
+  check_depot(ann, exercise)
+  check_requests(ann, exercise)
+  check_debrief(ann, exercise)
+
+  _ = ann.request(exercise, web.Request { method: "DELETE" })
   _ = exec.stop(server, :term, 10s)
 }
