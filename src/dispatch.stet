@@ -1,8 +1,8 @@
 // Carries out the month's purchases and shipments, which puts stock on trucks.
-import ./kits { has_same_purchases, lasting_at, Stock }
 import ./orders { cost_of, Orders, Purchase, Purchases, Shipment, shipped }
 import ./scenario { Budget, max_months }
 import ./shelf { Lot, Month, Shelf }
+import ./stock { fewer_last_longer, has_same_purchases, lasting_at, Stock }
 import ./world { Delay, World }
 
 pub type Budgets = Map<Text, Budget>
@@ -75,7 +75,7 @@ pub fn load_trucks(
     }
   }
 
-  proof kits.fewer_last_longer(stock)
+  proof fewer_last_longer(stock)
   for depot, _ in world.depots {
     invariant is_stocked(
       stock,
@@ -165,7 +165,7 @@ fn ship(edit stock: Stock, world: World, depot: Str, shipments: [Shipment], depa
     }
   }
 
-  proof kits.fewer_last_longer(stock)
+  proof fewer_last_longer(stock)
   for at, shipment in shipments {
     invariant every place: Text, item: Text, date: Int {
       if date >= departure.month {

@@ -4,7 +4,6 @@ import json { Json }
 import server/store
 import ./dealings { Dealings }
 import ./dispatch { Departure, is_stocked, kept, max_intake, purchases_in, shipments_in }
-import ./kits { lasting_at, Stock }
 import ./ledger { Account, Ledger }
 import ./orders { cost_of, Orders }
 import ./phases { asked, fell_short, scripted, shortages_at, wanting }
@@ -12,6 +11,7 @@ import ./report { Report }
 import ./scenario { Budget, Events, Revision, Scenario, Script }
 import ./shelf { Lot, Month, Shelf }
 import ./shortages { blamed_on_shelf, is_all_discarded, missing, Unblamed }
+import ./stock { lasting_at, Stock }
 import ./ways
 import ./world { check_input, World }
 

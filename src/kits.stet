@@ -1,10 +1,7 @@
 // Assembles kits from the items on one depot's shelves.
 import json { Json }
-import ./ledger { Ledger }
 import ./shelf { Lot, Month, Shelf, units, usable_units }
-
-// Each item's ledger, by the item's name.
-pub type Stock = Map<Text, Ledger>
+import ./stock { has_same_purchases, lasting_at, Stock }
 
 pub type PartCount = Int where 1 <= it <= 1_000
 
@@ -24,26 +21,6 @@ pub spec fn units_of(lots: [ItemLot], item: Str) -> Int {
 // The units of `item` among `lots` that are good through `date`, or longer.
 pub spec fn lasting_among(lots: [ItemLot], item: Str, date: Int) -> Int {
   lots.sum(lot => if lot.item == item and lot.good_through >= date { lot.quantity } else { 0 })
-}
-
-// The same, for what's on a depot's shelves.
-pub spec fn lasting_at(stock: Stock, depot: Str, item: Str, date: Int) -> Int {
-  if stock.get(item) is some(ledger) { ledger.lasting_at(depot, date) } else { 0 }
-}
-
-// Whether both have the same items, and as many of each have been bought.
-pub spec fn has_same_purchases(stock: Stock, was: Stock) -> Bool {
-  every item: Text { stock.get(item)?.bought == was.get(item)?.bought }
-}
-
-pub proof fn fewer_last_longer(stock: Stock) {
-  claim every depot: Text, item: Text, date: Int, later: Int {
-    if date <= later {
-      lasting_at(stock, depot, item, later) <= lasting_at(stock, depot, item, date)
-    }
-  } by {
-    if stock.get(item) is some(ledger) { ledger.fewer_last_longer() }
-  }
 }
 
 fn labeled(item: Str, lots: [Lot]) -> List<ItemLot> {

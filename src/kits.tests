@@ -1,3 +1,5 @@
+import ./ledger { Ledger }
+
 const family_kit: Parts = Map.of_pairs([("water", 3), ("tarp", 1)])
 
 // Takes lots as (item, quantity, good_through).

@@ -3,9 +3,9 @@ import json { Json }
 import ./dealings { Dealings, may_close }
 import ./dispatch { Budgets }
 import ./game { Game, Holdings }
-import ./kits { lasting_at, Stock }
 import ./requests { Closing }
 import ./shelf { count_usable, Month, usable_units }
+import ./stock { lasting_at, Stock }
 import ./world { check_input, Name, Quantity, World }
 
 pub data Purchase is Json { item: Name, quantity: Quantity }

@@ -1,6 +1,6 @@
 // The parts of a month that are written up in its report. `Game.resolve` puts them in order.
 import ./dispatch { shipments_in }
-import ./kits { ItemLot, has_same_purchases, lasting_at, Stock }
+import ./kits { ItemLot }
 import ./ledger { Cargo, cleared, Route, unloaded, Waste }
 import ./orders { Appeal, Orders }
 import ./report { Delivery, DepotReport, IncomingRequest, Outcome, Report }
@@ -8,6 +8,7 @@ import ./requests { Asked, Closing, Request }
 import ./scenario { Need }
 import ./shelf { Lot, Month, Shelf }
 import ./shortages { are_about, is_all_discarded, lacking, Shortage, Unblamed, Unmet }
+import ./stock { has_same_purchases, lasting_at, Stock }
 import ./world { Name, World }
 
 pub fn blank_report(world: World, emergency: Bool, orders: Map<Text, Orders>) -> Report {

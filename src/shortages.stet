@@ -2,9 +2,10 @@
 // as they can be, and before anything that expires in that month is discarded.
 import json { Json }
 import ./blame { blamed, Discarded, Gap, held, Link, OnShelf, OnTruck, Place, Suspect }
-import ./kits { lasting_at, Parts, Stock }
+import ./kits { Parts }
 import ./ledger { Cargo, Ledger, Route, Waste }
 import ./shelf { Month }
+import ./stock { lasting_at, Stock }
 import ./ways { Ways }
 
 // `short` counts kits if `supply` is a kit. `gaps` has the items that they lacked.
