@@ -1,11 +1,10 @@
 // Carries out the month's purchases and shipments, which puts stock on trucks.
+import ./budgets { Budget, Budgets }
 import ./orders { cost_of, Orders, Purchase, Purchases, Shipment, shipped }
-import ./scenario { Budget, max_months }
+import ./scenario { max_months }
 import ./shelf { Lot, Month, Shelf }
 import ./stock { fewer_last_longer, has_same_purchases, lasting_at, Stock }
 import ./world { Delay, World }
-
-pub type Budgets = Map<Text, Budget>
 
 // Trucks that leave in `month` take `delay` months longer than usual.
 pub data Departure { month: Month, delay: Delay } where month <= max_months

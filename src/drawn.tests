@@ -1,7 +1,8 @@
 // Draws scenarios, orders and members at random. Names and quantities are few, so they often meet.
 import random { Rng }
+import ./budgets { Budget }
 import ./orders { Appeal, Orders, Purchase, Shipment }
-import ./scenario { Budget, Events, Need, OpeningLot, Scenario }
+import ./scenario { Events, Need, OpeningLot, Scenario }
 import ./world { Delay, Item, Kit, Name, Road, Tier, World }
 
 const item_names: List<Name> = ["water", "tarp", "salts"]

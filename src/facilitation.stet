@@ -6,9 +6,10 @@ import server/http { Request, Response, SignedIn }
 import server/private_rows { Private }
 import server/verbs { Verbs }
 import ./access { Viewer }
+import ./budgets { Budget }
 import ./game { Game, Holdings }
 import ./ledger { Account, Cargo }
-import ./scenario { Budget, Events, Revision }
+import ./scenario { Events, Revision }
 import ./shelf { Month }
 import ./state { database, State }
 import ./world { bad_input }

@@ -2,13 +2,14 @@
 import error
 import json { Json }
 import server/store
+import ./budgets { Budget, Budgets }
 import ./dealings { Dealings }
 import ./dispatch { Departure, is_stocked, kept, max_intake, purchases_in, shipments_in }
 import ./ledger { Account, Ledger }
 import ./orders { cost_of, Orders }
 import ./phases { asked, fell_short, scripted, shortages_at, wanting }
 import ./report { Report }
-import ./scenario { Budget, Events, Revision, Scenario, Script }
+import ./scenario { Events, Revision, Scenario, Script }
 import ./shelf { Lot, Month, Shelf }
 import ./shortages { blamed_on_shelf, is_all_discarded, missing, Unblamed }
 import ./stock { lasting_at, Stock }
@@ -20,7 +21,7 @@ pub type Game {
   pub readonly world: World,
   pub readonly script: Script,
   pub readonly month: Month,
-  pub readonly budgets: Map<Text, Budget>,
+  pub readonly budgets: Budgets,
   pub readonly stock: Stock,
   unblamed: Unblamed,
 }
@@ -42,7 +43,7 @@ pub fn Game.new(scenario: Scenario) -> Game {
     stock[opening.item].add_opening_stock(opening.depot, lot)
   }
 
-  var budgets = Map<Text, Budget>()
+  var budgets: Budgets = Map()
   for depot, _ in scenario.world.depots { budgets[depot] = scenario.budgets.get(depot) else 0 }
   unblamed: Unblamed = Map.of(stock.keys(), item => (item, []))
   Game { world: scenario.world, script: scenario.script, month: 1, budgets, stock, unblamed }

@@ -4,13 +4,14 @@ import error
 import json
 import random { Rng }
 import ./blame { Cause, Discarded, Finding, OnShelf, OnTruck, Place }
+import ./budgets { Budget }
 import ./demand { Demand }
 import ./drawn { any_budget, any_orders, any_scenario, any_world }
 import ./game { Game }
 import ./orders { Appeal, Orders, Purchase, Shipment }
 import ./report { DepotReport, Report }
 import ./samples { valley }
-import ./scenario { Budget, Events, Need, Scenario }
+import ./scenario { Events, Need, Scenario }
 import ./world { World }
 
 // `fills` is the id of the request that the unit is for.

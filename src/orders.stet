@@ -1,7 +1,7 @@
 // What a keeper decides for one month.
 import json { Json }
+import ./budgets { Budgets }
 import ./dealings { Dealings, may_close }
-import ./dispatch { Budgets }
 import ./game { Game, Holdings }
 import ./requests { Closing }
 import ./shelf { count_usable, Month, usable_units }

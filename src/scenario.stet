@@ -1,8 +1,7 @@
 // What a facilitator writes: the world, what each depot starts with, and what each month brings.
 import json { Json }
+import ./budgets { Budget }
 import ./world { check_input, Name, Quantity, ShelfLife, World }
-
-pub type Budget = Int where 0 <= it <= 1_000_000_000_000
 
 pub data OpeningLot is Json { depot: Name, item: Name, quantity: Quantity, good_through: ShelfLife }
 

@@ -3,13 +3,13 @@
 import error
 import server/private_rows { Private }
 import ./access { Briefing, Viewer }
+import ./budgets { Budget }
 import ./dealings { RequestPage }
 import ./depots { DepotView, Wanted }
 import ./facilitation
 import ./game { Game }
 import ./orders { Orders }
 import ./report { DepotReport, Report }
-import ./scenario { Budget }
 import ./shelf { Month }
 import ./state { State }
 
