@@ -1,7 +1,7 @@
 // Draws scenarios, orders and members at random. Names and quantities are few, so they often meet.
 import random { Rng }
 import ./budgets { Budget }
-import ./orders { Appeal, Orders, Purchase, Shipment }
+import ./orders { RequestLine, Orders, Purchase, Shipment }
 import ./scenario { Events, Need, OpeningLot, Scenario }
 import ./world { Delay, Item, Kit, Name, Road, Tier, World }
 
@@ -96,7 +96,7 @@ pub fn any_orders(edit rng: Rng, world: World, month: Int) -> Orders {
       item: mostly_item(edit rng, world),
       quantity: few(edit rng),
     }),
-    request: List.filled_by(rng.below(5), _ => Appeal {
+    request: List.filled_by(rng.below(5), _ => RequestLine {
       to: one_of(edit rng, depots),
       item: mostly_item(edit rng, world),
       quantity: few(edit rng),

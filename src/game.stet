@@ -7,7 +7,7 @@ import ./dealings { Dealings }
 import ./dispatch { Departure, is_stocked, kept, max_intake, purchases_in, shipments_in }
 import ./ledger { Account, Ledger }
 import ./orders { cost_of, Orders }
-import ./phases { asked, fell_short, scripted, shortages_at, wanting }
+import ./phases { needed_in, fell_short, scripted, shortages_at, wanting }
 import ./report { Report }
 import ./scenario { Events, Revision, Scenario, Script }
 import ./shelf { Lot, Month, Shelf }
@@ -179,7 +179,7 @@ pub fn Game.resolve(edit self, orders: Map<Text, Orders>) -> Report {
   }
 
   claim every depot: Text {
-    asked(result.outcomes_at(depot)) == scripted((old @script)[old @month - 1].needs, depot)
+    needed_in(result.outcomes_at(depot)) == scripted((old @script)[old @month - 1].needs, depot)
   }
 
   // A kit is reported as issued only with all of its parts, and none of them expired.

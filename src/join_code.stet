@@ -12,8 +12,8 @@ pub fn JoinCode.from_settings() -> JoinCode { JoinCode { secret: settings.secret
 // Fails unless the request's `code` is this one, or the server has none.
 pub fn JoinCode.check(self, request: Request) {
   claim if @secret is some(secret) {
-    succeeds == any account.text_if_sent(asked, field) returned sent {
-      identical(asked, request)
+    succeeds == any account.text_if_sent(read_from, field) returned sent {
+      identical(read_from, request)
         and field == "code"
         and sent is some(code)
         and code.bytes == secret.expose().bytes

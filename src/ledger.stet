@@ -223,13 +223,13 @@ pub fn Ledger.send(edit self, from: Str, to: Str, quantity: Int, month: Month, a
   @trucks.append(load(lots, Route { from, to }, arrives, edit @requests))
 }
 
-fn load(lots: [Lot], route: Route, arrives: Month, edit asked: Requests) -> List<Cargo> {
+fn load(lots: [Lot], route: Route, arrives: Month, edit by_route: Requests) -> List<Cargo> {
   claim never panics
   claim loaded(result) == units(lots) and hold_their_fills(result)
   claim every date: Int { lasting_on_trucks(result, date) == usable_units(lots, date) }
   claim every other: Route, at: Int, count: Count {
-    counted(asked, other, at, count)
-      == counted(old asked, other, at, count)
+    counted(by_route, other, at, count)
+      == counted(old by_route, other, at, count)
         + gain(count, filling(result, other, at), :owed, :on_the_way)
   }
 
@@ -239,7 +239,7 @@ fn load(lots: [Lot], route: Route, arrives: Month, edit asked: Requests) -> List
       route,
       lot,
       arrives,
-      fills: requests.fill(edit asked, route, lot.quantity),
+      fills: requests.fill(edit by_route, route, lot.quantity),
     })
   }
 
@@ -350,7 +350,7 @@ pub fn Ledger.discard_expired(edit self, month: Month) -> List<Waste> {
   wasted
 }
 
-fn clear_trucks(edit trucks: List<Cargo>, edit asked: Requests, month: Month) -> List<Waste> {
+fn clear_trucks(edit trucks: List<Cargo>, edit by_route: Requests, month: Month) -> List<Waste> {
   claim loaded(trucks) + result.sum(waste => waste.lot.quantity) == loaded(old trucks)
   claim every waste in result { waste.lot.good_through <= month }
   claim every date: Int {
@@ -361,8 +361,8 @@ fn clear_trucks(edit trucks: List<Cargo>, edit asked: Requests, month: Month) ->
   claim every place: Text, date: Int { cleared(result, place, date) == 0 }
   claim if hold_their_fills(old trucks) { hold_their_fills(trucks) }
   claim every route: Route, at: Int, count: Count {
-    counted(asked, route, at, count)
-      == counted(old asked, route, at, count) + gain(
+    counted(by_route, route, at, count)
+      == counted(old by_route, route, at, count) + gain(
         count,
         filling(old trucks, route, at) - filling(trucks, route, at),
         :on_the_way,
@@ -376,7 +376,7 @@ fn clear_trucks(edit trucks: List<Cargo>, edit asked: Requests, month: Month) ->
     filling(expired, route, at) + filling(trucks, route, at) == filling(old trucks, route, at)
   }
 
-  requests.settle(edit asked, expired, :spoiled)
+  requests.settle(edit by_route, expired, :spoiled)
   expired.map(cargo => Waste { depot: cargo.route.to, lot: cargo.lot, on_truck: true })
 }
 

@@ -3,7 +3,7 @@
 import server/access_test { Customer }
 import server/request_search
 import server/scenarios
-import ./orders { Appeal, Orders, Purchase, Shipment }
+import ./orders { RequestLine, Orders, Purchase, Shipment }
 import ./scenario { Events, Need }
 import ./scenes/drill { Drill, exercise_json, sign_up }
 
@@ -32,11 +32,11 @@ fn set_up_customer(name: Str) -> Customer {
   drill.appoint("delta", spare)
 
   drill.give("capital", Orders {
-    request: List.filled(2, Appeal { to: "hill", item, quantity: 3 }),
+    request: List.filled(2, RequestLine { to: "hill", item, quantity: 3 }),
   })
 
   drill.give("hill", Orders {
-    request: List.filled(2, Appeal { to: "capital", item, quantity: 3 }),
+    request: List.filled(2, RequestLine { to: "capital", item, quantity: 3 }),
   })
 
   drill.play_through(1)
@@ -44,7 +44,7 @@ fn set_up_customer(name: Str) -> Customer {
   drill.give("capital", Orders {
     buy: [Purchase { item, quantity: 2 }, Purchase { item: "tarp", quantity: 1 }],
     send: List.filled(2, Shipment { to: "hill", item: "tarp", quantity: 1 }),
-    request: List.filled(2, Appeal { to: "hill", item, quantity: 1 }),
+    request: List.filled(2, RequestLine { to: "hill", item, quantity: 1 }),
     decline: ["hill-1-1", "hill-1-2"],
     withdraw: ["capital-1-1", "capital-1-2"],
   })

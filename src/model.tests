@@ -8,7 +8,7 @@ import ./budgets { Budget }
 import ./demand { Demand }
 import ./drawn { any_budget, any_orders, any_scenario, any_world }
 import ./game { Game }
-import ./orders { Appeal, Orders, Purchase, Shipment }
+import ./orders { RequestLine, Orders, Purchase, Shipment }
 import ./report { DepotReport, Report }
 import ./samples { valley }
 import ./scenario { Events, Need, Scenario }
@@ -174,8 +174,8 @@ fn Model.update_asks(edit self, given: Map<Text, Orders>) {
   }
 
   for from, orders in given {
-    for at, appeal in orders.request {
-      Appeal { to, item, quantity } = appeal
+    for at, line in orders.request {
+      RequestLine { to, item, quantity } = line
       id = "{from}-{@month}-{at + 1}"
       units = List.filled(quantity, Standing.owed)
       @asks[id] = Ask { id, from, to, item, month: @month, line: at + 1, units }
@@ -219,9 +219,9 @@ fn Model.give_orders(
     if @send(depot, shipment, delay) { given = tried } else { expect_refused(tried, game, depot) }
   }
 
-  for appeal in wished.request {
-    tried = Orders { ..given, request: given.request + [appeal] }
-    is_allowed = @road_between(depot, appeal.to) is not none and @world.items.has(appeal.item)
+  for line in wished.request {
+    tried = Orders { ..given, request: given.request + [line] }
+    is_allowed = @road_between(depot, line.to) is not none and @world.items.has(line.item)
     if is_allowed { given = tried } else { expect_refused(tried, game, depot) }
   }
 

@@ -11,19 +11,20 @@ import ./world { check_input, Name, Quantity, World }
 pub data Purchase is Json { item: Name, quantity: Quantity }
 pub data Shipment is Json { to: Name, item: Name, quantity: Quantity }
 
-// Asks a neighbor for stock. It moves nothing, and their keeper decides what to do about it.
-pub data Appeal is Json { to: Name, item: Name, quantity: Quantity }
+// Asks a neighbor for stock, and opens a `Request` when its month is resolved. It moves nothing,
+// and their keeper decides what to do about it.
+pub data RequestLine is Json { to: Name, item: Name, quantity: Quantity }
 
 pub type Purchases = List<Purchase> where it.size <= 60, "must have at most 60 lines"
 pub type Shipments = List<Shipment> where it.size <= 60, "must have at most 60 lines"
-pub type Appeals = List<Appeal> where it.size <= 60, "must have at most 60 lines"
+pub type RequestLines = List<RequestLine> where it.size <= 60, "must have at most 60 lines"
 pub type RequestIds = List<Text> where it.size <= 60, "must have at most 60 ids"
 
 // Shipments are loaded in the order that they're listed, so the first gets the oldest lots.
 pub data Orders is Json {
   buy: Purchases = [],
   send: Shipments = [],
-  request: Appeals = [],
+  request: RequestLines = [],
   decline: RequestIds = [],
   withdraw: RequestIds = [],
 }
@@ -120,8 +121,8 @@ fn Orders.check(self, world: World, month: Month, depot: Str, holdings: Holdings
 
   check_purchases(@buy, world, depot, holdings.budget)
   check_shipments(@send, world, month, depot, holdings)
-  for at, appeal in @request {
-    check_line(world, depot, appeal.to, appeal.item, "request[{at}]")
+  for at, line in @request {
+    check_line(world, depot, line.to, line.item, "request[{at}]")
   }
 }
 

@@ -2,7 +2,7 @@
 import ./dispatch { shipments_in }
 import ./kits { ItemLot }
 import ./ledger { Cargo, cleared, Route, unloaded, Waste }
-import ./orders { Appeal, Orders }
+import ./orders { RequestLine, Orders }
 import ./report { Delivery, DepotReport, IncomingRequest, Outcome, Report }
 import ./requests { Asked, Closing, Request }
 import ./scenario { Need }
@@ -59,8 +59,8 @@ pub fn open_requests(
   }
 
   for depot, _ in world.depots {
-    for at, appeal in (orders.get(depot) else continue).request {
-      Appeal { to, item, quantity } = appeal
+    for at, line in (orders.get(depot) else continue).request {
+      RequestLine { to, item, quantity } = line
       request = Request(depot, month, line: at + 1, quantity)
       stock[item].open_request(Route { from: to, to: depot }, request)
       report.depots[to].requests.push(IncomingRequest {
@@ -118,7 +118,8 @@ fn report_deliveries(item: Str, arrived: [Cargo], edit report: Report) {
   }
 }
 
-pub spec fn asked(outcomes: [Outcome]) -> [(Text, Int)] {
+// These two give a depot's needs as supplies and quantities, from its report and from the script.
+pub spec fn needed_in(outcomes: [Outcome]) -> [(Text, Int)] {
   outcomes.map(it => (it.supply, it.needed))
 }
 
@@ -190,7 +191,10 @@ pub fn meet_needs(
   claim has_same_purchases(stock, old stock)
   claim before Shelf.pick(_, _, judged_in) { judged_in == month }
   claim report.adds_only(:outcomes, to: old report)
-  claim every depot: Text { asked(report.outcomes_at(depot)) == scripted(needs, depot) }
+  claim every depot: Text {
+    needed_in(report.outcomes_at(depot)) == scripted(needs, depot)
+  }
+
   claim every depot: Text {
     every outcome in report.outcomes_at(depot) { outcome.is_whole(world, month) }
   }

@@ -27,8 +27,9 @@ pub data DepotReport is Json {
   requests: List<IncomingRequest> = [],
 }
 
-// `asked` is by the depot and the item of a gap, so shortages that lack the same item share an
-// entry. A month that was resolved before requests stayed open has no entries.
+// `asked` has the totals of requests that the debrief shows under that name. It's by the depot and
+// the item of a gap, so shortages that lack the same item share an entry. A month that was resolved
+// before requests stayed open has no entries.
 pub data Report {
   emergency: Bool,
   depots: Map<Text, DepotReport>,

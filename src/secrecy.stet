@@ -125,7 +125,7 @@ pub fn budgets_are_hidden(
   proof_only(keeps(viewer, depot) or look_alike(game, changed, viewer))
 }
 
-// Giving, changing or withdrawing the orders of a depot that the viewer doesn't keep.
+// Giving, changing or removing the orders of a depot that the viewer doesn't keep.
 pub fn orders_are_hidden(
   edit state: State,
   viewer: Viewer,

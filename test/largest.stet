@@ -4,7 +4,7 @@
 import exec
 import json { Json }
 import web
-import /src/orders { Appeal, Orders, Purchase, Shipment }
+import /src/orders { RequestLine, Orders, Purchase, Shipment }
 import /src/scenario { Events, Need, OpeningLot, Scenario }
 import /src/world { Item, Kit, Name, Road, World }
 import ./built
@@ -78,7 +78,7 @@ fn largest_orders(from: Int, month: Int) -> Orders {
       item: item(i),
       quantity: 1,
     }),
-    request: List.filled_by(lines, i => Appeal {
+    request: List.filled_by(lines, i => RequestLine {
       to: neighbor(from, i),
       item: item(i),
       quantity: 1_000_000_000,

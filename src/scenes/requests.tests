@@ -3,7 +3,7 @@ import json
 import tasks
 import server/scenarios { Reply, kill, start }
 import ../main { with_server }
-import ../orders { Appeal, Orders }
+import ../orders { RequestLine, Orders }
 import ../samples { hub_json }
 import ../scenario { Events, Need }
 import ./drill { column, Drill, sending_water, staffed_drill, valley_drill }
@@ -34,7 +34,7 @@ test "a request is seen the next month, and the shipment that answers it arrives
 
 fn Drill.ask_hub(self, depot: Str, quantities: [Int]) {
   @give(depot, Orders {
-    request: quantities.map(it => Appeal { to: "hub", item: "water", quantity: it }),
+    request: quantities.map(it => RequestLine { to: "hub", item: "water", quantity: it }),
   })
 }
 
