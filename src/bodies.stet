@@ -1,10 +1,10 @@
 // The library refuses a field that it doesn't know only when it reads a JSON body into a record.
 // These do the same for the other routes that change an exercise.
-import error
 import json { Json }
 import multipart
 import url
 import server/http { Request }
+import ./input { unknown_field }
 
 data NoFields is Json {}
 
@@ -23,9 +23,7 @@ pub NoBody is http.Input {
 // Fails if the body has any field but this one. As in server/account, it's a JSON object or a form.
 pub fn allow_only(request: Request, field: Str) {
   for name in field_names(request) {
-    if name != field {
-      fail error.with_field(error.bad_request("isn't a known field", code: "unknown_name"), name)
-    }
+    if name != field { fail unknown_field(name) }
   }
 }
 

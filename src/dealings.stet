@@ -1,10 +1,10 @@
 // The requests made by or to one depot, which are all that its keeper may know of.
 import format
 import json { Json }
+import ./input { bad_input }
 import ./ledger { Route }
 import ./requests { asked_on, Closing, made_on, Request, Requests, Tally }
 import ./stock { Stock }
-import ./world { bad_input }
 
 const page_size = 100
 

@@ -6,13 +6,13 @@ import server/http { Request, Response, SignedIn }
 import server/private_rows { Private }
 import server/verbs { Verbs }
 import ./access { Viewer }
-import ./budgets { Budget }
+import ./budgets { Budget, max_budget }
 import ./game { Game, Holdings }
+import ./input { bad_input }
 import ./ledger { Account, Cargo }
 import ./scenario { Events, Revision }
 import ./shelf { Month }
 import ./state { database, State }
-import ./world { bad_input }
 
 pub fn add_routes(edit router: http.Router<Text>) {
   router.read("GET /exercises/:id/overview", show_overview)
@@ -82,7 +82,7 @@ fn set_budget(
 ) -> Response {
   // The library would name some other field, or none, for a body that has no `budget` at all.
   new = body.read() catch error.Error { status: 400, .. } {
-    fail bad_input("budget", "must be the only field, and a whole number from 0 to 1000000000000")
+    fail bad_input("budget", "must be the only field, and a whole number from 0 to {max_budget}")
   }
 
   database.write(request, caller, (state, tx) => {

@@ -14,7 +14,7 @@ import ./shelf { Lot, Month, Shelf }
 import ./shortages { blamed_on_shelf, is_all_discarded, missing, Unblamed }
 import ./stock { lasting_at, Stock }
 import ./ways
-import ./world { check_input, World }
+import ./world { World }
 
 // `month` is the one that's being planned. Once the script has run out, it's one past the last.
 pub type Game {
@@ -123,7 +123,7 @@ pub fn Game.rewrite(edit self, month: Month, sent: Revision) {
     emergency: sent.emergency else current.emergency,
   }
 
-  events.validate(@world, "")
+  events.validate(@world, path: "")
   @script[month - 1] = events
 }
 
@@ -143,7 +143,7 @@ pub fn Game.set_budget(edit self, depot: Str, month: Int, budget: Budget, saved:
 
   claim identical(self, Game { ..old self, budgets: @budgets })
 
-  check_input(@world.depots.get(depot) == :national, "depot", "only a national depot has a budget")
+  @world.check_has_budget(depot, "depot")
   @must_be_in(month)
 
   // Orders that were accepted are carried out, so a cut has to leave enough to pay for them.

@@ -1,10 +1,10 @@
 // The routes that say who keeps each depot.
-import error
 import json { Json }
 import server/http { Request, Response, SignedIn }
 import server/verbs { Verbs }
 import ./access
 import ./bodies { NoBody }
+import ./input { bad_input }
 import ./state { database }
 
 pub fn add_routes(edit router: http.Router<Text>) {
@@ -28,8 +28,7 @@ fn appoint(
     viewer.must_find_depot(state, depot)
 
     // A name is only a label, so one that looks like an email address needn't be confirmed.
-    member = tx.members.any_by_name(new.name)
-      else fail error.with_field(error.bad_request("nobody has that name", code: "invalid"), "name")
+    member = tx.members.any_by_name(new.name) else fail bad_input("name", "nobody has that name")
     _ = state.exercises.update(id, exercise => { exercise.keepers[depot] = member.id })
     http.empty(204)
   })

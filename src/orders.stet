@@ -3,10 +3,11 @@ import json { Json }
 import ./budgets { Budgets }
 import ./dealings { Dealings, may_close }
 import ./game { Game, Holdings }
+import ./input { check_input }
 import ./requests { Closing }
 import ./shelf { count_usable, Month, usable_units }
 import ./stock { lasting_at, Stock }
-import ./world { check_input, Name, Quantity, World }
+import ./world { Name, Quantity, World }
 
 pub data Purchase is Json { item: Name, quantity: Quantity }
 pub data Shipment is Json { to: Name, item: Name, quantity: Quantity }

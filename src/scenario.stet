@@ -1,7 +1,8 @@
 // What a facilitator writes: the world, what each depot starts with, and what each month brings.
 import json { Json }
 import ./budgets { Budget }
-import ./world { check_input, Name, Quantity, ShelfLife, World }
+import ./input { check_input, field_in }
+import ./world { Name, Quantity, ShelfLife, World }
 
 pub data OpeningLot is Json { depot: Name, item: Name, quantity: Quantity, good_through: ShelfLife }
 
@@ -32,28 +33,26 @@ pub data Scenario is Json {
 // Fails unless the scenario can be played. The failure names a field under `path`.
 pub fn Scenario.validate(self, path: Str) {
   @world.validate("{path}.world")
-  for depot, _ in @budgets {
-    is_national = @world.depots.get(depot) == :national
-    check_input(is_national, "{path}.budgets.{depot}", "only a national depot has a budget")
-  }
+  for depot, _ in @budgets { @world.check_has_budget(depot, "{path}.budgets.{depot}") }
 
   for at, lot in @stock {
     @world.check_depot(lot.depot, "{path}.stock[{at}].depot")
     @world.check_item(lot.item, "{path}.stock[{at}].item")
   }
 
-  for at, events in @script { events.validate(@world, "{path}.script[{at}].") }
+  for at, events in @script { events.validate(@world, "{path}.script[{at}]") }
 }
 
-// The failure names a field that begins with `prefix`.
-pub fn Events.validate(self, world: World, prefix: Str) {
+// The failure names a field under `path`, which is empty if these events are the whole body.
+pub fn Events.validate(self, world: World, path: Str) {
+  (needs, closed_roads) = (field_in(path, "needs"), field_in(path, "closed_roads"))
   for at, need in @needs {
-    world.check_depot(need.depot, "{prefix}needs[{at}].depot")
+    world.check_depot(need.depot, "{needs}[{at}].depot")
     is_known = world.parts_of(need.supply) is not none
-    check_input(is_known, "{prefix}needs[{at}].supply", "there's no such item or kit")
+    check_input(is_known, "{needs}[{at}].supply", "there's no such item or kit")
   }
 
   for at, road in @closed_roads {
-    check_input(world.roads.has(road), "{prefix}closed_roads[{at}]", "there's no such road")
+    check_input(world.roads.has(road), "{closed_roads}[{at}]", "there's no such road")
   }
 }

@@ -1,6 +1,6 @@
 // What everyone in an exercise knows: the catalog and the map. It never changes.
-import error
 import json { Json }
+import ./input { check_input }
 import ./kits { PartCount, Parts }
 import ./ledger { Route }
 
@@ -42,17 +42,6 @@ pub data World is Json {
   emergency_delay: Delay = 1,
 }
 
-// Refuses a request unless `is_right`, and names the field at fault.
-pub fn check_input(is_right: Bool, field: Str, take problem: error.Sentence) {
-  claim succeeds == is_right
-
-  if not is_right { fail bad_input(field, problem) }
-}
-
-pub fn bad_input(field: Str, take problem: error.Sentence) -> error.Error {
-  error.with_field(error.bad_request(problem, code: "invalid"), field)
-}
-
 pub fn World.check_item(self, name: Str, field: Str) {
   claim succeeds == @items.has(name)
 
@@ -61,6 +50,12 @@ pub fn World.check_item(self, name: Str, field: Str) {
 
 pub fn World.check_depot(self, name: Str, field: Str) {
   check_input(@depots.has(name), field, "there's no such depot")
+}
+
+pub fn World.check_has_budget(self, depot: Str, field: Str) {
+  claim succeeds == (@depots.get(depot) == :national)
+
+  check_input(@depots.get(depot) == :national, field, "only a national depot has a budget")
 }
 
 // Fails unless every name refers to just one thing. `path` is where the world is in the request.
