@@ -1,26 +1,19 @@
 // Carries out the month's purchases and shipments, which puts stock on trucks.
 import ./budgets { Budget, Budgets }
-import ./orders { cost_of, Orders, Purchase, Purchases, Shipment, shipped }
+import ./orders { cost_of, max_lines, Orders, Purchase, Purchases, Shipment, shipped }
 import ./scenario { max_months }
 import ./shelf { Lot, Month, Shelf }
-import ./stock { fewer_last_longer, has_same_purchases, lasting_at, Stock }
-import ./world { Delay, World }
+import ./stock { fewer_last_longer, has_same_purchases, is_stocked, lasting_at, max_intake, Stock }
+import ./world { Delay, max_quantity, World }
 
 // Trucks that leave in `month` take `delay` months longer than usual.
 pub data Departure { month: Month, delay: Delay } where month <= max_months
 
-// The most of one item that a depot can buy in a month: 60 lines of a billion.
-const max_purchase = 60_000_000_000
+// The most of one item that a depot can buy in a month.
+const max_purchase = max_lines * max_quantity
 
-// No more of one item than this is bought before the exercise, or in any one month.
-pub const max_intake = 2_000_000_000_000
+// The most of one item that an exercise can hold: its opening stock, and each month's purchases.
 const max_bought = (max_months + 1) * max_intake
-
-// Whether each item has a ledger, and no more than `limit` of it have been bought. That's what
-// keeps the counts from overflowing.
-pub spec fn is_stocked(stock: Stock, world: World, limit: Int) -> Bool {
-  every item, _ in world.items { stock.get(item) is some(ledger) and ledger.bought <= limit }
-}
 
 pub spec fn purchases_in(orders: Map<Text, Orders>, world: World, depot: Str) -> [Purchase] {
   if world.depots.has(depot) and orders.get(depot) is some(given) { given.buy } else { [] }
@@ -130,7 +123,7 @@ fn buy(
   for at, purchase in purchases {
     invariant budget == old budget - cost_of(purchases[..at], world)
     invariant every name, was in old stock {
-      stock.get(name) is some(now) and now.bought <= was.bought + at * 1_000_000_000
+      stock.get(name) is some(now) and now.bought <= was.bought + at * max_quantity
     }
 
     item = world.items[purchase.item]

@@ -4,7 +4,7 @@ import json { Json }
 import server/store
 import ./budgets { Budget, Budgets }
 import ./dealings { Dealings }
-import ./dispatch { Departure, is_stocked, kept, max_intake, purchases_in, shipments_in }
+import ./dispatch { Departure, kept, purchases_in, shipments_in }
 import ./ledger { Account, Ledger }
 import ./orders { cost_of, Orders }
 import ./phases { needed_in, fell_short, scripted, shortages_at, wanting }
@@ -12,9 +12,9 @@ import ./report { Report }
 import ./scenario { Events, Revision, Scenario, Script }
 import ./shelf { Lot, Month, Shelf }
 import ./shortages { blamed_on_shelf, is_all_discarded, missing, Unblamed }
-import ./stock { lasting_at, Stock }
+import ./stock { is_stocked, lasting_at, max_intake, Stock }
 import ./ways
-import ./world { World }
+import ./world { max_quantity, World }
 
 // `month` is the one that's being planned. Once the script has run out, it's one past the last.
 pub type Game {
@@ -37,7 +37,7 @@ pub Game is Equal
 pub fn Game.new(scenario: Scenario) -> Game {
   var stock: Stock = Map.of(scenario.world.items.keys(), item => (item, Ledger()))
   for at, opening in scenario.stock {
-    invariant is_stocked(stock, scenario.world, at * 1_000_000_000)
+    invariant is_stocked(stock, scenario.world, at * max_quantity)
 
     lot = Lot { quantity: opening.quantity, good_through: opening.good_through }
     stock[opening.item].add_opening_stock(opening.depot, lot)

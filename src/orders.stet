@@ -16,10 +16,11 @@ pub data Shipment is Json { to: Name, item: Name, quantity: Quantity }
 // and their keeper decides what to do about it.
 pub data RequestLine is Json { to: Name, item: Name, quantity: Quantity }
 
-pub type Purchases = List<Purchase> where it.size <= 60, "must have at most 60 lines"
-pub type Shipments = List<Shipment> where it.size <= 60, "must have at most 60 lines"
-pub type RequestLines = List<RequestLine> where it.size <= 60, "must have at most 60 lines"
-pub type RequestIds = List<Text> where it.size <= 60, "must have at most 60 ids"
+pub const max_lines = 60
+pub type Purchases = List<Purchase> where it.size <= max_lines, "must have at most 60 lines"
+pub type Shipments = List<Shipment> where it.size <= max_lines, "must have at most 60 lines"
+pub type RequestLines = List<RequestLine> where it.size <= max_lines, "must have at most 60 lines"
+pub type RequestIds = List<Text> where it.size <= max_lines, "must have at most 60 ids"
 
 // Shipments are loaded in the order that they're listed, so the first gets the oldest lots.
 pub data Orders is Json {

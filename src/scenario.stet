@@ -19,7 +19,11 @@ pub data Events is Json { needs: Needs = [], closed_roads: Closures = [], emerge
 pub data Revision { needs: Needs?, closed_roads: Closures?, emergency: Bool? }
 pub Revision is Json { null_is_none = false }
 
-pub type OpeningStock = List<OpeningLot> where it.size <= 2_000, "must have at most 2,000 lots"
+pub const max_opening_lots = 2_000
+
+pub type OpeningStock = List<OpeningLot>
+  where it.size <= max_opening_lots, "must have at most 2,000 lots"
+
 pub const max_months = 36
 pub type Script = List<Events> where 1 <= it.size <= max_months, "must have 1 to 36 months"
 

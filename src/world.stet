@@ -11,7 +11,9 @@ pub type Name = Text
   where 1 <= it.size <= 32 and it.bytes.all(c => name_characters.has(c)),
     "must be 1 to 32 of a-z, 0-9, - and _"
 
-pub type Quantity = Int where 1 <= it <= 1_000_000_000
+// The most units in one opening lot, need or line of orders.
+pub const max_quantity = 1_000_000_000
+pub type Quantity = Int where 1 <= it <= max_quantity
 pub type Price = Int where 0 <= it <= 1_000_000
 
 // These are in months.
