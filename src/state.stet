@@ -87,28 +87,26 @@ fn State.is_run_by(self, id: Str, member: Str) -> Bool { @exercises.get(id)?.fac
 fn State.changed_exercises(self, before: State) -> Set<Text> {
   // A new table won't compile until it's listed here.
   State { exercises, games, orders, reports } = self
-  var ids = Set<Text>()
-  _ = exercises.all_changes(before.exercises, (id, _, _) => {
-    ids.add(id)
-    true
-  })
-
-  _ = games.all_changes(before.games, (id, _, _) => {
-    ids.add(id)
-    true
-  })
-
-  _ = orders.all_changes(before.orders, ((id, _), _, _) => {
-    ids.add(id)
-    true
-  })
-
-  _ = reports.all_changes(before.reports, ((id, _), _, _) => {
-    ids.add(id)
-    true
-  })
-
+  var ids = Set.of(changed_keys(exercises, before.exercises))
+  ids.extend(changed_keys(games, before.games))
+  for (id, _) in changed_keys(orders, before.orders) { ids.add(id) }
+  for (id, _) in changed_keys(reports, before.reports) { ids.add(id) }
   ids
+}
+
+// A table can't list its changes, but only test a rule on each, and it stops at the first that
+// fails. So this notes each key in a rule that always holds.
+fn changed_keys<K: store.SavedKey, V: Copy + Owned + Equal, By: store.Indexes<K, V>>(
+  rows: store.Table<K, V, store.InMemory, By>,
+  before: store.Table<K, V, store.InMemory, By>,
+) -> List<K> {
+  var keys = List<K>()
+  _ = rows.all_changes(before, (key, _, _) => {
+    keys.push(key)
+    true
+  })
+
+  keys
 }
 
 pub spec fn State.orders_of(self, reader: Reader, depot: Str) -> Orders? {
