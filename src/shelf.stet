@@ -22,10 +22,6 @@ pub fn Shelf.new() -> Shelf { Shelf {} }
 
 pub spec fn units(lots: [Lot]) -> Int { lots.sum(lot => lot.quantity) }
 
-pub spec fn units_dated(lots: [Lot], date: Int) -> Int {
-  lots.sum(lot => if lot.good_through == date { lot.quantity } else { 0 })
-}
-
 pub spec fn Lot.usable_units(self, month: Int) -> Int {
   if @good_through >= month { @quantity } else { 0 }
 }
@@ -86,10 +82,6 @@ pub fn Shelf.pick(edit self, quantity: Int, month: Month) -> List<Lot> {
 
   // No unit gets another date.
   claim every date: Int {
-    units_dated(result, date) + units_dated(@lots, date) == units_dated(old @lots, date)
-  }
-
-  claim every date: Int {
     usable_units(result, date) + usable_units(@lots, date) == usable_units(old @lots, date)
   }
 
@@ -106,10 +98,6 @@ pub fn Shelf.pick(edit self, quantity: Int, month: Month) -> List<Lot> {
     invariant units(picked) + wanted == quantity
     invariant 0 <= wanted <= usable_units(@lots[at..], month)
     invariant units(picked) + units(kept) == units(@lots[..at])
-    invariant every date: Int {
-      units_dated(picked, date) + units_dated(kept, date) == units_dated(@lots[..at], date)
-    }
-
     invariant every date: Int {
       usable_units(picked, date) + usable_units(kept, date) == usable_units(@lots[..at], date)
     }
