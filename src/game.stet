@@ -11,8 +11,9 @@ import ./phases { needed_in, fell_short, scripted, shortages_at, wanting }
 import ./report { Report }
 import ./scenario { Events, Revision, Scenario, Script }
 import ./shelf { Lot, Month, Shelf }
-import ./shortages { blamed_on_shelf, is_all_discarded, missing, Unblamed }
+import ./shortages { blamed_on_shelf, missing }
 import ./stock { is_stocked, lasting_at, max_intake, Stock }
+import ./waste { is_all_discarded, Unblamed }
 import ./ways
 import ./world { max_quantity, World }
 

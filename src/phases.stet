@@ -7,8 +7,9 @@ import ./report { Delivery, DepotReport, IncomingRequest, Outcome, Report }
 import ./requests { Asked, Closing, Request }
 import ./scenario { Need }
 import ./shelf { Lot, Month, Shelf }
-import ./shortages { are_about, is_all_discarded, lacking, Shortage, Unblamed, Unmet }
+import ./shortages { are_about, lacking, Shortage, Unmet }
 import ./stock { has_same_purchases, lasting_at, Stock }
+import ./waste { is_all_discarded, remember_waste, Unblamed }
 import ./world { Name, World }
 
 pub fn blank_report(world: World, emergency: Bool, orders: Map<Text, Orders>) -> Report {
@@ -275,7 +276,7 @@ pub fn discard_expired(
 
   for item in stock.keys() {
     wasted = stock[item].discard_expired(month)
-    shortages.remember_waste(edit unblamed, item, wasted)
+    remember_waste(edit unblamed, item, wasted)
     report_waste(item, wasted, edit report)
   }
 }

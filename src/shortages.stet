@@ -1,11 +1,13 @@
 // Traces a month's shortages to their causes. It runs once the month's needs have been met as far
 // as they can be, and before anything that expires in that month is discarded.
 import json { Json }
-import ./blame { blamed, Discarded, Gap, held, Link, OnShelf, OnTruck, Place, Suspect }
+import ./blame { blamed, Gap, Link, OnShelf, Place }
 import ./kits { Parts }
-import ./ledger { Cargo, Ledger, Route, Waste }
+import ./ledger { Route }
 import ./shelf { Month }
 import ./stock { lasting_at, Stock }
+import ./suspects { carried, round_up, suspected, Suspects }
+import ./waste { is_all_discarded, still_unblamed, Unblamed }
 import ./ways { Ways }
 
 // `short` counts kits if `supply` is a kit. `gaps` has the items that they lacked.
@@ -15,51 +17,7 @@ pub data Shortage is Json { depot: Text, supply: Text, needed: Int, short: Int, 
 pub data Unmet { depot: Text, supply: Text, needed: Int, short: Size, parts: Parts }
 
 // What's left on the shelves, by item and depot.
-type Spare = Map<Text, Map<Text, Size>>
-
-// The stock that could still be blamed, by item.
-type Suspects = Map<Text, List<Suspect>>
-
-// Discarded stock that no shortage has been blamed on, by item, with the most recent first. It's
-// kept from month to month, since a unit that hadn't expired could still only have been used once.
-pub type Unblamed = Map<Text, List<Suspect>>
-
-pub spec fn is_all_discarded(unblamed: Unblamed) -> Bool {
-  every _, suspects in unblamed {
-    every suspect in suspects { suspect.place is :discarded(_) }
-  }
-}
-
-spec fn suspected(suspects: Suspects, item: Str, place: Place) -> Int {
-  if suspects.get(item) is some(its) { held(its, place) } else { 0 }
-}
-
-spec fn dumped_at(wasted: [Waste], place: Place) -> Int {
-  :discarded(dump) = place else return 0
-  wasted.sum(waste => {
-    is_there = waste.depot == dump.depot and waste.on_truck == dump.on_truck
-    if is_there and waste.lot.good_through == dump.good_through { waste.lot.quantity } else { 0 }
-  })
-}
-
-pub fn remember_waste(edit unblamed: Unblamed, item: Str, wasted: [Waste]) {
-  claim if is_all_discarded(old unblamed) { is_all_discarded(unblamed) }
-
-  // What can be blamed from now on is just what expired, with its own place and date.
-  claim every name: Text, place: Place {
-    suspected(unblamed, name, place)
-      == suspected(old unblamed, name, place)
-        + if name == item { dumped_at(wasted, place) } else { 0 }
-  }
-
-  var suspects = totals_by_place(wasted.map(waste => {
-    Waste { depot, lot, on_truck } = waste
-    (Place.discarded(Discarded { depot, good_through: lot.good_through, on_truck }), lot.quantity)
-  }))
-
-  suspects.extend(unblamed[item])
-  unblamed[item] = suspects
-}
+pub type Spare = Map<Text, Map<Text, Size>>
 
 // The units of an item that a depot's unmet needs would have taken.
 pub spec fn lacking(unmet: [Unmet], depot: Str, item: Str) -> Int {
@@ -139,16 +97,6 @@ spec fn present_at(
   }
 }
 
-spec fn carried(trucks: [Cargo], closed: Set<Route>, place: Place) -> Int {
-  claim result >= 0
-
-  :truck(truck) = place else return 0
-  trucks.sum(cargo => {
-    is_there = cargo.route.from == truck.from and cargo.route.to == truck.to
-    if is_there and closed.has(cargo.route) == truck.road_closed { cargo.lot.quantity } else { 0 }
-  })
-}
-
 pub fn trace_all(
   unmet: [Unmet],
   stock: Stock,
@@ -197,64 +145,7 @@ pub fn trace_all(
   shortages
 }
 
-fn round_up(
-  stock: Stock,
-  shelved: Spare,
-  spare: Spare,
-  closed: Set<Route>,
-  unblamed: Unblamed,
-) -> Suspects {
-  claim every item: Text, place: Place {
-    suspected(result, item, place)
-      <= at_large(stock, shelved, spare, closed, item, place) + suspected(unblamed, item, place)
-  }
-
-  var suspects: Suspects = Map()
-  for item, ledger in stock {
-    invariant every name: Text, place: Place {
-      suspected(suspects, name, place)
-        <= at_large(stock, shelved, spare, closed, name, place) + suspected(unblamed, name, place)
-    }
-
-    suspects[item] =
-      on_shelves(shelved[item], spare[item]) + on_trucks(ledger, closed) + unblamed[item]
-  }
-
-  suspects
-}
-
-spec fn at_large(
-  stock: Stock,
-  shelved: Spare,
-  spare: Spare,
-  closed: Set<Route>,
-  item: Str,
-  place: Place,
-) -> Int {
-  ledger = stock.get(item) else return 0
-  match place {
-    :shelf(shelf) => spare_at(spare, shelf.depot, item)
-    :waiting(shelf) =>
-      max(spare_at(shelved, shelf.depot, item) - spare_at(spare, shelf.depot, item), 0)
-    :truck(_) | :discarded(_) => carried(ledger.trucks, closed, place)
-  }
-}
-
-fn still_unblamed(suspects: Suspects) -> Unblamed {
-  claim is_all_discarded(result)
-  claim every item: Text, place: Place {
-    suspected(result, item, place) <= suspected(suspects, item, place)
-  }
-
-  var unblamed: Unblamed = Map()
-  for item, left in suspects {
-    unblamed[item] = left.filter(suspect => suspect.place is :discarded(_) and suspect.quantity > 0)
-  }
-
-  unblamed
-}
-
-spec fn spare_at(spare: Spare, depot: Str, item: Str) -> Int {
+pub spec fn spare_at(spare: Spare, depot: Str, item: Str) -> Int {
   if spare.get(item) is some(shelves) and shelves.get(depot) is some(left) { Int(left) } else { 0 }
 }
 
@@ -392,85 +283,4 @@ fn Shortage.blame(edit self, ways: Ways, link: Link, edit suspects: Suspects) {
   for edit gap in @gaps {
     gap.blame(@depot, ways[@depot], link, edit suspects[gap.item])
   }
-}
-
-spec fn stored_at(shelved: Map<Text, Size>, spare: Map<Text, Size>, place: Place) -> Int {
-  match place {
-    :shelf(shelf) => spare.get(shelf.depot) else 0
-    :waiting(shelf) => if spare.get(shelf.depot) is some(left) {
-      (shelved.get(shelf.depot) else 0) - left
-    } else {
-      0
-    }
-    :truck(_) | :discarded(_) => 0
-  }
-}
-
-// What's shelved and isn't spare is waiting. The fullest place is first, which settles ties between
-// those that are as near to a shortage.
-fn on_shelves(shelved: Map<Text, Size>, spare: Map<Text, Size>) -> List<Suspect> {
-  claim every place: Place { held(result, place) == stored_at(shelved, spare, place) }
-
-  var suspects = List<Suspect>()
-  for depot, quantity in spare {
-    invariant every place: Place {
-      held(suspects, place)
-        == if place is :shelf(shelf) | :waiting(shelf) and not _rest.has(shelf.depot) {
-          stored_at(shelved, spare, place)
-        } else {
-          0
-        }
-    }
-
-    waiting = (shelved.get(depot) else 0) - quantity
-    suspects.push(Suspect { place: :shelf(OnShelf { depot }), quantity })
-    suspects.push(Suspect { place: :waiting(OnShelf { depot }), quantity: waiting })
-  }
-
-  suspects.sorted_by(suspect => -suspect.quantity)
-}
-
-fn on_trucks(ledger: Ledger, closed: Set<Route>) -> List<Suspect> {
-  claim every place: Place { held(result, place) == carried(ledger.trucks, closed, place) }
-
-  totals_by_place(ledger.trucks.map(cargo => {
-    Route { from, to } = cargo.route
-    (Place.truck(OnTruck { from, to, road_closed: closed.has(cargo.route) }), cargo.lot.quantity)
-  }))
-}
-
-fn totals_by_place(quantities: [(Place, Int)]) -> List<Suspect> {
-  claim every suspect in result {
-    any entry in quantities { entry.0 == suspect.place }
-  }
-
-  claim every wanted: Place {
-    held(result, wanted) == quantities.sum(entry => if entry.0 == wanted { entry.1 } else { 0 })
-  }
-
-  var totals = Map<Place, Int>()
-  for at, (place, quantity) in quantities {
-    invariant every known, _ in totals {
-      any entry in quantities { entry.0 == known }
-    }
-
-    invariant every wanted: Place {
-      (totals.get(wanted) else 0)
-        == quantities[..at].sum(entry => if entry.0 == wanted { entry.1 } else { 0 })
-    }
-
-    totals.get_or_insert(place, 0) += quantity
-  }
-
-  var suspects = List<Suspect>()
-  for place, quantity in totals {
-    invariant every suspect in suspects { totals.has(suspect.place) }
-    invariant every wanted: Place {
-      held(suspects, wanted) == if _rest.has(wanted) { 0 } else { totals.get(wanted) else 0 }
-    }
-
-    suspects.push(Suspect { place, quantity })
-  }
-
-  suspects
 }

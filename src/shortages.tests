@@ -1,5 +1,5 @@
 import json
-import ./blame { Cause, Finding }
+import ./blame { Cause, Discarded, Finding, OnTruck }
 import ./demand { Demand }
 import ./game { Game }
 import ./samples { crossroads, play, valley }
