@@ -1,5 +1,6 @@
 // The parts of a month that are written up in its report. `Game.resolve` puts them in order.
 import ./dispatch { shipments_in }
+import ./gaps { lacking, Unmet }
 import ./kits { ItemLot }
 import ./ledger { Cargo, cleared, Route, unloaded, Waste }
 import ./orders { RequestLine, Orders }
@@ -7,7 +8,7 @@ import ./report { Delivery, DepotReport, IncomingRequest, Outcome, Report }
 import ./requests { Asked, Closing, Request }
 import ./scenario { Need }
 import ./shelf { Lot, Month, Shelf }
-import ./shortages { are_about, lacking, Shortage, Unmet }
+import ./shortages { are_about, Shortage }
 import ./stock { has_same_purchases, lasting_at, Stock }
 import ./waste { is_all_discarded, remember_waste, Unblamed }
 import ./world { Name, World }

@@ -2,7 +2,7 @@
 // as they can be, and before anything that expires in that month is discarded.
 import json { Json }
 import ./blame { blamed, Gap, Link, OnShelf, Place }
-import ./kits { Parts }
+import ./gaps { find_all_gaps, lacking, left_on_shelves, Unmet }
 import ./ledger { Route }
 import ./shelf { Month }
 import ./stock { lasting_at, Stock }
@@ -13,25 +13,6 @@ import ./ways { Ways }
 // `short` counts kits if `supply` is a kit. `gaps` has the items that they lacked.
 pub data Shortage is Json { depot: Text, supply: Text, needed: Int, short: Int, gaps: List<Gap> }
 
-// A need that wasn't met in full, and what one unit of it takes.
-pub data Unmet { depot: Text, supply: Text, needed: Int, short: Size, parts: Parts }
-
-// What's left on the shelves, by item and depot.
-pub type Spare = Map<Text, Map<Text, Size>>
-
-// The units of an item that a depot's unmet needs would have taken.
-pub spec fn lacking(unmet: [Unmet], depot: Str, item: Str) -> Int {
-  claim result >= 0
-
-  unmet.sum(need => if need.depot == depot { need.units_of(item) } else { 0 })
-}
-
-pub spec fn Unmet.units_of(self, item: Str) -> Int {
-  claim result >= 0
-
-  if @parts.get(item) is some(count) { @short * count } else { 0 }
-}
-
 // The units of an item that a depot's shortages report as missing.
 pub spec fn missing(shortages: [Shortage], depot: Str, item: Str) -> Int {
   shortages.sum(shortage => if shortage.depot == depot {
@@ -41,7 +22,7 @@ pub spec fn missing(shortages: [Shortage], depot: Str, item: Str) -> Int {
   })
 }
 
-spec fn missing_in(gaps: [Gap], item: Str) -> Int {
+pub spec fn missing_in(gaps: [Gap], item: Str) -> Int {
   gaps.sum(gap => if gap.item == item { Int(gap.missing) } else { 0 })
 }
 
@@ -58,7 +39,7 @@ pub spec fn Shortage.is_about(self, need: Unmet) -> Bool {
 }
 
 // The units of an item that a month's shortages blame in one place.
-spec fn blamed_at(shortages: [Shortage], item: Str, place: Place) -> Int {
+pub spec fn blamed_at(shortages: [Shortage], item: Str, place: Place) -> Int {
   shortages.sum(shortage => blamed_in(shortage.gaps, item, place))
 }
 
@@ -68,11 +49,11 @@ pub spec fn blamed_on_shelf(shortages: [Shortage], depot: Text, item: Str) -> In
     + blamed_at(shortages, item, :waiting(OnShelf { depot }))
 }
 
-spec fn blamed_in(gaps: [Gap], item: Str, place: Place) -> Int {
+pub spec fn blamed_in(gaps: [Gap], item: Str, place: Place) -> Int {
   gaps.sum(gap => if gap.item == item { blamed(gap.causes, place) } else { 0 })
 }
 
-spec fn Shortage.has_fitting_causes(self) -> Bool {
+pub spec fn Shortage.has_fitting_causes(self) -> Bool {
   every gap in @gaps {
     every finding in gap.causes { finding.fits(@depot) }
   }
@@ -143,102 +124,6 @@ pub fn trace_all(
 
   unblamed = still_unblamed(suspects)
   shortages
-}
-
-pub spec fn spare_at(spare: Spare, depot: Str, item: Str) -> Int {
-  if spare.get(item) is some(shelves) and shelves.get(depot) is some(left) { Int(left) } else { 0 }
-}
-
-fn left_on_shelves(stock: Stock, month: Month) -> Spare {
-  claim every depot: Text, item: Text {
-    spare_at(result, depot, item) == lasting_at(stock, depot, item, month)
-  }
-
-  var spare: Spare = Map()
-  for item, ledger in stock {
-    invariant every depot: Text, name: Text {
-      spare_at(spare, depot, name)
-        == if _rest.has(name) { 0 } else { lasting_at(stock, depot, name, month) }
-    }
-
-    spare[item] = ledger.usable_by_depot(month)
-  }
-
-  spare
-}
-
-fn find_all_gaps(unmet: [Unmet], edit spare: Spare) -> List<Shortage> {
-  claim every shortage in result { shortage.has_fitting_causes() }
-  claim every item: Text, place: Place { blamed_at(result, item, place) == 0 }
-  claim every depot: Text, item: Text {
-    spare_at(spare, depot, item)
-      == max(spare_at(old spare, depot, item) - lacking(unmet, depot, item), 0)
-  }
-
-  claim are_about(result, unmet)
-  claim every depot: Text, item: Text {
-    missing(result, depot, item)
-      == max(lacking(unmet, depot, item) - spare_at(old spare, depot, item), 0)
-  }
-
-  var shortages = List<Shortage>()
-  for at, need in unmet {
-    invariant every depot: Text, item: Text {
-      missing(shortages, depot, item)
-          == max(lacking(unmet[..at], depot, item) - spare_at(old spare, depot, item), 0)
-        and spare_at(spare, depot, item)
-          == max(spare_at(old spare, depot, item) - lacking(unmet[..at], depot, item), 0)
-    }
-
-    shortages.push(need.find_gaps(edit spare))
-  }
-
-  shortages
-}
-
-// Parts that the depot still has weren't missing. They're set aside for its own incomplete kits,
-// and so explain a shortage elsewhere only when nothing else does.
-fn Unmet.find_gaps(self, edit spare: Spare) -> Shortage {
-  claim result.is_about(self) and result.has_fitting_causes()
-  claim every item: Text, place: Place { blamed_in(result.gaps, item, place) == 0 }
-  claim every item: Text {
-    missing_in(result.gaps, item) == max(@units_of(item) - spare_at(old spare, @depot, item), 0)
-  }
-
-  claim every depot: Text, item: Text {
-    spare_at(spare, depot, item) == max(
-      spare_at(old spare, depot, item) - if depot == @depot { @units_of(item) } else { 0 },
-      0,
-    )
-  }
-
-  var gaps = List<Gap>()
-  for item, count in @parts {
-    invariant every name: Text {
-      missing_in(gaps, name)
-        == if _rest.has(name) {
-          0
-        } else {
-          max(@units_of(name) - spare_at(old spare, @depot, name), 0)
-        }
-    }
-
-    invariant every depot: Text, name: Text {
-      spare_at(spare, depot, name) == max(
-        spare_at(old spare, depot, name)
-          - if depot == @depot and not _rest.has(name) { @units_of(name) } else { 0 },
-        0,
-      )
-    }
-
-    edit left = spare[item].get_or_insert(@depot, 0)
-    present = min(left, @short * count)
-    left -= present
-    absent = @short * count - present
-    if absent > 0 { gaps.push(Gap(item, absent)) }
-  }
-
-  Shortage { depot: @depot, supply: @supply, needed: @needed, short: @short, gaps }
 }
 
 spec fn Shortage.has_same_gaps(self, was: Shortage) -> Bool {

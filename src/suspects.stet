@@ -1,7 +1,7 @@
 // Gathers the stock that a month's shortages could be blamed on.
 import ./blame { held, OnShelf, OnTruck, Place, Suspect }
+import ./gaps { count_at, ShelfCounts }
 import ./ledger { Cargo, Ledger, Route }
-import ./shortages { Spare, spare_at }
 import ./stock { Stock }
 import ./waste { Unblamed }
 
@@ -15,8 +15,8 @@ pub spec fn suspected(suspects: Suspects, item: Str, place: Place) -> Int {
 // `shelved` is all that the shelves have left, and `spare` is the part of it that isn't waiting.
 pub fn round_up(
   stock: Stock,
-  shelved: Spare,
-  spare: Spare,
+  shelved: ShelfCounts,
+  spare: ShelfCounts,
   closed: Set<Route>,
   unblamed: Unblamed,
 ) -> Suspects {
@@ -43,17 +43,17 @@ pub fn round_up(
 // ledgers and the unmet needs, while this takes the shelves from the counts that `round_up` gets.
 spec fn at_large(
   stock: Stock,
-  shelved: Spare,
-  spare: Spare,
+  shelved: ShelfCounts,
+  spare: ShelfCounts,
   closed: Set<Route>,
   item: Str,
   place: Place,
 ) -> Int {
   ledger = stock.get(item) else return 0
   match place {
-    :shelf(shelf) => spare_at(spare, shelf.depot, item)
+    :shelf(shelf) => count_at(spare, shelf.depot, item)
     :waiting(shelf) =>
-      max(spare_at(shelved, shelf.depot, item) - spare_at(spare, shelf.depot, item), 0)
+      max(count_at(shelved, shelf.depot, item) - count_at(spare, shelf.depot, item), 0)
     :truck(_) | :discarded(_) => carried(ledger.trucks, closed, place)
   }
 }
