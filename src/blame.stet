@@ -2,6 +2,9 @@
 import json { Json }
 import server/store
 import ./shelf { Month }
+import ./shortages { blamed_at, blamed_in, missing, missing_in, Shortage }
+import ./suspects { suspected, Suspects }
+import ./ways { Ways }
 
 pub data OnShelf is Json { depot: Text }
 
@@ -104,7 +107,7 @@ fn nearest_first(suspects: [Suspect], depot: Str, ways: Map<Text, Int>, link: Li
 }
 
 // Explains as much of a gap at `depot` as it can with the suspects that have this link to it.
-pub fn Gap.blame(
+fn Gap.blame(
   edit self,
   depot: Str,
   ways: Map<Text, Int>,
@@ -130,5 +133,51 @@ pub fn Gap.blame(
     @causes.push(Finding { cause: link.cause, quantity, place: suspects[at].place })
     @never_bought -= quantity
     suspects[at].quantity -= quantity
+  }
+}
+
+spec fn has_same_gaps(now: Shortage, was: Shortage) -> Bool {
+  now.depot == was.depot
+    and now.supply == was.supply
+    and now.needed == was.needed
+    and now.short == was.short
+    and every item: Text { missing_in(now.gaps, item) == missing_in(was.gaps, item) }
+}
+
+// Each link is tried for every shortage before the next, so that one depot's late truck isn't
+// spent on explaining another's shortage.
+pub fn blame_all(edit shortages: List<Shortage>, ways: Ways, edit suspects: Suspects) {
+  claim shortages.size == (old shortages).size
+  claim every at in 0..shortages.size { has_same_gaps(shortages[at], (old shortages)[at]) }
+  claim every depot: Text, item: Text {
+    missing(shortages, depot, item) == missing(old shortages, depot, item)
+  }
+
+  claim if every shortage in old shortages { shortage.has_fitting_causes() } {
+    every shortage in shortages { shortage.has_fitting_causes() }
+  }
+
+  claim every item: Text, place: Place {
+    blamed_at(shortages, item, place) + suspected(suspects, item, place)
+      == blamed_at(old shortages, item, place) + suspected(old suspects, item, place)
+  }
+
+  for link in Link.all {
+    for at in 0..shortages.size {
+      blame_shortage(edit shortages[at], ways, link, edit suspects)
+    }
+  }
+}
+
+fn blame_shortage(edit shortage: Shortage, ways: Ways, link: Link, edit suspects: Suspects) {
+  claim has_same_gaps(shortage, old shortage)
+  claim if (old shortage).has_fitting_causes() { shortage.has_fitting_causes() }
+  claim every item: Text, place: Place {
+    blamed_in(shortage.gaps, item, place) + suspected(suspects, item, place)
+      == blamed_in((old shortage).gaps, item, place) + suspected(old suspects, item, place)
+  }
+
+  for edit gap in shortage.gaps {
+    gap.blame(shortage.depot, ways[shortage.depot], link, edit suspects[gap.item])
   }
 }

@@ -1,12 +1,15 @@
 // Traces a month's shortages to their causes. It runs once the month's needs have been met as far
 // as they can be, and before anything that expires in that month is discarded.
+//
+// `trace_all` puts the steps in order, which are in gaps.stet, suspects.stet, blame.stet and
+// waste.stet. The rest of this file is the terms that their claims share.
 import json { Json }
-import ./blame { blamed, Gap, Link, OnShelf, Place }
+import ./blame { blame_all, blamed, Gap, OnShelf, Place }
 import ./gaps { find_all_gaps, lacking, left_on_shelves, Unmet }
 import ./ledger { Route }
 import ./shelf { Month }
 import ./stock { lasting_at, Stock }
-import ./suspects { carried, round_up, suspected, Suspects }
+import ./suspects { carried, round_up, suspected }
 import ./waste { is_all_discarded, still_unblamed, Unblamed }
 import ./ways { Ways }
 
@@ -124,48 +127,4 @@ pub fn trace_all(
 
   unblamed = still_unblamed(suspects)
   shortages
-}
-
-spec fn Shortage.has_same_gaps(self, was: Shortage) -> Bool {
-  @depot == was.depot
-    and @supply == was.supply
-    and @needed == was.needed
-    and @short == was.short
-    and every item: Text { missing_in(@gaps, item) == missing_in(was.gaps, item) }
-}
-
-// Each link is tried for every shortage before the next, so that one depot's late truck isn't
-// spent on explaining another's shortage.
-fn blame_all(edit shortages: List<Shortage>, ways: Ways, edit suspects: Suspects) {
-  claim shortages.size == (old shortages).size
-  claim every at in 0..shortages.size { shortages[at].has_same_gaps((old shortages)[at]) }
-  claim every depot: Text, item: Text {
-    missing(shortages, depot, item) == missing(old shortages, depot, item)
-  }
-
-  claim if every shortage in old shortages { shortage.has_fitting_causes() } {
-    every shortage in shortages { shortage.has_fitting_causes() }
-  }
-
-  claim every item: Text, place: Place {
-    blamed_at(shortages, item, place) + suspected(suspects, item, place)
-      == blamed_at(old shortages, item, place) + suspected(old suspects, item, place)
-  }
-
-  for link in Link.all {
-    for at in 0..shortages.size { shortages[at].blame(ways, link, edit suspects) }
-  }
-}
-
-fn Shortage.blame(edit self, ways: Ways, link: Link, edit suspects: Suspects) {
-  claim @has_same_gaps(old self)
-  claim if (old self).has_fitting_causes() { @has_fitting_causes() }
-  claim every item: Text, place: Place {
-    blamed_in(@gaps, item, place) + suspected(suspects, item, place)
-      == blamed_in(old @gaps, item, place) + suspected(old suspects, item, place)
-  }
-
-  for edit gap in @gaps {
-    gap.blame(@depot, ways[@depot], link, edit suspects[gap.item])
-  }
 }

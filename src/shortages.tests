@@ -56,7 +56,7 @@ test "a late truck explains the shortage where it's going, before any other" {
   expect causes(delta.gaps[0]) == [(:late, 7), (:out_of_date, 6)]
 }
 
-test "stock that's going to another depot, or expired at one, is blamed last" {
+test "stock that's going to another depot, or expired at one, is blamed after the spare shelves" {
   var scenario = valley()
   scenario.script[2].needs = [Need { depot: "capital", supply: "water", quantity: 15 }]
   var game = Game(scenario)
