@@ -206,32 +206,85 @@ Keep the copy on another machine, and keep it private, since it holds every exer
 Each time, start it with your usual settings too, such as `JOIN_CODE`. A restore undoes all that happened after the backup, so deleted accounts come back, and so do sessions that were logged out. A clock that was running goes on as after an outage.
 
 ## What's proved, and what's tested
-These limits apply to every rule below:
-- The proofs trust sign-in, the store and the server library.
-- They say what's true once a month has resolved. That resolving never fails is only tested, apart from loading the trucks.
-- Unless a row says otherwise, it's only tested that a route accepts what it should, passes on what they sent, saves the result and replies with it. The same goes for each refusal's status and code.
+`stet prove --thorough` runs the proofs, and `stet test --thorough --scripts` runs the tests. Three limits apply to every proof:
+- It trusts sign-in, the store and the server library.
+- It says what's true once a month has resolved. That resolving never fails is only tested, apart from loading the trucks.
+- Unless it says otherwise, it's only tested that a route accepts what it should, passes on what was sent, saves the result and replies with it. The same goes for each refusal's status and code.
 
-| Rule | Proved | Only tested |
-|-|-|-|
-| Expiry | Expired stock is never issued or shipped, and the oldest usable lots leave a shelf first. Units keep their dates wherever they go. | That a bought or opening lot starts with the right date, and that expired stock gets discarded. |
-| Kits | A kit that's reported as issued used up just the catalog's parts for it, and none had expired. A need falls short only if, after the month's needs, the depot has too little of some part for one more. | That earlier needs get the stock first. |
-| The balance | For each item, the units bought equal those on shelves, on trucks, used and discarded. | That purchases and opening lots add the right amounts, at the right depots. |
-| Reports | A depot's report explains its shelves, for each expiry date: what it had, plus `delivered`, less what it sent, issued and `discarded`, is what it has now. Nothing in `discarded` could have been used next month. | Where a truck goes and when it arrives, a delivery's `from`, closures and incoming requests. |
-| Requests | A request's six counts add up to its `quantity`, which never changes. What's `on_the_way` is on trucks between those two depots, what's `received` was unloaded from them, and no unit fills two requests. When units fill requests, the first that was opened is filled first. Closing a request moves all that it's owed, and nothing else. | That orders open and close the requests that they name, with the right ids and in the right order. That every shipment fills what's owed, and does so before closings. The list of requests, `owes`, `awaits` and the debrief's `asked`. |
-| Orders | Orders pass the check just when they follow roads, name known items, buy only for a national depot, and fit the budget and the shelves. Each request that they close has to be theirs to close, have something owed and be listed once. Saved orders always pass that check, and a month is played with just the saved orders. Each depot pays exactly for its own purchases, and no budget goes below 0. | That a keeper's orders stay saved until the month is resolved. |
-| Budgets | Only the facilitator can set a budget, and only for a national depot in the current month. A budget is never too small for its depot's saved orders. Setting one changes no other budget and no stock, and a refusal changes nothing. | That the deadline and the saved orders stay as they were. |
-| Shortages | There's one for each need that wasn't met in full, and its `short` is the difference. For each depot and item, `missing` adds up to what those shortages would have taken, less what the depot had left. Each gap's causes and `never_bought` add up to its `missing`. | How `missing` is split among one depot's shortages. |
-| Blame | Each cause suits its place, so `late` always names a truck to that depot. In a month, no shelf, truck or discarded lot is blamed for more than it holds. Parts are blamed as `waiting` only if their depot's unmet needs would have taken them, and never for its own shortage. The debrief's totals put each need and finding under its own supply or cause. | That blame starts from the month's real trucks, closures and waste. That a unit blamed as `out_of_date` isn't blamed again in a later month. The order of causes, which depot is nearest, and that `never_bought` is the last resort. That the debrief covers every month and depot, once. |
-| Demand | An item's `needed` counts each need of the resolved months once, with a kit as its parts. `underbought` is what that exceeds `bought` by, if anything. Resolving a month or rewriting the script never changes an earlier month's needs. | |
-| Rewrites | Rewriting a month replaces the fields that were sent, and keeps the others. It changes no other month and nothing else in the game, and a refusal changes nothing. | That a field that's left out is told from one that's empty or `null`, and which rewrites are refused. |
-| Secrecy | Until the exercise is over, only a depot's keeper and the facilitator can read its shelves, orders, requests or reports, and only the facilitator can read the whole game. A keeper's answers, even refusals, show nothing of the game but the map, the catalog, the month, whether it's an emergency, and their own depots' shelves, budgets, orders, requests and reports. So setting another depot's budget changes none of those answers. | That resolving a month puts no secret into a depot's own shelves, reports or requests. They do show its deliveries, past needs and closed roads, and an `id` shows how many lines came before it in the asker's orders. The proof covers the questions in src/secrecy.stet. Timing is neither proved nor tested. |
-| Months | A game has one report for each month that it has played, and resolving a month saves that month's own. The clock never resolves a month whose deadline is more than an hour past. | That the clock does resolve the others, and the deadline that it then sets. |
-| Joining | `POST /join` is the only way to sign up by name and password, and it checks the code first. The check passes just when the server has no code, or the request's `code` is exactly that one. | That the code comes from `JOIN_CODE`, and is in no reply or log. |
+### Stock
+**Expiry.** It's proved that expired stock is never issued or shipped, that the oldest usable lots leave a shelf first, and that units keep their dates wherever they go. It's only tested that a bought or opening lot starts with the right date, and that expired stock gets discarded.
 
-Checked on every change, before it's saved: only a depot's keeper gives its orders, only the facilitator or their clock changes a game, months are reported in order and never rewritten, and no change is to more than one exercise. Saved orders are also checked again when their month is resolved.
+**Kits.** It's proved that a kit that's reported as issued used up just the catalog's parts for it, and that none had expired. It's also proved that a need falls short only if, after the month's needs, the depot has too little of some part for one more. It's only tested that earlier needs get the stock first.
 
-The tests:
-- A model that follows every unit plays drawn exercises, with any lead times, delays, shelf lives, prices, kits and roads among four depots. Budgets are set before and after orders are given. It checks which orders and budgets are refused, every shelf, truck, budget, report and request, each gap's `asked`, each finding's place and cause, the order in which shelves and waiting parts are blamed, and the demand.
-- A drawn exercise is played twice on the server, for four months, with different secrets, including changes to other depots' budgets. One keeper reads their exercise and gives orders, and has to get the same replies both times.
-- Members join with drawn names, and each has to be appointed by theirs. A drawn script is rewritten with any mix of fields. Every route that can change an exercise is sent unknown fields and bodies of the wrong kind, and has to refuse them and save nothing. That any member can be appointed, and that no field is ignored, are only tested.
-- Others cover the daily clock and its outages; data saved before there was `demand`, before requests stayed open, and before a name with an @ could be appointed; rewrites that race each other; closings, cuts and purchases that race the month's end; crashes and disk faults while a budget is set; races, crashes and disk faults while a month is resolved; crashes and disk faults while an account is deleted; and the largest exercise, on the built server.
+**The balance.** It's proved that the units of an item that were bought equal those on shelves, on trucks, used and discarded. It's only tested that purchases and opening lots add the right amounts, at the right depots.
+
+**Reports.** It's proved that a depot's report explains its shelves, for each expiry date: what it had, plus `delivered`, less what it sent, issued and `discarded`, is what it has now. It's also proved that nothing in `discarded` could have been used next month. Where a truck goes and when it arrives are only tested, as are a delivery's `from`, closures and incoming requests.
+
+### Orders and requests
+These are proved:
+- Orders pass the check just when they follow roads, name known items, buy only for a national depot, and fit the budget and the shelves. Each request that they close also has to be theirs to close, have something owed and be listed once.
+- Saved orders always pass that check, and a month is played with just the saved orders.
+- Each depot pays exactly for its own purchases, and no budget goes below 0.
+- A request's six counts add up to its `quantity`, which never changes.
+- What's `on_the_way` is on trucks between those two depots, and what's `received` was unloaded from them.
+- No unit fills two requests. When units fill requests, the first that was opened is filled first.
+- Closing a request moves all that it's owed, and nothing else.
+
+These are only tested:
+- A keeper's orders stay saved until the month is resolved.
+- Orders open and close the requests that they name, with the right ids and in the right order.
+- Every shipment fills what's owed, and does so before closings.
+- The list of requests, `owes`, `awaits` and the debrief's `asked` are right.
+
+### Shortages and their causes
+These are proved:
+- There's one shortage for each need that wasn't met in full, and its `short` is the difference.
+- For each depot and item, `missing` adds up to what those shortages would have taken, less what the depot had left.
+- Each gap's causes and `never_bought` add up to its `missing`.
+- Each cause suits its place, so `late` always names a truck to that depot.
+- In a month, no shelf, truck or discarded lot is blamed for more than it holds.
+- Parts are blamed as `waiting` only if their depot's unmet needs would have taken them, and never for its own shortage.
+- The debrief's totals put each need and finding under its own supply or cause.
+- An item's `needed` counts each need of the resolved months once, with a kit as its parts. `underbought` is what that exceeds `bought` by, if anything.
+- Resolving a month or rewriting the script never changes an earlier month's needs.
+
+These are only tested:
+- `missing` is split rightly among one depot's shortages.
+- Blame starts from the month's real trucks, closures and waste.
+- A unit that's blamed as `out_of_date` isn't blamed again in a later month.
+- The causes are tried in order, the nearest depot is first, and `never_bought` is the last resort.
+- The debrief covers every month and depot, once.
+
+### The facilitator's changes
+**Budgets.** It's proved that only the facilitator can set a budget, only for a national depot in the current month, and never to less than its saved orders cost. It's also proved that setting one changes no other budget and no stock, and that a refusal changes nothing. It's only tested that the deadline and the saved orders stay as they were.
+
+**Rewrites.** It's proved that rewriting a month replaces the fields that were sent, and keeps the others. It's also proved that it changes no other month and nothing else in the game, and that a refusal changes nothing. Telling a field that's left out from one that's empty or `null` is only tested, as is which rewrites are refused.
+
+**Months.** It's proved that a game has one report for each month that it has played, and that resolving a month saves that month's own. It's also proved that the clock never resolves a month whose deadline is more than an hour past. It's only tested that the clock does resolve the others, and sets the right deadline.
+
+### Secrecy and joining
+These are proved, for as long as the exercise isn't over:
+- Only a depot's keeper and the facilitator can read its shelves, orders, requests or reports, and only the facilitator can read the whole game.
+- A keeper's answers, even refusals, show nothing of the game but the map, the catalog, the month, whether it's an emergency, and their own depots' shelves, budgets, orders, requests and reports. So setting another depot's budget changes none of those answers. This proof covers the questions in src/secrecy.stet.
+
+It's only tested that resolving a month puts no secret into a depot's own shelves, reports or requests. They do show its deliveries, past needs and closed roads, and an `id` shows how many lines came before it in the asker's orders. Whether timing gives anything away is neither proved nor tested.
+
+It's proved that `POST /join` is the only way to sign up by name and password, and that it checks the code first. That check is proved to pass just when the server has no code, or the request's `code` is exactly that one. It's only tested that the code comes from `JOIN_CODE`, and is in no reply or log.
+
+That any member can be appointed is only tested. So is the rule that a change ignores no field of its body.
+
+### Checked as it runs
+Every change is checked against these rules before it's saved:
+- Only a depot's keeper gives its orders.
+- Only the facilitator or their clock changes a game.
+- Months are reported in order, and a report is never rewritten.
+- No change is to more than one exercise.
+
+Saved orders are also checked again when their month is resolved.
+
+### The tests
+- **Each module's tests** are beside it in src/.
+- **A slow model,** in src/model.tests, follows every unit through exercises that are drawn at random, on four depots. The game has to agree with it on each refusal of orders or a budget, each shelf, truck, budget, report and request, and the debrief's findings, `asked` and demand.
+- **Scenes** run the real server on a simulated network, disk and clock, and src/scenes/ has a file for each subject. They include races, crashes, disk faults and outages. One plays a drawn exercise twice, for four months and with different secrets, and a keeper has to get the same replies both times.
+- **Three tests find every route by themselves.** They check that exercises are kept apart, that generated requests break no rule, and that a change refuses a body that it would ignore.
+- **Scripts** in test/ run the built server. They play the largest exercise that the limits allow, and open data that earlier builds saved.
