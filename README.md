@@ -143,7 +143,7 @@ The nearest depot has the quickest way to the one that was short. A way takes it
 
 Each gap's `asked` has an entry for each neighbor that the depot had asked for that item in an earlier month. It adds up those requests' `quantity` and six counts, even for those that were filled or closed long before, as they stood when the shortage's month ended.
 
-The totals add up each month's findings. Stock that stays late or elsewhere is counted again each month, so they can come to more than was bought. To see whether enough was bought, read `demand`, which every page has for each item in the catalog:
+The totals add up each month's findings. Stock that stays late or elsewhere is counted again each month, so they can come to more than was bought. A unit is blamed as `out_of_date` only once in the whole exercise. To see whether enough was bought, read `demand`, which every page has for each item in the catalog:
 - `needed` is the units that the needs of all resolved months called for, met or not. A kit counts as its parts.
 - `underbought` is `needed` less the item's `bought`, or 0 if that's negative. That counts all that was bought, even what expired or is still on a truck.
 

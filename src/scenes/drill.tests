@@ -31,8 +31,8 @@ pub fn flood_json() -> Text { flood.utf8_lossy() }
 // An exercise, and those who take part in it. `exercise` is its path, `keepers` has whoever was
 // last appointed to each depot, and `month` is the one that `play_through` has reached.
 //
-// Each step has two forms. One such as `try_appoint` sends a request as any caller, and returns the
-// reply. One such as `appoint` sends it as the member whose job it is, and expects it to succeed.
+// A step such as `try_appoint` sends a request as any caller, and returns the reply. One such as
+// `appoint` sends it as the member whose job it is, and expects it to succeed.
 pub data Drill {
   exercise: Text,
   facilitator: TestClient,
